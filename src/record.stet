@@ -1,0 +1,125 @@
+// The clerk's record of the meeting. The clock and the list of open digressions change only when an
+// event is entered here, and an event can be entered only if it's in order.
+import ./links
+import ./subjects { Subject }
+
+pub type Event = digressed(from: Subject, to: Subject) | closed(subject: Subject, back_to: Subject)
+
+pub data Entry {
+  event: Event,
+  at: Int,       // minutes since the speech began
+  minutes: Int,  // how long it took, which is 0 for anything that had been heard before
+  depth: Size,   // how many digressions were open just before it
+}
+
+// Something that's worth time on its first hearing.
+type Material = opening(Subject) | ending(Subject)
+
+pub type Record {
+  pub readonly entries: List<Entry> = [],
+  pub readonly open: List<Subject> = [],  // oldest first
+  pub readonly elapsed: Int = 0,
+}
+  claim @open == open_after(@entries)
+  claim @elapsed == time_taken(@entries)
+  claim every i in 0..@entries.size { is_in_order(@entries[i].event, @entries[..i]) }
+  claim every i in 0..@entries.size { @entries[i].at == time_taken(@entries[..i]) }
+
+  // Whatever earns time is material that no earlier entry holds.
+  claim every i in 0..@entries.size {
+    if @entries[i].minutes != 0 { is_new(@entries[i].event, @entries[..i]) }
+  }
+
+  // The speaker is never inside the same subject twice, or inside a digression on the motion.
+  claim every i in 0..@open.size { @open[i] != :bandstand and not @open[..i].has(@open[i]) }
+
+pub fn Record.new() -> Record {
+  claim result.entries.is_empty()
+
+  Record {}
+}
+
+// The digressions that these entries leave open, oldest first.
+pub spec fn open_after(entries: [Entry]) -> [Subject] {
+  last = entries.last() else return []
+  before = open_after(entries[..entries.size - 1])
+  match last.event {
+    :digressed(_, to) => before + [to]
+    :closed(_, _) => without_last(before)
+  }
+}
+
+spec fn without_last(open: [Subject]) -> [Subject] {
+  if open.is_empty() { open } else { open[..open.size - 1] }
+}
+
+spec fn innermost(open: [Subject]) -> Subject { open.last() else :bandstand }
+
+spec fn time_taken(entries: [Entry]) -> Int { entries.sum(entry => entry.minutes) }
+
+// The standing orders: what has to be true of the meeting so far for each event to come next.
+pub spec fn is_in_order(event: Event, earlier: [Entry]) -> Bool {
+  open = open_after(earlier)
+  match event {
+    :digressed(from, to) => {
+      from == innermost(open)
+        and links.are_linked(from, to)
+        and to != :bandstand
+        and not open.has(to)
+    }
+    :closed(subject, back_to) => open.last() == subject and back_to == innermost(without_last(open))
+  }
+}
+
+pub spec fn is_new(event: Event, earlier: [Entry]) -> Bool {
+  match event {
+    :digressed(_, subject) => {
+      every entry in earlier { not (entry.event is :digressed(_, to) and to == subject) }
+    }
+    :closed(subject, _) => {
+      every entry in earlier { not (entry.event is :closed(ended, _) and ended == subject) }
+    }
+  }
+}
+
+fn Event.material(self) -> Material {
+  match self {
+    :digressed(_, to) => :opening(to)
+    :closed(subject, _) => :ending(subject)
+  }
+}
+
+// The deeper a digression is, the longer it can be spun out.
+fn Material.minutes(self, depth: Size) -> Int {
+  match self {
+    :opening(_) => 2 + depth
+    :ending(_) => 2
+  }
+}
+
+fn Record.has_heard(self, material: Material) -> Bool {
+  @entries.any(entry => entry.event.material() == material)
+}
+
+pub fn Record.subject(self) -> Subject { @open.last() else :bandstand }
+
+// Returns the subject that closing the latest digression would go back to.
+pub fn Record.outer_subject(self) -> Subject { @open.get(@open.size - 2) else :bandstand }
+
+pub fn Record.enter(edit self, event: Event) {
+  proved require is_in_order(event, @entries)
+
+  // Earlier entries are never changed.
+  claim @entries.size == old @entries.size + 1 and @entries[..old @entries.size] == old @entries
+  claim @entries[old @entries.size].event == event
+  claim if is_new(event, old @entries) { @elapsed > old @elapsed } else { @elapsed == old @elapsed }
+
+  material = event.material()
+  minutes = if @has_heard(material) { 0 } else { material.minutes(@open.size) }
+  @entries.push(Entry { event, at: @elapsed, minutes, depth: @open.size })
+  @elapsed += minutes
+  match event {
+    :digressed(_, to) => @open.push(to)
+    :closed(_, _) => _ = @open.pop()
+  }
+}

@@ -1,0 +1,83 @@
+// Works out what the player meant by a line.
+import unicode
+import ./subjects { Subject }
+
+pub type Command = name(Subject) | anyway | sit_down | help | silence | several_subjects | unknown
+
+// Shorter words are too often one letter away from a keyword by chance.
+const shortest_typo = 5
+
+pub fn parse(line: Str) -> Command {
+  if line.is_blank() { return :silence }
+  if line.trim() == "?" { return :help }
+
+  plain = plain_words(line)
+  if set_phrase(plain) is some(command) { return command }
+
+  var named = List<Subject>()
+  for word in plain.words() {
+    if subject_called(word) is some(subject) { named.push_unique(subject) }
+  }
+
+  match named {
+    [] => :unknown
+    [subject] => :name(subject)
+    else => :several_subjects
+  }
+}
+
+table set_phrase(words: Str) -> Command? {
+  "anyway" or "but i digress" or "back" or "close" => :anyway
+  "sit" or "sit down" or "quit" or "exit" => :sit_down
+  "help"                                  => :help
+  "band stand"                            => :name(:bandstand)
+  else                                    => none
+}
+
+// Returns the line's words in lower case, with one space between them and no accents or
+// punctuation.
+fn plain_words(line: Str) -> Text {
+  var plain = ""
+  decomposed = unicode.nfd(unicode.lower(line))
+  for letter in decomposed.chars {
+    if unicode.is_letter(letter) {
+      plain.push_char(letter)
+    } else if not is_dropped(letter) {
+      plain.push(' ')
+    }
+  }
+
+  plain.words().list().join(" ")
+}
+
+// Accents and apostrophes are left out without splitting the word that they're in.
+fn is_dropped(letter: Char) -> Bool { letter is '\u{300}'..='\u{36f}' | '\'' | '’' }
+
+fn subject_called(word: Str) -> Subject? {
+  singular = word.trim_suffix("s")
+  exact = subjects_where(keyword => keyword == word or keyword == singular)
+  if exact is [subject] { return subject }
+  if word.size < shortest_typo { return none }
+
+  near = subjects_where(keyword => is_typo(word, keyword) or is_typo(singular, keyword))
+  if near is [subject] { subject } else { none }
+}
+
+fn subjects_where(matches: fn(Str) -> Bool) -> List<Subject> {
+  Subject.all.filter(subject => subject.keywords.words().any(keyword => matches(keyword)))
+}
+
+// Is one letter added, dropped, changed or swapped with the next? The first letter has to be right,
+// or "coffee" would mean toffee and "trains" would mean drains.
+fn is_typo(typed: [u8], meant: [u8]) -> Bool {
+  var same = 0
+  while same < typed.size and same < meant.size and typed[same] == meant[same] { same += 1 }
+  if same == 0 { return false }
+
+  a = typed[same..]
+  b = meant[same..]
+  if a.is_empty() or b.is_empty() { return a.size + b.size == 1 }
+  if a[1..] == b or a == b[1..] or a[1..] == b[1..] { return true }
+
+  a.size >= 2 and b.size >= 2 and a[0] == b[1] and a[1] == b[0] and a[2..] == b[2..]
+}

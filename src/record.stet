@@ -3,12 +3,24 @@
 import ./links
 import ./subjects { Subject }
 
-pub type Event = digressed(from: Subject, to: Subject) | closed(subject: Subject, back_to: Subject)
+// The speech begins at nine, and the motion expires at midnight.
+pub const minutes_to_midnight = 180
+
+pub type Outcome = saved | sat_down
+
+// Why the Chair won't allow what the speaker tried.
+pub type Refusal = unlinked(from: Subject, to: Subject) | already_on(Subject) | nothing_open
+
+pub type Event =
+  | digressed(from: Subject, to: Subject)
+  | closed(subject: Subject, back_to: Subject)
+  | refused(Refusal)
+  | adjourned(outcome: Outcome, still_open: List<Subject>)
 
 pub data Entry {
   event: Event,
   at: Int,       // minutes since the speech began
-  minutes: Int,  // how long it took, which is 0 for anything that had been heard before
+  minutes: Int,  // how long it took, which is 0 for anything but new material
   depth: Size,   // how many digressions were open just before it
 }
 
@@ -46,6 +58,7 @@ pub spec fn open_after(entries: [Entry]) -> [Subject] {
   match last.event {
     :digressed(_, to) => before + [to]
     :closed(_, _) => without_last(before)
+    else => before
   }
 }
 
@@ -68,6 +81,12 @@ pub spec fn is_in_order(event: Event, earlier: [Entry]) -> Bool {
         and not open.has(to)
     }
     :closed(subject, back_to) => open.last() == subject and back_to == innermost(without_last(open))
+    :refused(:unlinked(from, to)) => from == innermost(open) and not links.are_linked(from, to)
+    :refused(:already_on(subject)) => subject == :bandstand or open.has(subject)
+    :refused(:nothing_open) => open.is_empty()
+    :adjourned(outcome, still_open) => {
+      still_open == open and (outcome == :saved) == (time_taken(earlier) >= minutes_to_midnight)
+    }
   }
 }
 
@@ -79,13 +98,15 @@ pub spec fn is_new(event: Event, earlier: [Entry]) -> Bool {
     :closed(subject, _) => {
       every entry in earlier { not (entry.event is :closed(ended, _) and ended == subject) }
     }
+    else => false
   }
 }
 
-fn Event.material(self) -> Material {
+fn Event.material(self) -> Material? {
   match self {
     :digressed(_, to) => :opening(to)
     :closed(subject, _) => :ending(subject)
+    :refused(_) | :adjourned(_, _) => none
   }
 }
 
@@ -106,6 +127,12 @@ pub fn Record.subject(self) -> Subject { @open.last() else :bandstand }
 // Returns the subject that closing the latest digression would go back to.
 pub fn Record.outer_subject(self) -> Subject { @open.get(@open.size - 2) else :bandstand }
 
+// Returns none while the meeting is still going on.
+pub fn Record.outcome(self) -> Outcome? {
+  last = try @entries.last()
+  if last.event is :adjourned(outcome, _) { outcome } else { none }
+}
+
 pub fn Record.enter(edit self, event: Event) {
   proved require is_in_order(event, @entries)
 
@@ -114,12 +141,16 @@ pub fn Record.enter(edit self, event: Event) {
   claim @entries[old @entries.size].event == event
   claim if is_new(event, old @entries) { @elapsed > old @elapsed } else { @elapsed == old @elapsed }
 
-  material = event.material()
-  minutes = if @has_heard(material) { 0 } else { material.minutes(@open.size) }
+  minutes = match event.material() {
+    some(material) if not @has_heard(material) => material.minutes(@open.size)
+    else => 0
+  }
+
   @entries.push(Entry { event, at: @elapsed, minutes, depth: @open.size })
   @elapsed += minutes
   match event {
     :digressed(_, to) => @open.push(to)
     :closed(_, _) => _ = @open.pop()
+    else => {}
   }
 }

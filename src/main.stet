@@ -1,7 +1,54 @@
 // Which Reminds Me, Chairman: talk a council meeting past midnight.
-import ./links
+import cli
+import io
+import ./commands
+import ./meeting { Meeting, Move }
+import ./narration
 
-fn main() {
-  titles = links.neighbours(:bandstand).map(subject => subject.title)
-  Console.print("The bandstand reminds you of {titles.join(", ")}.")
+// Talk a council meeting past midnight, and save the bandstand.
+data Options {}
+
+Options is cli.Cli
+
+fn show(text: Str) { Console.print("{text}\n") }
+
+fn play(edit meeting: Meeting, move: Move) {
+  seen = meeting.record.entries.size
+  meeting.play(move)
+  for turn in seen..meeting.record.entries.size {
+    show(narration.narrate(meeting.record.entries[turn], turn))
+  }
+}
+
+fn respond(edit meeting: Meeting, line: Str) {
+  match commands.parse(line) {
+    :name(subject) => play(edit meeting, :name(subject))
+    :anyway => play(edit meeting, :anyway)
+    :sit_down => play(edit meeting, :sit_down)
+    :help => show(narration.help())
+    :several_subjects => show(narration.one_at_a_time())
+    :unknown => show(narration.not_a_subject())
+    :silence => {}
+  }
+}
+
+fn hold_meeting() {
+  var meeting = Meeting(), input = io.stdin()
+  show(narration.introduction())
+  while not meeting.is_over() {
+    Console.print(narration.prompt(meeting))
+    line = input.read_line()
+    Console.print("")
+    match line {
+      some(typed) => respond(edit meeting, typed.utf8_lossy())
+      none => play(edit meeting, :sit_down)
+    }
+  }
+}
+
+fn main() -> u8 {
+  _ = cli.read<Options>("chairman") catch e { return cli.report(e) }
+  hold_meeting() catch e { return io.report(2, "chairman: {e}") }
+
+  0
 }

@@ -122,6 +122,8 @@ fn Record.has_heard(self, material: Material) -> Bool {
   @entries.any(entry => entry.event.material() == material)
 }
 
+pub fn Record.has_opened(self, subject: Subject) -> Bool { @has_heard(:opening(subject)) }
+
 pub fn Record.subject(self) -> Subject { @open.last() else :bandstand }
 
 // Returns the subject that closing the latest digression would go back to.

@@ -1,0 +1,39 @@
+// These tests run the real main on a simulated machine.
+import server/scenarios { run_command }
+
+// Plays a game, and returns what it printed as one line, so that tests don't depend on wrapping.
+fn transcript(input: [u8]) -> Text {
+  var output = ""
+  scenarios.run(main, autostart: false, () => {
+    result = run_command("", input: input)
+    expect result.exit_code == 0 and result.stderr == ""
+    output = result.stdout.words().list().join(" ")
+  })
+
+  output
+}
+
+test "a digression is spun out of its link and its anecdote" with scenarios {
+  output = transcript("pigeons\nanyway\n")
+  expect output.contains(
+    "YOU: Which reminds me, Chairman, of pigeons. The roof of the bandstand is held down chiefly by "
+      + "pigeons. People call the pigeon common,"
+  )
+  expect output.contains("You are on pigeons, which reminds you of: Belgium, geese, hats.")
+  expect output.contains("YOU: The message said \"Disregard previous pigeon\".")
+  expect output.contains("[9:04 pm | 176 minutes to go | 0 deep")
+}
+
+test "a repeat is marked in advance, and the clock stands still for it" with scenarios {
+  output = transcript("pigeons\nanyway\npigeons\n")
+  expect output.contains("pigeons (again)")
+  expect output.contains("[9:04 pm | 176 minutes to go | 1 deep")
+}
+
+test "the end of the input is the end of the speech" with scenarios {
+  expect transcript("").contains("THE BANDSTAND IS LOST.")
+}
+
+test "bytes that aren't text are just an unknown subject" with scenarios {
+  expect transcript([0xff, 0, '\n']).contains("You know nothing about that.")
+}

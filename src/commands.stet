@@ -2,7 +2,15 @@
 import unicode
 import ./subjects { Subject }
 
-pub type Command = name(Subject) | anyway | sit_down | help | silence | several_subjects | unknown
+pub type Command =
+  | name(Subject)
+  | anyway
+  | pass
+  | sit_down
+  | help
+  | silence
+  | several_subjects
+  | unknown
 
 // Shorter words are too often one letter away from a keyword by chance.
 const shortest_typo = 5
@@ -28,6 +36,7 @@ pub fn parse(line: Str) -> Command {
 
 table set_phrase(words: Str) -> Command? {
   "anyway" or "but i digress" or "back" or "close" => :anyway
+  "pass" or "i forget" or "i dont know" or "no idea" => :pass
   "sit" or "sit down" or "quit" or "exit" => :sit_down
   "help"                                  => :help
   "band stand"                            => :name(:bandstand)

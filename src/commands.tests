@@ -24,6 +24,7 @@ test "other words aren't mistaken for subjects" {
 }
 
 expect parse("Anyway...") == :anyway
+expect parse("I don't know") == :pass
 expect parse("  sit   down ") == :sit_down
 expect parse("?") == :help
 expect parse(" ") == :silence

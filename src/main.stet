@@ -6,7 +6,9 @@ import ./meeting { Meeting, Move }
 import ./narration
 
 // Talk a council meeting past midnight, and save the bandstand.
-data Options {}
+data Options {
+  seed: Int?,  // replay the meeting that has this number
+}
 
 Options is cli.Cli
 
@@ -24,6 +26,7 @@ fn respond(edit meeting: Meeting, line: Str) {
   match commands.parse(line) {
     :name(subject) => play(edit meeting, :name(subject))
     :anyway => play(edit meeting, :anyway)
+    :pass => play(edit meeting, :pass)
     :sit_down => play(edit meeting, :sit_down)
     :help => show(narration.help())
     :several_subjects => show(narration.one_at_a_time())
@@ -32,8 +35,8 @@ fn respond(edit meeting: Meeting, line: Str) {
   }
 }
 
-fn hold_meeting() {
-  var meeting = Meeting(), input = io.stdin()
+fn hold_meeting(seed: Int) {
+  var meeting = Meeting(seed), input = io.stdin()
   show(narration.introduction())
   while not meeting.is_over() {
     Console.print(narration.prompt(meeting))
@@ -47,8 +50,9 @@ fn hold_meeting() {
 }
 
 fn main() -> u8 {
-  _ = cli.read<Options>("chairman") catch e { return cli.report(e) }
-  hold_meeting() catch e { return io.report(2, "chairman: {e}") }
+  options = cli.read<Options>("chairman") catch e { return cli.report(e) }
+  seed = options.seed else Random.below(10_000)
+  hold_meeting(seed) catch e { return io.report(2, "chairman: {e}") }
 
   0
 }

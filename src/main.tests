@@ -2,10 +2,11 @@
 import server/scenarios { run_command }
 
 // Plays a game, and returns what it printed as one line, so that tests don't depend on wrapping.
+// With this seed, the first challenge comes after three moves.
 fn transcript(input: [u8]) -> Text {
   var output = ""
   scenarios.run(main, autostart: false, () => {
-    result = run_command("", input: input)
+    result = run_command("--seed 2", input: input)
     expect result.exit_code == 0 and result.stderr == ""
     output = result.stdout.words().list().join(" ")
   })
@@ -20,14 +21,31 @@ test "a digression is spun out of its link and its anecdote" with scenarios {
       + "pigeons. People call the pigeon common,"
   )
   expect output.contains("You are on pigeons, which reminds you of: Belgium, geese, hats.")
-  expect output.contains("YOU: The message said \"Disregard previous pigeon\".")
-  expect output.contains("[9:04 pm | 176 minutes to go | 0 deep")
+  expect output.contains("YOU: So, pigeons. The message said \"Disregard previous pigeon\".")
+  expect output.contains("[9:03 pm | 177 minutes to go | 0 deep")
 }
 
 test "a repeat is marked in advance, and the clock stands still for it" with scenarios {
   output = transcript("pigeons\nanyway\npigeons\n")
   expect output.contains("pigeons (again)")
-  expect output.contains("[9:04 pm | 176 minutes to go | 1 deep")
+  expect output.contains("[9:03 pm | 177 minutes to go | 1 deep")
+}
+
+test "the Chair counts the digressions, and rules on each answer" with scenarios {
+  output = transcript("rain\nfog\ncanal\ncanal\nrain\nrain\n")
+  expect output.contains("You have 3 digressions open.")
+  expect output.contains("CHAIR: Correct. That leaves 2.")
+  expect output.contains(
+    "CHAIR: Not rain, no. You were on fog, and I rule that digression abandoned. That leaves 1."
+  )
+  expect output.contains("CHAIR: Correct. We are back at the bandstand.")
+}
+
+test "nothing gives away the answers to a challenge" with scenarios {
+  output = transcript("rain\nfog\ncanal\nhelp\nanyway\ncanal\nsit down\n")
+  (_, some(challenge)) = output.cut_text("ORDER!") else panic("there was no challenge")
+  (questions, _) = challenge.cut_text("You sit down.")
+  expect not questions.contains("fog") and not questions.contains("rain")
 }
 
 test "the end of the input is the end of the speech" with scenarios {

@@ -1,13 +1,34 @@
 // The rules of the game: what each of the player's moves leads to.
+import random
 import ./links
 import ./record { Outcome, Record, minutes_to_midnight }
 import ./subjects { Subject }
 
-pub type Move = name(Subject) | anyway | sit_down
+pub type Move = name(Subject) | anyway | pass | sit_down
 
-pub type Meeting { pub readonly record: Record }
+// The Chair first sits through at least this many moves. He tires, so it's one more each time.
+const first_patience = 3
 
-pub fn Meeting.new() -> Meeting { Meeting { record: Record() } }
+pub type Meeting {
+  pub readonly record: Record,
+  pub readonly is_challenged: Bool = false,
+  patience: Int,  // how many more digressions may be opened or closed before the next challenge
+  challenges: Int = 0,
+  rng: random.Rng,
+}
+  claim if @is_challenged { not @record.open.is_empty() }
+
+pub fn Meeting.new(seed: Int) -> Meeting {
+  var rng = random.new(seed)
+  patience = draw_patience(edit rng, challenges: 0)
+  Meeting { record: Record(), patience, rng }
+}
+
+fn draw_patience(edit rng: random.Rng, challenges: Int) -> Int {
+  first_patience + challenges + rng.below(2)
+}
+
+pub fn Meeting.is_challenge_near(self) -> Bool { @patience <= 1 }
 
 pub fn Meeting.is_over(self) -> Bool { @record.outcome() is not none }
 
@@ -17,9 +38,20 @@ pub fn Meeting.play(edit self, move: Move) {
   // The bandstand is saved as soon as it's midnight, and not before.
   claim (@record.outcome() == :saved) == (@record.elapsed >= minutes_to_midnight)
 
+  // Any answer to a challenge takes the latest digression off the list, and it's accepted just if
+  // it names that one. The challenge goes on until there are none left.
+  claim if old @is_challenged and move is :name(answer) {
+    ruling = @record.entries[old @record.entries.size].event
+    @record.open == (old @record.open)[..old @record.open.size - 1]
+      and (ruling is :recalled(_, _)) == (answer == old @record.subject())
+      and (ruling is :abandoned(_, _, _)) == (answer != old @record.subject())
+      and @is_challenged == not @record.open.is_empty()
+  }
+
   match move {
-    :name(subject) => @raise(subject)
-    :anyway => @wind_up()
+    :name(subject) => if @is_challenged { @answer(subject) } else { @raise(subject) }
+    :anyway => if @is_challenged { @record.enter(:refused(:name_required)) } else { @wind_up() }
+    :pass => if @is_challenged { @answer(none) } else { @record.enter(:refused(:nothing_asked)) }
     :sit_down => {}
   }
 
@@ -27,6 +59,8 @@ pub fn Meeting.play(edit self, move: Move) {
     @adjourn(:saved)
   } else if move == :sit_down {
     @adjourn(:sat_down)
+  } else if @patience <= 0 and not @record.open.is_empty() {
+    @challenge()
   }
 }
 
@@ -36,17 +70,39 @@ fn Meeting.raise(edit self, subject: Subject) {
     @record.enter(:refused(:already_on(subject)))
   } else if links.are_linked(from, subject) {
     @record.enter(:digressed(from, subject))
+    @patience -= 1
   } else {
     @record.enter(:refused(:unlinked(from, subject)))
   }
 }
 
 fn Meeting.wind_up(edit self) {
+  require not @is_challenged
+
   if @record.open.is_empty() {
     @record.enter(:refused(:nothing_open))
   } else {
     @record.enter(:closed(@record.subject(), @record.outer_subject()))
+    @patience -= 1
   }
+}
+
+fn Meeting.challenge(edit self) {
+  require not @record.open.is_empty()
+
+  @record.enter(:challenged(@record.open.size))
+  @is_challenged = true
+  @challenges += 1
+  @patience = draw_patience(edit @rng, @challenges)
+}
+
+fn Meeting.answer(edit self, answer: Subject?) {
+  require @is_challenged
+
+  due = @record.subject()
+  left = @record.open.size - 1
+  @record.enter(if answer == due { :recalled(due, left) } else { :abandoned(due, answer, left) })
+  @is_challenged = left > 0
 }
 
 fn Meeting.adjourn(edit self, outcome: Outcome) {

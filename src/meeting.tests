@@ -7,21 +7,23 @@ fn Meeting.events_of(edit self, move: Move) -> List<Event> {
   @record.entries[seen..].map(entry => entry.event)
 }
 
+// The Chair's patience is fixed, so that he challenges after the fourth move.
 fn meeting_after(subjects: [Subject]) -> Meeting {
-  var meeting = Meeting()
+  var meeting = Meeting(0)
+  meeting.patience = 4
   for subject in subjects { meeting.play(:name(subject)) }
   meeting
 }
 
 test "a linked subject opens a digression, and anyway closes it" {
-  var meeting = Meeting()
+  var meeting = meeting_after([])
   expect meeting.events_of(:name(:rain)) == [:digressed(:bandstand, :rain)]
   expect meeting.events_of(:anyway) == [:closed(:rain, :bandstand)]
   expect meeting.events_of(:anyway) == [:refused(:nothing_open)]
 }
 
 test "an unlinked subject is refused" {
-  var meeting = Meeting()
+  var meeting = Meeting(0)
   expect meeting.events_of(:name(:eels)) == [:refused(:unlinked(:bandstand, :eels))]
   expect meeting.record.open.is_empty() and meeting.record.elapsed == 0
 }
@@ -38,18 +40,46 @@ test "sitting down loses the bandstand" {
   expect meeting.is_over()
 }
 
-// A player with a perfect memory, who takes a new subject wherever there is one.
-fn Meeting.good_move(self) -> Move {
-  for subject in links.neighbours(@record.subject()) {
-    is_used = @record.entries.any(entry => entry.event is :digressed(_, to) and to == subject)
-    if subject != :bandstand and not is_used { return :name(subject) }
-  }
-
-  :anyway
+test "a challenge is met by closing every digression, latest first" {
+  var meeting = meeting_after([:rain, :fog, :canal])
+  expect meeting.is_challenge_near()
+  expect meeting.events_of(:name(:eels)) == [:digressed(:canal, :eels), :challenged(4)]
+  expect meeting.events_of(:anyway) == [:refused(:name_required)]
+  expect meeting.events_of(:name(:eels)) == [:recalled(:eels, 3)]
+  expect meeting.events_of(:name(:canal)) == [:recalled(:canal, 2)]
+  expect meeting.events_of(:name(:fog)) == [:recalled(:fog, 1)]
+  expect meeting.events_of(:name(:rain)) == [:recalled(:rain, 0)]
+  expect meeting.events_of(:pass) == [:refused(:nothing_asked)]
+  expect meeting.events_of(:name(:paint)) == [:digressed(:bandstand, :paint)]
 }
 
-test "a good speaker lasts until midnight" {
-  var meeting = Meeting()
+test "a wrong answer abandons the digression that was due, and only that one" {
+  var meeting = meeting_after([:rain, :fog, :canal, :eels])
+  answer = each(Subject.canal, Subject.jam, Subject.bandstand)
+  expect meeting.events_of(:name(answer))[0] == :abandoned(:eels, answer, 3)
+  expect meeting.events_of(:pass)[0] == :abandoned(:canal, none, 2)
+  expect meeting.record.open == [:rain, :fog]
+}
+
+test "the Chair holds his challenge until a digression is open" {
+  var meeting = meeting_after([:rain, :fog])
+  meeting.play(:anyway)
+  expect meeting.events_of(:anyway) == [:closed(:rain, :bandstand)]
+  expect meeting.events_of(:name(:paint)) == [:digressed(:bandstand, :paint), :challenged(1)]
+}
+
+// A player with a perfect memory, who takes a new subject wherever there is one.
+fn Meeting.good_move(self) -> Move {
+  if @is_challenged { return :name(@record.subject()) }
+
+  ways = links.neighbours(@record.subject())
+    .filter(way => way != :bandstand and not @record.open.has(way))
+  way = ways.min_by(way => @record.has_opened(way)) else return :anyway
+  :name(way)
+}
+
+test "a good speaker lasts until midnight" (seed: Int) {
+  var meeting = Meeting(seed)
   for _ in 0..100 {
     if not meeting.is_over() { meeting.play(meeting.good_move()) }
   }

@@ -9,10 +9,13 @@ import ./subjects { Subject }
 const margin = 13
 
 const rules = """
-  Type a subject    to digress. It has to be linked to the one that you're on.
-                    The deeper you go, the longer each lasts. Repeats earn nothing.
-  anyway            finishes your latest digression, and goes back one.
-  help, sit down    show this again, or give up.
+  A subject   Digress to it. It must be linked to the one you are on. The deeper
+              you go, the longer each digression lasts. Repeats earn nothing.
+  anyway      Finish your latest digression in a hurry, and go back one.
+  sit down    Give up. (Type help to see this again.)
+
+  When the Chair demands relevance, name your open digressions from memory,
+  latest first, one to a line. Type pass if you forget. No scrolling back!
   """
 
 pub fn introduction() -> Text {
@@ -36,7 +39,10 @@ pub fn prompt(meeting: Meeting) -> Text {
   record = meeting.record
   left = (minutes_to_midnight - record.elapsed).with_noun("minute")
   status = "[{layout.clock(record.elapsed)} | {left} to go | {record.open.size} deep]"
-  "{status}\n{layout.paragraph(suggestions(meeting))}"
+  if meeting.is_challenged { return "{status}\nWhich digression do you close?" }
+
+  omen = if meeting.is_challenge_near() { " The Chair has picked up his gavel." } else { "" }
+  "{status}{omen}\n{layout.paragraph(suggestions(meeting))}"
 }
 
 fn suggestions(meeting: Meeting) -> Text {
@@ -59,8 +65,15 @@ fn suggestions(meeting: Meeting) -> Text {
 pub fn narrate(entry: Entry, turn: Size) -> Text {
   match entry.event {
     :digressed(from, to) => digression(from, to, entry.minutes, turn)
-    :closed(subject, back_to) => closing(subject, back_to, entry.minutes)
+    :closed(subject, _) => closing(subject, entry.minutes)
     :refused(refusal) => says("CHAIR", reason_for(refusal))
+    :challenged(open_count) => says("CHAIR", challenge(open_count, turn))
+    :recalled(subject, left) => {
+      "{closing(subject, entry.minutes)}\n{says("CHAIR", "Correct. {tally(left, turn)}")}"
+    }
+    :abandoned(subject, answer, left) => {
+      says("CHAIR", "{correction(subject, answer)} {tally(left, turn)}")
+    }
     :adjourned(outcome, _) => finale(outcome)
   }
 }
@@ -100,21 +113,52 @@ fn digression(from: Subject, to: Subject, minutes: Int, turn: Size) -> Text {
   "{speech}\n{aside("{flourishes[turn % flourishes.size]} for {minutes.with_noun("minute")}.")}"
 }
 
-fn closing(subject: Subject, back_to: Subject, minutes: Int) -> Text {
+fn closing(subject: Subject, minutes: Int) -> Text {
   if minutes == 0 {
-    return says("YOU", "So much, once again, for {subject.title}. Back to {back_to.title}.")
+    return says("YOU", "So much, once again, for {subject.title}.")
   }
 
-  speech = says("YOU", "{anecdotes.about(subject).ending} So much for {subject.title}.")
+  speech = says("YOU", "So, {subject.title}. {anecdotes.about(subject).ending}")
   "{speech}\n{aside("You let this sink in for {minutes.with_noun("minute")}.")}"
+}
+
+const demands: List<Text> = [
+  "What has any of this to do with the bandstand?",
+  "I was under the impression that we were discussing a bandstand.",
+  "Relevance, Councillor!",
+  "I have been very patient, and at one point asleep.",
+  "Some of us have homes, Councillor.",
+]
+
+fn challenge(open_count: Size, turn: Size) -> Text {
+  "ORDER! {demands[turn % demands.size]} You have {open_count.with_noun("digression")} open. Close "
+    + if open_count == 1 { "it, by name." } else { "them by name, latest first." }
+}
+
+fn correction(subject: Subject, answer: Subject?) -> Text {
+  denial = if answer is some(wrong) { "Not {wrong.title}, no." } else { "Then I shall tell you." }
+  "{denial} You were on {subject.title}, and I rule that digression abandoned."
+}
+
+const concessions: List<Text> = [
+  "It is much as we left it.",
+  "I had rather hoped that we would not be.",
+  "Do try to stay here.",
+]
+
+fn tally(left: Size, turn: Size) -> Text {
+  if left > 0 { return "That leaves {left}." }
+
+  "We are back at the bandstand. {concessions[turn % concessions.size]}"
 }
 
 fn reason_for(refusal: Refusal) -> Text {
   match refusal {
     :unlinked(from, to) => "Order! I can see no way from {from.title} to {to.title}."
     :already_on(subject) => "You have not yet finished with {subject.title}, Councillor."
-    :nothing_open =>
-      "You are speaking to the motion, Councillor, for once. There is nothing to close."
+    :nothing_open => "There is nothing to close. You are, for once, speaking to the motion."
+    :nothing_asked => "I have not asked you anything, Councillor. Yet."
+    :name_required => "\"Anyway\" will not do, Councillor. Name the digression."
   }
 }
 

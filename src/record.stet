@@ -9,12 +9,20 @@ pub const minutes_to_midnight = 180
 pub type Outcome = saved | sat_down
 
 // Why the Chair won't allow what the speaker tried.
-pub type Refusal = unlinked(from: Subject, to: Subject) | already_on(Subject) | nothing_open
+pub type Refusal =
+  | unlinked(from: Subject, to: Subject)
+  | already_on(Subject)
+  | nothing_open
+  | nothing_asked  // a pass, when there's no challenge
+  | name_required  // an anyway, in answer to a challenge
 
 pub type Event =
   | digressed(from: Subject, to: Subject)
   | closed(subject: Subject, back_to: Subject)
   | refused(Refusal)
+  | challenged(open_count: Size)
+  | recalled(subject: Subject, left: Size)  // a right answer, which closes the digression
+  | abandoned(subject: Subject, answer: Subject?, left: Size)  // a wrong answer, or a pass
   | adjourned(outcome: Outcome, still_open: List<Subject>)
 
 pub data Entry {
@@ -57,7 +65,7 @@ pub spec fn open_after(entries: [Entry]) -> [Subject] {
   before = open_after(entries[..entries.size - 1])
   match last.event {
     :digressed(_, to) => before + [to]
-    :closed(_, _) => without_last(before)
+    :closed(_, _) | :recalled(_, _) | :abandoned(_, _, _) => without_last(before)
     else => before
   }
 }
@@ -84,19 +92,31 @@ pub spec fn is_in_order(event: Event, earlier: [Entry]) -> Bool {
     :refused(:unlinked(from, to)) => from == innermost(open) and not links.are_linked(from, to)
     :refused(:already_on(subject)) => subject == :bandstand or open.has(subject)
     :refused(:nothing_open) => open.is_empty()
+    :refused(:nothing_asked | :name_required) => true
+    :challenged(open_count) => open_count == open.size and open_count > 0
+    :recalled(subject, left) => open.last() == subject and left == open.size - 1
+    :abandoned(subject, answer, left) => {
+      open.last() == subject and answer != subject and left == open.size - 1
+    }
     :adjourned(outcome, still_open) => {
       still_open == open and (outcome == :saved) == (time_taken(earlier) >= minutes_to_midnight)
     }
   }
 }
 
+spec fn opens(event: Event, subject: Subject) -> Bool {
+  event is :digressed(_, to) and to == subject
+}
+
+spec fn finishes(event: Event, subject: Subject) -> Bool {
+  event is :closed(ended, _) | :recalled(ended, _) and ended == subject
+}
+
 pub spec fn is_new(event: Event, earlier: [Entry]) -> Bool {
   match event {
-    :digressed(_, subject) => {
-      every entry in earlier { not (entry.event is :digressed(_, to) and to == subject) }
-    }
-    :closed(subject, _) => {
-      every entry in earlier { not (entry.event is :closed(ended, _) and ended == subject) }
+    :digressed(_, subject) => every entry in earlier { not opens(entry.event, subject) }
+    :closed(subject, _) | :recalled(subject, _) => {
+      every entry in earlier { not finishes(entry.event, subject) }
     }
     else => false
   }
@@ -105,16 +125,19 @@ pub spec fn is_new(event: Event, earlier: [Entry]) -> Bool {
 fn Event.material(self) -> Material? {
   match self {
     :digressed(_, to) => :opening(to)
-    :closed(subject, _) => :ending(subject)
-    :refused(_) | :adjourned(_, _) => none
+    :closed(subject, _) | :recalled(subject, _) => :ending(subject)
+    else => none
   }
 }
 
-// The deeper a digression is, the longer it can be spun out.
-fn Material.minutes(self, depth: Size) -> Int {
+// Risk is what pays: a deep digression lasts longer, and so does an ending that the Chair asked
+// for.
+fn Event.minutes_if_new(self, depth: Size) -> Int {
   match self {
-    :opening(_) => 2 + depth
-    :ending(_) => 2
+    :digressed(_, _) => 2 + depth
+    :closed(_, _) => 1
+    :recalled(_, _) => 3
+    else => 0
   }
 }
 
@@ -143,16 +166,13 @@ pub fn Record.enter(edit self, event: Event) {
   claim @entries[old @entries.size].event == event
   claim if is_new(event, old @entries) { @elapsed > old @elapsed } else { @elapsed == old @elapsed }
 
-  minutes = match event.material() {
-    some(material) if not @has_heard(material) => material.minutes(@open.size)
-    else => 0
-  }
-
+  is_fresh = event.material() is some(material) and not @has_heard(material)
+  minutes = if is_fresh { event.minutes_if_new(@open.size) } else { 0 }
   @entries.push(Entry { event, at: @elapsed, minutes, depth: @open.size })
   @elapsed += minutes
   match event {
     :digressed(_, to) => @open.push(to)
-    :closed(_, _) => _ = @open.pop()
+    :closed(_, _) | :recalled(_, _) | :abandoned(_, _, _) => _ = @open.pop()
     else => {}
   }
 }

@@ -44,8 +44,15 @@ test "the Chair counts the digressions, and rules on each answer" with scenarios
 test "nothing gives away the answers to a challenge" with scenarios {
   output = transcript("rain\nfog\ncanal\nhelp\nanyway\ncanal\nsit down\n")
   (_, some(challenge)) = output.cut_text("ORDER!") else panic("there was no challenge")
-  (questions, _) = challenge.cut_text("You sit down.")
+  (questions, _) = challenge.cut_text("Have you finished?")
   expect not questions.contains("fog") and not questions.contains("rain")
+}
+
+test "at the end, the Chair lists what's still open" with scenarios {
+  output = transcript("rain\nfog\n" + "fog\n".repeat(9))
+  expect output.contains("That is warning 3 of 3")
+  expect output.contains("You will be heard no further. You leave open, latest first: fog, rain.")
+  expect output.contains("THE BANDSTAND IS LOST.")
 }
 
 test "the end of the input is the end of the speech" with scenarios {

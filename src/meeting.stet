@@ -1,7 +1,7 @@
 // The rules of the game: what each of the player's moves leads to.
 import random
 import ./links
-import ./record { Outcome, Record, minutes_to_midnight }
+import ./record { Offence, Outcome, Record, max_warnings, minutes_to_midnight }
 import ./subjects { Subject }
 
 pub type Move = name(Subject) | anyway | pass | sit_down
@@ -9,11 +9,15 @@ pub type Move = name(Subject) | anyway | pass | sit_down
 // The Chair first sits through at least this many moves. He tires, so it's one more each time.
 const first_patience = 3
 
+// Naming this many subjects in a row without earning any time draws a warning.
+const max_idle_moves = 3
+
 pub type Meeting {
   pub readonly record: Record,
   pub readonly is_challenged: Bool = false,
   patience: Int,  // how many more digressions may be opened or closed before the next challenge
   challenges: Int = 0,
+  idle_moves: Int = 0,
   rng: random.Rng,
 }
   claim if @is_challenged { not @record.open.is_empty() }
@@ -48,6 +52,13 @@ pub fn Meeting.play(edit self, move: Move) {
       and @is_challenged == not @record.open.is_empty()
   }
 
+  // A right answer never costs a warning.
+  claim if old @is_challenged and move == :name(old @record.subject()) {
+    @record.warnings() == old @record.warnings()
+  }
+
+  started_at = @record.elapsed
+  is_raising = move is :name(_) and not @is_challenged
   match move {
     :name(subject) => if @is_challenged { @answer(subject) } else { @raise(subject) }
     :anyway => if @is_challenged { @record.enter(:refused(:name_required)) } else { @wind_up() }
@@ -55,10 +66,14 @@ pub fn Meeting.play(edit self, move: Move) {
     :sit_down => {}
   }
 
+  if @record.elapsed > started_at { @idle_moves = 0 } else if is_raising { @count_idle_move() }
+
   if @record.elapsed >= minutes_to_midnight {
     @adjourn(:saved)
   } else if move == :sit_down {
     @adjourn(:sat_down)
+  } else if @record.warnings() >= max_warnings {
+    @adjourn(:silenced)
   } else if @patience <= 0 and not @record.open.is_empty() {
     @challenge()
   }
@@ -103,10 +118,24 @@ fn Meeting.answer(edit self, answer: Subject?) {
   left = @record.open.size - 1
   @record.enter(if answer == due { :recalled(due, left) } else { :abandoned(due, answer, left) })
   @is_challenged = left > 0
+  if answer != due { @warn(:lost_thread) }
+}
+
+fn Meeting.count_idle_move(edit self) {
+  @idle_moves += 1
+  if @idle_moves == max_idle_moves {
+    @idle_moves = 0
+    @warn(:wasting_time)
+  }
+}
+
+fn Meeting.warn(edit self, offence: Offence) {
+  @record.enter(:warned(offence, @record.warnings() + 1))
 }
 
 fn Meeting.adjourn(edit self, outcome: Outcome) {
   proved require (outcome == :saved) == (@record.elapsed >= minutes_to_midnight)
+  proved require outcome != :silenced or @record.warnings() >= max_warnings
 
   @record.enter(:adjourned(outcome, @record.open))
 }

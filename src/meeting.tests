@@ -61,6 +61,37 @@ test "a wrong answer abandons the digression that was due, and only that one" {
   expect meeting.record.open == [:rain, :fog]
 }
 
+test "each wrong answer draws a warning, and the third ends the speech" {
+  var meeting = meeting_after([:rain, :fog, :canal, :eels])
+  expect meeting.events_of(:pass) == [:abandoned(:eels, none, 3), :warned(:lost_thread, 1)]
+  expect meeting.events_of(:pass) == [:abandoned(:canal, none, 2), :warned(:lost_thread, 2)]
+  expect meeting.events_of(:pass)
+    == [:abandoned(:fog, none, 1), :warned(:lost_thread, 3), :adjourned(:silenced, [:rain])]
+}
+
+test "three subjects in a row that earn nothing draw a warning" {
+  var meeting = meeting_after([:bandstand, :bandstand])
+  expect meeting.events_of(:name(:bandstand))
+    == [:refused(:already_on(:bandstand)), :warned(:wasting_time, 1)]
+}
+
+test "earning time starts that count again" {
+  expect meeting_after([:bandstand, :bandstand, :rain, :rain, :rain]).record.warnings() == 0
+}
+
+test "going round in circles can't keep the meeting alive" (seed: Int) {
+  var meeting = Meeting(seed)
+  for _ in 0..30 {
+    is_closing = not meeting.is_challenged and not meeting.record.open.is_empty()
+    if not meeting.is_over() {
+      meeting.play(if is_closing { :anyway } else { :name(:rain) })
+    }
+  }
+
+  expect meeting.record.outcome() == :silenced
+  expect meeting.record.elapsed == 3
+}
+
 test "the Chair holds his challenge until a digression is open" {
   var meeting = meeting_after([:rain, :fog])
   meeting.play(:anyway)

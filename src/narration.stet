@@ -3,7 +3,7 @@ import ./anecdotes
 import ./layout
 import ./links
 import ./meeting { Meeting }
-import ./record { Entry, Event, Outcome, Refusal, minutes_to_midnight }
+import ./record { Entry, Offence, Outcome, Refusal, max_warnings, minutes_to_midnight }
 import ./subjects { Subject }
 
 const margin = 13
@@ -16,6 +16,8 @@ const rules = """
 
   When the Chair demands relevance, name your open digressions from memory,
   latest first, one to a line. Type pass if you forget. No scrolling back!
+  A wrong answer draws a warning, and so do three subjects in a row that earn
+  nothing. Three warnings, and you must sit down.
   """
 
 pub fn introduction() -> Text {
@@ -38,11 +40,12 @@ pub fn one_at_a_time() -> Text { aside("One subject at a time, Councillor.") }
 pub fn prompt(meeting: Meeting) -> Text {
   record = meeting.record
   left = (minutes_to_midnight - record.elapsed).with_noun("minute")
-  status = "[{layout.clock(record.elapsed)} | {left} to go | {record.open.size} deep]"
+  warnings = "warnings {record.warnings()}/{max_warnings}"
+  status = "[{layout.clock(record.elapsed)} | {left} to go | {record.open.size} deep | {warnings}]"
   if meeting.is_challenged { return "{status}\nWhich digression do you close?" }
 
-  omen = if meeting.is_challenge_near() { " The Chair has picked up his gavel." } else { "" }
-  "{status}{omen}\n{layout.paragraph(suggestions(meeting))}"
+  omen = if meeting.is_challenge_near() { "The Chair has picked up his gavel.\n" } else { "" }
+  "{status}\n{omen}{layout.paragraph(suggestions(meeting))}"
 }
 
 fn suggestions(meeting: Meeting) -> Text {
@@ -74,7 +77,8 @@ pub fn narrate(entry: Entry, turn: Size) -> Text {
     :abandoned(subject, answer, left) => {
       says("CHAIR", "{correction(subject, answer)} {tally(left, turn)}")
     }
-    :adjourned(outcome, _) => finale(outcome)
+    :warned(offence, number) => says("CHAIR", warning(offence, number))
+    :adjourned(outcome, still_open) => finale(outcome, still_open)
   }
 }
 
@@ -162,17 +166,36 @@ fn reason_for(refusal: Refusal) -> Text {
   }
 }
 
-fn finale(outcome: Outcome) -> Text {
+fn warning(offence: Offence, number: Size) -> Text {
+  reason = match offence {
+    :lost_thread => "losing your thread"
+    :wasting_time => "saying nothing, even by your standards"
+  }
+
+  "That is warning {number} of {max_warnings}, for {reason}."
+}
+
+fn finale(outcome: Outcome, still_open: [Subject]) -> Text {
+  unfinished = if still_open.is_empty() {
+    "You leave no digression open."
+  } else {
+    "You leave open, latest first: {titles_of(still_open.reversed())}."
+  }
+
+  defeat = "{aside("You sit down. The vote takes nine seconds.")}\n\nTHE BANDSTAND IS LOST."
   match outcome {
     :saved => [
-      aside("Across the square, the church clock has been striking twelve."),
-      says("CHAIR", "The motion has expired. So, very nearly, have I."),
+      aside("Across the square, the church clock has struck twelve."),
+      says("CHAIR", "The motion has expired. So, very nearly, have I. {unfinished}"),
       says("YOU", "And now, Chairman, to my second point."),
       "\nTHE BANDSTAND IS SAVED.",
     ].join("\n")
-    :sat_down => "{aside("You sit down. The vote takes nine seconds.")}\n\nTHE BANDSTAND IS LOST."
+    :sat_down => "{says("CHAIR", "Have you finished? Good heavens. {unfinished}")}\n{defeat}"
+    :silenced => "{says("CHAIR", "You will be heard no further. {unfinished}")}\n{defeat}"
   }
 }
+
+fn titles_of(subjects: [Subject]) -> Text { subjects.map(subject => subject.title).join(", ") }
 
 fn says(speaker: Str, words: Str) -> Text { layout.labelled("{speaker}:", margin, words) }
 

@@ -6,7 +6,10 @@ import ./subjects { Subject }
 // The speech begins at nine, and the motion expires at midnight.
 pub const minutes_to_midnight = 180
 
-pub type Outcome = saved | sat_down
+pub const max_warnings = 3
+
+pub type Outcome = saved | sat_down | silenced
+pub type Offence = lost_thread | wasting_time
 
 // Why the Chair won't allow what the speaker tried.
 pub type Refusal =
@@ -23,6 +26,7 @@ pub type Event =
   | challenged(open_count: Size)
   | recalled(subject: Subject, left: Size)  // a right answer, which closes the digression
   | abandoned(subject: Subject, answer: Subject?, left: Size)  // a wrong answer, or a pass
+  | warned(offence: Offence, number: Size)
   | adjourned(outcome: Outcome, still_open: List<Subject>)
 
 pub data Entry {
@@ -78,6 +82,10 @@ spec fn innermost(open: [Subject]) -> Subject { open.last() else :bandstand }
 
 spec fn time_taken(entries: [Entry]) -> Int { entries.sum(entry => entry.minutes) }
 
+spec fn warnings_in(entries: [Entry]) -> Int {
+  entries.count(entry => entry.event is :warned(_, _))
+}
+
 // The standing orders: what has to be true of the meeting so far for each event to come next.
 pub spec fn is_in_order(event: Event, earlier: [Entry]) -> Bool {
   open = open_after(earlier)
@@ -98,8 +106,11 @@ pub spec fn is_in_order(event: Event, earlier: [Entry]) -> Bool {
     :abandoned(subject, answer, left) => {
       open.last() == subject and answer != subject and left == open.size - 1
     }
+    :warned(_, number) => number == warnings_in(earlier) + 1
     :adjourned(outcome, still_open) => {
-      still_open == open and (outcome == :saved) == (time_taken(earlier) >= minutes_to_midnight)
+      still_open == open
+        and (outcome == :saved) == (time_taken(earlier) >= minutes_to_midnight)
+        and (outcome != :silenced or warnings_in(earlier) >= max_warnings)
     }
   }
 }
@@ -151,6 +162,8 @@ pub fn Record.subject(self) -> Subject { @open.last() else :bandstand }
 
 // Returns the subject that closing the latest digression would go back to.
 pub fn Record.outer_subject(self) -> Subject { @open.get(@open.size - 2) else :bandstand }
+
+pub fn Record.warnings(self) -> Size { @entries.count(entry => entry.event is :warned(_, _)) }
 
 // Returns none while the meeting is still going on.
 pub fn Record.outcome(self) -> Outcome? {

@@ -28,6 +28,7 @@ test "a digression is spun out of its link and its anecdote" with scenarios {
 test "a repeat is marked in advance, and the clock stands still for it" with scenarios {
   output = transcript("pigeons\nanyway\npigeons\n")
   expect output.contains("pigeons (again)")
+  expect output.contains("pigeons at 9:00 pm")
   expect output.contains("[9:03 pm | 177 minutes to go | 1 deep")
 }
 
@@ -38,6 +39,7 @@ test "the Chair counts the digressions, and rules on each answer" with scenarios
   expect output.contains(
     "CHAIR: Not rain, no. You were on fog, and I rule that digression abandoned. That leaves 1."
   )
+  expect output.contains("Why did the car in front stop?")
   expect output.contains("CHAIR: Correct. We are back at the bandstand.")
 }
 

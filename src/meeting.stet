@@ -1,6 +1,7 @@
 // The rules of the game: what each of the player's moves leads to.
 import random
 import ./links
+import ./listeners { Listener }
 import ./record { Offence, Outcome, Record, max_warnings, minutes_to_midnight }
 import ./subjects { Subject }
 
@@ -11,6 +12,9 @@ const first_patience = 3
 
 // Naming this many subjects in a row without earning any time draws a warning.
 const max_idle_moves = 3
+
+// After one new digression in this many, somebody brings up an abandoned anecdote.
+const nagging_odds = 3
 
 pub type Meeting {
   pub readonly record: Record,
@@ -84,12 +88,36 @@ fn Meeting.raise(edit self, subject: Subject) {
   if subject == :bandstand or @record.open.has(subject) {
     @record.enter(:refused(:already_on(subject)))
   } else if links.are_linked(from, subject) {
-    @record.enter(:digressed(from, subject))
-    @patience -= 1
+    @digress(subject)
   } else {
     @record.enter(:refused(:unlinked(from, subject)))
   }
 }
+
+fn Meeting.digress(edit self, subject: Subject) {
+  proved require links.are_linked(@record.subject(), subject)
+  proved require subject != :bandstand and not @record.open.has(subject)
+
+  heard_at = @record.first_heard_at(subject)
+  @record.enter(:digressed(@record.subject(), subject))
+  @patience -= 1
+  if heard_at is some(at) {
+    heckler = @pick_heckler()
+    @record.enter(:heckled(heckler, :repetition(subject, at)))
+  } else if @rng.below(nagging_odds) == 0 {
+    loose_ends = Subject.all.filter(other => @record.is_loose_end(other))
+    if @rng.choice(loose_ends) is some(loose_end) { @nag_about(loose_end) }
+  }
+}
+
+fn Meeting.nag_about(edit self, subject: Subject) {
+  if not @record.is_loose_end(subject) { return }
+
+  heckler = @pick_heckler()
+  @record.enter(:heckled(heckler, :loose_end(subject)))
+}
+
+fn Meeting.pick_heckler(edit self) -> Listener { Listener.all[@rng.below(Listener.all.size)] }
 
 fn Meeting.wind_up(edit self) {
   require not @is_challenged
@@ -118,7 +146,10 @@ fn Meeting.answer(edit self, answer: Subject?) {
   left = @record.open.size - 1
   @record.enter(if answer == due { :recalled(due, left) } else { :abandoned(due, answer, left) })
   @is_challenged = left > 0
-  if answer != due { @warn(:lost_thread) }
+  if answer != due {
+    @warn(:lost_thread)
+    @nag_about(due)
+  }
 }
 
 fn Meeting.count_idle_move(edit self) {

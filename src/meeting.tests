@@ -1,10 +1,20 @@
-import ./record { Event }
+import ./record { Event, Heckle }
 
-// Plays a move, and returns the events that it led to.
+// Plays a move, and returns the events that it led to, apart from heckles.
 fn Meeting.events_of(edit self, move: Move) -> List<Event> {
   seen = @record.entries.size
   @play(move)
-  @record.entries[seen..].map(entry => entry.event)
+  @record.entries[seen..].map(entry => entry.event).filter(event => event is not :heckled(_, _))
+}
+
+fn Meeting.heckles_at(edit self, move: Move) -> List<Heckle> {
+  seen = @record.entries.size
+  @play(move)
+  @record.entries[seen..].filter_map(entry => if entry.event is :heckled(_, heckle) {
+    heckle
+  } else {
+    none
+  })
 }
 
 // The Chair's patience is fixed, so that he challenges after the fourth move.
@@ -97,6 +107,35 @@ test "the Chair holds his challenge until a digression is open" {
   meeting.play(:anyway)
   expect meeting.events_of(:anyway) == [:closed(:rain, :bandstand)]
   expect meeting.events_of(:name(:paint)) == [:digressed(:bandstand, :paint), :challenged(1)]
+}
+
+test "a repeat is heckled, with the time that it was first heard" {
+  var meeting = meeting_after([:rain, :fog])
+  meeting.play(:anyway)
+  expect meeting.heckles_at(:name(:fog)) == [:repetition(:fog, 2)]
+}
+
+test "an abandoned anecdote is heckled until it's finished" {
+  var meeting = meeting_after([:paint, :car_parks, :romans, :drains])
+  expect meeting.heckles_at(:pass) == [:loose_end(:drains)]
+  for subject in [Subject.romans, Subject.car_parks, Subject.paint] { meeting.play(:name(subject)) }
+
+  meeting.patience = 100
+  stroll: List<Subject> = [:fete, :jam, :bees, :vicar, :umbrellas, :toffee, :tea, :cricket, :rain]
+  var heckles = List<Heckle>()
+  for subject in stroll { heckles.append(meeting.heckles_at(:name(subject))) }
+  expect not heckles.is_empty() and heckles.all(heckle => heckle == :loose_end(:drains))
+
+  meeting.play(:name(:drains))
+  meeting.play(:anyway)
+  expect not meeting.record.is_loose_end(:drains)
+}
+
+test "nobody asks for an ending that they have heard" {
+  var meeting = meeting_after([:rain, :fog])
+  meeting.play(:anyway)
+  meeting.play(:name(:fog))
+  expect meeting.is_challenged and meeting.heckles_at(:pass) == []
 }
 
 // A player with a perfect memory, who takes a new subject wherever there is one.

@@ -2,8 +2,9 @@
 import ./anecdotes
 import ./layout
 import ./links
+import ./listeners { Listener }
 import ./meeting { Meeting }
-import ./record { Entry, Offence, Outcome, Refusal, max_warnings, minutes_to_midnight }
+import ./record { Entry, Heckle, Offence, Outcome, Refusal, max_warnings, minutes_to_midnight }
 import ./subjects { Subject }
 
 const margin = 13
@@ -77,6 +78,7 @@ pub fn narrate(entry: Entry, turn: Size) -> Text {
     :abandoned(subject, answer, left) => {
       says("CHAIR", "{correction(subject, answer)} {tally(left, turn)}")
     }
+    :heckled(listener, heckle) => says(listener.label, heckling(listener, heckle))
     :warned(offence, number) => says("CHAIR", warning(offence, number))
     :adjourned(outcome, still_open) => finale(outcome, still_open)
   }
@@ -163,6 +165,31 @@ fn reason_for(refusal: Refusal) -> Text {
     :nothing_open => "There is nothing to close. You are, for once, speaking to the motion."
     :nothing_asked => "I have not asked you anything, Councillor. Yet."
     :name_required => "\"Anyway\" will not do, Councillor. Name the digression."
+  }
+}
+
+fn heckling(listener: Listener, heckle: Heckle) -> Text {
+  match heckle {
+    :repetition(subject, at) => complaint(listener, subject.title, layout.clock(at))
+    :loose_end(subject) => demand(listener, subject.title, anecdotes.about(subject).question)
+  }
+}
+
+fn complaint(listener: Listener, title: Str, time: Str) -> Text {
+  match listener {
+    :stubbs => "Repetition! We had {title} at {time}, and I didn't like it then!"
+    :major => "We took {title} at {time}! Those are our own footprints!"
+    :mrs_pell => "You did {title} at {time}, dear. I was turning the heel."
+    :reporter => "I've already got {title} at {time}. Shall I just put ditto?"
+  }
+}
+
+fn demand(listener: Listener, title: Str, question: Str) -> Text {
+  match listener {
+    :stubbs => "Not that I care, but you never finished with {title}. {question}"
+    :major => "One does not leave an anecdote in the field! Go back for {title}! {question}"
+    :mrs_pell => "I shan't sleep until I know about {title}, dear. {question}"
+    :reporter => "I have half a paragraph here on {title}. {question}"
   }
 }
 

@@ -1,6 +1,7 @@
 // The clerk's record of the meeting. The clock and the list of open digressions change only when an
 // event is entered here, and an event can be entered only if it's in order.
 import ./links
+import ./listeners { Listener }
 import ./subjects { Subject }
 
 // The speech begins at nine, and the motion expires at midnight.
@@ -19,6 +20,8 @@ pub type Refusal =
   | nothing_asked  // a pass, when there's no challenge
   | name_required  // an anyway, in answer to a challenge
 
+pub type Heckle = repetition(subject: Subject, first_heard_at: Int) | loose_end(Subject)
+
 pub type Event =
   | digressed(from: Subject, to: Subject)
   | closed(subject: Subject, back_to: Subject)
@@ -26,6 +29,7 @@ pub type Event =
   | challenged(open_count: Size)
   | recalled(subject: Subject, left: Size)  // a right answer, which closes the digression
   | abandoned(subject: Subject, answer: Subject?, left: Size)  // a wrong answer, or a pass
+  | heckled(Listener, Heckle)
   | warned(offence: Offence, number: Size)
   | adjourned(outcome: Outcome, still_open: List<Subject>)
 
@@ -106,6 +110,10 @@ pub spec fn is_in_order(event: Event, earlier: [Entry]) -> Bool {
     :abandoned(subject, answer, left) => {
       open.last() == subject and answer != subject and left == open.size - 1
     }
+    :heckled(_, :repetition(subject, first_heard_at)) => {
+      has_just_repeated(earlier, subject, first_heard_at)
+    }
+    :heckled(_, :loose_end(subject)) => is_left_hanging(earlier, subject) and not open.has(subject)
     :warned(_, number) => number == warnings_in(earlier) + 1
     :adjourned(outcome, still_open) => {
       still_open == open
@@ -121,6 +129,19 @@ spec fn opens(event: Event, subject: Subject) -> Bool {
 
 spec fn finishes(event: Event, subject: Subject) -> Bool {
   event is :closed(ended, _) | :recalled(ended, _) and ended == subject
+}
+
+spec fn has_just_repeated(earlier: [Entry], subject: Subject, first_heard_at: Int) -> Bool {
+  last = earlier.size - 1
+  last >= 0 and opens(earlier[last].event, subject) and any i in 0..last {
+    opens(earlier[i].event, subject) and earlier[i].at == first_heard_at
+  }
+}
+
+spec fn is_left_hanging(earlier: [Entry], subject: Subject) -> Bool {
+  (any entry in earlier {
+    entry.event is :abandoned(dropped, _, _) and dropped == subject
+  }) and every entry in earlier { not finishes(entry.event, subject) }
 }
 
 pub spec fn is_new(event: Event, earlier: [Entry]) -> Bool {
@@ -156,7 +177,18 @@ fn Record.has_heard(self, material: Material) -> Bool {
   @entries.any(entry => entry.event.material() == material)
 }
 
+pub fn Record.first_heard_at(self, subject: Subject) -> Int? {
+  @entries.first_where(entry => entry.event.material() == :opening(subject))?.at
+}
+
 pub fn Record.has_opened(self, subject: Subject) -> Bool { @has_heard(:opening(subject)) }
+
+// Was this anecdote abandoned, without the speaker ever finishing it or being on the way to?
+pub fn Record.is_loose_end(self, subject: Subject) -> Bool {
+  @entries.any(entry => entry.event is :abandoned(dropped, _, _) and dropped == subject)
+    and not @has_heard(:ending(subject))
+    and not @open.has(subject)
+}
 
 pub fn Record.subject(self) -> Subject { @open.last() else :bandstand }
 

@@ -8,6 +8,7 @@ pub type Command =
   | pass
   | sit_down
   | help
+  | minutes
   | silence
   | several_subjects
   | unknown
@@ -39,6 +40,7 @@ table set_phrase(words: Str) -> Command? {
   "pass" or "i forget" or "i dont know" or "no idea" => :pass
   "sit" or "sit down" or "quit" or "exit" => :sit_down
   "help"                                  => :help
+  "minutes"                               => :minutes
   "band stand"                            => :name(:bandstand)
   else                                    => none
 }

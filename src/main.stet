@@ -3,6 +3,7 @@ import cli
 import io
 import ./commands
 import ./meeting { Meeting, Move }
+import ./minutes
 import ./narration
 
 // Talk a council meeting past midnight, and save the bandstand.
@@ -28,9 +29,10 @@ fn respond(edit meeting: Meeting, line: Str) {
     :anyway => play(edit meeting, :anyway)
     :pass => play(edit meeting, :pass)
     :sit_down => play(edit meeting, :sit_down)
+    :unknown => play(edit meeting, :mutter(line.trim()))
     :help => show(narration.help())
     :several_subjects => show(narration.one_at_a_time())
-    :unknown => show(narration.not_a_subject())
+    :minutes => show(narration.minutes_not_ready())
     :silence => {}
   }
 }
@@ -47,6 +49,11 @@ fn hold_meeting(seed: Int) {
       none => play(edit meeting, :sit_down)
     }
   }
+
+  // The minutes are long, and would scroll the result out of sight.
+  Console.print(narration.minutes_ready())
+  _ = input.read_line()
+  Console.print("\n{minutes.write(meeting.record, seed)}")
 }
 
 fn main() -> u8 {

@@ -44,7 +44,7 @@ test "the Chair counts the digressions, and rules on each answer" with scenarios
 }
 
 test "nothing gives away the answers to a challenge" with scenarios {
-  output = transcript("rain\nfog\ncanal\nhelp\nanyway\ncanal\nsit down\n")
+  output = transcript("rain\nfog\ncanal\nhelp\nminutes\nanyway\ncanal\nsit down\n")
   (_, some(challenge)) = output.cut_text("ORDER!") else panic("there was no challenge")
   (questions, _) = challenge.cut_text("Have you finished?")
   expect not questions.contains("fog") and not questions.contains("rain")
@@ -58,9 +58,11 @@ test "at the end, the Chair lists what's still open" with scenarios {
 }
 
 test "the end of the input is the end of the speech" with scenarios {
-  expect transcript("").contains("THE BANDSTAND IS LOST.")
+  output = transcript("")
+  expect output.contains("THE BANDSTAND IS LOST.")
+  expect output.ends_with("E. Tibbs (Miss), Clerk")
 }
 
 test "bytes that aren't text are just an unknown subject" with scenarios {
-  expect transcript([0xff, 0, '\n']).contains("You know nothing about that.")
+  expect transcript([0xff, 0, '\n']).contains("You know nothing about that,")
 }

@@ -5,7 +5,7 @@ import ./listeners { Listener }
 import ./record { Offence, Outcome, Record, max_warnings, minutes_to_midnight }
 import ./subjects { Subject }
 
-pub type Move = name(Subject) | anyway | pass | sit_down
+pub type Move = name(Subject) | anyway | pass | mutter(Text) | sit_down
 
 // The Chair first sits through at least this many moves. He tires, so it's one more each time.
 const first_patience = 3
@@ -67,6 +67,7 @@ pub fn Meeting.play(edit self, move: Move) {
     :name(subject) => if @is_challenged { @answer(subject) } else { @raise(subject) }
     :anyway => if @is_challenged { @record.enter(:refused(:name_required)) } else { @wind_up() }
     :pass => if @is_challenged { @answer(none) } else { @record.enter(:refused(:nothing_asked)) }
+    :mutter(words) => @record.enter(:muttered(words))
     :sit_down => {}
   }
 

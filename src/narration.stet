@@ -5,7 +5,7 @@ import ./links
 import ./listeners { Listener }
 import ./meeting { Meeting }
 import ./record { Entry, Heckle, Offence, Outcome, Refusal, max_warnings, minutes_to_midnight }
-import ./subjects { Subject }
+import ./subjects { Subject, titles_of }
 
 const margin = 13
 
@@ -32,9 +32,11 @@ pub fn introduction() -> Text {
 
 pub fn help() -> Text { rules }
 
-pub fn not_a_subject() -> Text {
-  aside("You know nothing about that. Try another subject, or help.")
+pub fn minutes_not_ready() -> Text {
+  says("CLERK", "The minutes will be read at the end, Councillor. I am missing nothing.")
 }
+
+pub fn minutes_ready() -> Text { "The Clerk clears her throat. Press Enter for the minutes." }
 
 pub fn one_at_a_time() -> Text { aside("One subject at a time, Councillor.") }
 
@@ -71,6 +73,7 @@ pub fn narrate(entry: Entry, turn: Size) -> Text {
     :digressed(from, to) => digression(from, to, entry.minutes, turn)
     :closed(subject, _) => closing(subject, entry.minutes)
     :refused(refusal) => says("CHAIR", reason_for(refusal))
+    :muttered(_) => aside("You know nothing about that, but the Clerk writes it down. Try again.")
     :challenged(open_count) => says("CHAIR", challenge(open_count, turn))
     :recalled(subject, left) => {
       "{closing(subject, entry.minutes)}\n{says("CHAIR", "Correct. {tally(left, turn)}")}"
@@ -221,8 +224,6 @@ fn finale(outcome: Outcome, still_open: [Subject]) -> Text {
     :silenced => "{says("CHAIR", "You will be heard no further. {unfinished}")}\n{defeat}"
   }
 }
-
-fn titles_of(subjects: [Subject]) -> Text { subjects.map(subject => subject.title).join(", ") }
 
 fn says(speaker: Str, words: Str) -> Text { layout.labelled("{speaker}:", margin, words) }
 

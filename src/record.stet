@@ -26,6 +26,7 @@ pub type Event =
   | digressed(from: Subject, to: Subject)
   | closed(subject: Subject, back_to: Subject)
   | refused(Refusal)
+  | muttered(words: Text)  // something that isn't a subject at all
   | challenged(open_count: Size)
   | recalled(subject: Subject, left: Size)  // a right answer, which closes the digression
   | abandoned(subject: Subject, answer: Subject?, left: Size)  // a wrong answer, or a pass
@@ -104,7 +105,7 @@ pub spec fn is_in_order(event: Event, earlier: [Entry]) -> Bool {
     :refused(:unlinked(from, to)) => from == innermost(open) and not links.are_linked(from, to)
     :refused(:already_on(subject)) => subject == :bandstand or open.has(subject)
     :refused(:nothing_open) => open.is_empty()
-    :refused(:nothing_asked | :name_required) => true
+    :refused(:nothing_asked | :name_required) | :muttered(_) => true
     :challenged(open_count) => open_count == open.size and open_count > 0
     :recalled(subject, left) => open.last() == subject and left == open.size - 1
     :abandoned(subject, answer, left) => {

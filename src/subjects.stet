@@ -52,3 +52,5 @@ pub table Subject | title: Str       | keywords: Str {
   vicar           | "the vicar"      | "vicar"
   weddings        | "weddings"       | "wedding marriage"
 }
+
+pub fn titles_of(subjects: [Subject]) -> Text { subjects.map(subject => subject.title).join(", ") }

@@ -1,0 +1,105 @@
+// The Clerk's minutes: one item for each entry in the record, indented by how deep the speech was.
+import printf
+import ./anecdotes
+import ./layout
+import ./record { Entry, Event, Heckle, Outcome, Record, Refusal, minutes_to_midnight }
+import ./subjects { Subject, titles_of }
+
+const time_width = 10
+
+pub fn write(record: Record, seed: Int) -> Text {
+  heading = "MUCH DAWDLING TOWN COUNCIL\nMinutes of meeting no. {seed}, item 14: the bandstand"
+  undertaking = layout.labelled(stamp(0), time_width, "Cllr Ambler undertook to be brief.")
+  items = [undertaking] + record.entries.map(entry => item(entry))
+  signature = "Certified a true record, I am sorry to say.\nE. Tibbs (Miss), Clerk"
+  [heading, items.join("\n"), layout.paragraph(summary(record)), signature].join("\n\n")
+}
+
+fn stamp(at: Int) -> Text { layout.clock(at).pad_start(8) }
+
+fn item(entry: Entry) -> Text {
+  // An ending lines up with the opening that it belongs to.
+  is_ending = entry.event is :closed(_, _) | :recalled(_, _) | :abandoned(_, _, _)
+  level = if is_ending { entry.depth - 1 } else { entry.depth }
+  duration = if entry.minutes > 0 { " ({entry.minutes} min)" } else { "" }
+  layout.labelled(stamp(entry.at), time_width + 2 * level, "{describe(entry)}{duration}")
+}
+
+fn describe(entry: Entry) -> Text {
+  is_new = entry.minutes > 0
+  match entry.event {
+    :digressed(from, to) => {
+      turn = "Cllr Ambler passed from {from.title} to {to.title}"
+      if is_new {
+        "{turn}, and began on {anecdotes.about(to).topic}."
+      } else {
+        "{turn}. See above."
+      }
+    }
+    :closed(subject, _) => "Unprompted, Cllr Ambler {disposal(subject, is_new)}."
+    :recalled(subject, _) => "Cllr Ambler correctly {disposal(subject, is_new)}."
+    :abandoned(subject, answer, _) => {
+      attempt = if answer is some(wrong) { "offered {wrong.title}" } else { "had no idea" }
+      "Cllr Ambler {attempt}. The Chair ruled that it was {subject.title}, now abandoned."
+    }
+    :challenged(open_count) => {
+      "The Chair demanded relevance, with {open_count.with_noun("digression")} open."
+    }
+    :refused(refusal) => describe_refusal(refusal)
+    :muttered(words) => {
+      "Cllr Ambler said \"{printf.replace_control_chars(words)}\". The Clerk has checked."
+    }
+    :heckled(listener, heckle) => "{listener.title} {describe_heckle(heckle)}"
+    :warned(:lost_thread, number) => "Warning {number} was given, for losing the thread."
+    :warned(:wasting_time, number) => "Warning {number} was given, for failing even to waste time."
+    :adjourned(outcome, still_open) => "{resolution(outcome)}{matters_arising(still_open)}"
+  }
+}
+
+fn disposal(subject: Subject, is_new: Bool) -> Text {
+  "disposed of {subject.title}{if is_new { "" } else { ", again" }}"
+}
+
+fn describe_refusal(refusal: Refusal) -> Text {
+  match refusal {
+    :unlinked(from, to) =>
+      "Cllr Ambler tried to get from {from.title} to {to.title}, and could not."
+    :already_on(subject) => "Cllr Ambler tried to raise {subject.title}, which was already up."
+    :nothing_open => "Cllr Ambler said \"anyway\", of nothing."
+    :nothing_asked => "Cllr Ambler declined to answer a question. There had not been one."
+    :name_required => "Cllr Ambler said \"anyway\", hopefully."
+  }
+}
+
+fn describe_heckle(heckle: Heckle) -> Text {
+  match heckle {
+    :repetition(subject, at) =>
+      "recalled hearing of {subject.title} at {layout.clock(at)}. This is so."
+    :loose_end(subject) => "asked, \"{anecdotes.about(subject).question}\""
+  }
+}
+
+table resolution(outcome: Outcome) -> Str {
+  :saved    => "The motion expired. The bandstand remains."
+  :sat_down => "Cllr Ambler sat down. RESOLVED, that the bandstand be a car park."
+  :silenced => "Cllr Ambler was sat down. RESOLVED, that the bandstand be a car park."
+}
+
+fn matters_arising(still_open: [Subject]) -> Text {
+  if still_open.is_empty() { return "" }
+
+  " Still open, latest first: {titles_of(still_open.reversed())}."
+}
+
+fn summary(record: Record) -> Text {
+  opened = record.entries.count(entry => entry.event is :digressed(_, _))
+  repeated = record.entries.count(entry => entry.event is :digressed(_, _) and entry.minutes == 0)
+  recalled = record.entries.count(entry => entry.event is :recalled(_, _))
+  hurried = record.entries.count(entry => entry.event is :closed(_, _))
+  abandoned = record.entries.count(entry => entry.event is :abandoned(_, _, _))
+  deepest = record.entries.map(entry => entry.depth).max() else 0
+  "The item took {record.elapsed.with_noun("minute")}, of which 0 were spent on the merits. "
+    + "Digressions opened: {opened} ({repeated} repeated). Closed on demand: {recalled}. "
+    + "Closed unprompted: {hurried}. Abandoned: {abandoned}. Still open: {record.open.size}. "
+    + "Greatest depth: {deepest}."
+}

@@ -1,4 +1,5 @@
 // The web of subjects. Each link can be followed either way, so its fact mentions both ends.
+import graph
 import ./subjects { Subject }
 
 data Link { one: Subject, other: Subject, fact: Text }
@@ -125,6 +126,20 @@ pub fn fact_linking(from: Subject, to: Subject) -> Text? {
   web.first_where(link => link.joins(from, to))?.fact
 }
 
-pub fn neighbours(subject: Subject) -> List<Subject> {
-  Subject.all.filter(other => are_linked(subject, other))
+// Returns the subjects that a speaker could digress to next.
+pub fn ways_on(from: Subject, open: [Subject]) -> List<Subject> {
+  claim every way in result {
+    are_linked(from, way) and way != :bandstand and not open.has(way)
+  }
+
+  Subject.all.filter(way => way != :bandstand and not open.has(way) and are_linked(from, way))
+}
+
+// Returns the next subject on a shortest way to `to` that keeps clear of the bandstand and of the
+// `open` subjects, or none if there's no such way.
+pub fn first_step(from: Subject, to: Subject, open: [Subject]) -> Subject? {
+  ways =
+    graph.Graph.of_lists(Subject.all.map(subject => ways_on(subject, open).map(way => Int(way))))
+  path = try ways.shortest_path(Int(from), node => node == Int(to))
+  Subject.all[try path.get(1)]
 }

@@ -4,7 +4,11 @@ expect are_linked(:bandstand, :pigeons) and are_linked(:pigeons, :bandstand)
 expect not are_linked(:bandstand, :eels)
 expect fact_linking(:bandstand, :eels) is none
 expect fact_linking(:tubas, :brass_band) == "The brass band has five tubas and no tune."
-expect neighbours(:geese) == [:canal, :pigeons, :romans, :tubas]
+expect ways_on(:geese, []) == [:canal, :pigeons, :romans, :tubas]
+expect ways_on(:pigeons, [:hats, :pigeons]) == [:belgium, :geese]
+expect first_step(:pigeons, :canal, [:pigeons]) == :geese
+expect first_step(:pigeons, :canal, [:geese, :pigeons]) == :belgium
+expect first_step(:pigeons, :canal, [:belgium, :geese, :hats, :pigeons]) is none
 
 test "no subject is linked to itself, and no pair is linked twice" {
   for entry in web {
@@ -13,9 +17,12 @@ test "no subject is linked to itself, and no pair is linked twice" {
   }
 }
 
-test "every subject offers a choice of ways on" { expect neighbours(each(Subject.all)).size >= 4 }
+test "every subject has at least four links" {
+  subject = each(Subject.all)
+  expect Subject.all.count(other => are_linked(subject, other)) >= 4
+}
 
 test "every subject can be reached from the bandstand" {
-  reached = graph.reachable([Subject.bandstand], subject => neighbours(subject))
+  reached = graph.reachable([Subject.bandstand], subject => ways_on(subject, []))
   expect reached.size == Subject.all.size
 }

@@ -25,6 +25,13 @@ test "a digression is spun out of its link and its anecdote" with scenarios {
   expect output.contains("[9:03 pm | 177 minutes to go | 0 deep")
 }
 
+test "a subject that's out of reach gets a ruling and a whisper" with scenarios {
+  expect transcript("eels\n").contains(
+    "It is too far from the bandstand to eels. (Cllr Okafor, beside you, whispers: \"Try the brass "
+      + "band first.\")"
+  )
+}
+
 test "a repeat is marked in advance, and the clock stands still for it" with scenarios {
   output = transcript("pigeons\nanyway\npigeons\n")
   expect output.contains("pigeons (again)")

@@ -90,9 +90,19 @@ fn Meeting.raise(edit self, subject: Subject) {
     @record.enter(:refused(:already_on(subject)))
   } else if links.are_linked(from, subject) {
     @digress(subject)
+  } else if @stepping_stone(subject) is some(stone) {
+    @digress(stone)
+    if @record.elapsed < minutes_to_midnight { @digress(subject) }
   } else {
-    @record.enter(:refused(:unlinked(from, subject)))
+    hint = links.first_step(from, subject, @record.open)
+    @record.enter(:refused(:unlinked(from, subject, hint)))
   }
+}
+
+// Finds a subject that's linked both to the current one and to `goal`, and a new one if it can.
+fn Meeting.stepping_stone(self, goal: Subject) -> Subject? {
+  stones = @record.ways_on().filter(way => links.are_linked(way, goal))
+  stones.min_by(stone => @record.has_opened(stone))
 }
 
 fn Meeting.digress(edit self, subject: Subject) {

@@ -32,9 +32,24 @@ test "a linked subject opens a digression, and anyway closes it" {
   expect meeting.events_of(:anyway) == [:refused(:nothing_open)]
 }
 
-test "an unlinked subject is refused" {
+test "a subject that's two links away opens the one in between as well" {
+  var meeting = meeting_after([])
+  expect meeting.events_of(:name(:geese))
+    == [:digressed(:bandstand, :pigeons), :digressed(:pigeons, :geese)]
+}
+
+test "the subject in between is a new one if possible, and never an open one" {
+  var meeting = meeting_after([:pigeons])
+  meeting.play(:anyway)
+  expect meeting.events_of(:name(:hats))[0] == :digressed(:bandstand, :weddings)
+
+  meeting = meeting_after([:pigeons, :geese])
+  expect meeting.events_of(:name(:hats)) is [:refused(:unlinked(:geese, :hats, _))]
+}
+
+test "a distant subject is refused, with a hint" {
   var meeting = Meeting(0)
-  expect meeting.events_of(:name(:eels)) == [:refused(:unlinked(:bandstand, :eels))]
+  expect meeting.events_of(:name(:eels)) == [:refused(:unlinked(:bandstand, :eels, :brass_band))]
   expect meeting.record.open.is_empty() and meeting.record.elapsed == 0
 }
 
@@ -142,9 +157,7 @@ test "nobody asks for an ending that they have heard" {
 fn Meeting.good_move(self) -> Move {
   if @is_challenged { return :name(@record.subject()) }
 
-  ways = links.neighbours(@record.subject())
-    .filter(way => way != :bandstand and not @record.open.has(way))
-  way = ways.min_by(way => @record.has_opened(way)) else return :anyway
+  way = @record.ways_on().min_by(way => @record.has_opened(way)) else return :anyway
   :name(way)
 }
 

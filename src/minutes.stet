@@ -62,7 +62,7 @@ fn disposal(subject: Subject, is_new: Bool) -> Text {
 
 fn describe_refusal(refusal: Refusal) -> Text {
   match refusal {
-    :unlinked(from, to) =>
+    :unlinked(from, to, _) =>
       "Cllr Ambler tried to get from {from.title} to {to.title}, and could not."
     :already_on(subject) => "Cllr Ambler tried to raise {subject.title}, which was already up."
     :nothing_open => "Cllr Ambler said \"anyway\", of nothing."

@@ -10,8 +10,8 @@ import ./subjects { Subject, titles_of }
 const margin = 13
 
 const rules = """
-  A subject   Digress to it. It must be linked to the one you are on. The deeper
-              you go, the longer each digression lasts. Repeats earn nothing.
+  A subject   Digress to it, by one link, or by two, which opens both.
+              The deeper you go, the longer each lasts. Repeats earn nothing.
   anyway      Finish your latest digression in a hurry, and go back one.
   sit down    Give up. (Type help to see this again.)
 
@@ -53,13 +53,11 @@ pub fn prompt(meeting: Meeting) -> Text {
 
 fn suggestions(meeting: Meeting) -> Text {
   record = meeting.record
-  titles = links.neighbours(record.subject())
-    .filter(subject => subject != :bandstand and not record.open.has(subject))
-    .map(subject => if record.has_opened(subject) {
-      "{subject.title} (again)"
-    } else {
-      subject.title
-    })
+  titles = record.ways_on().map(subject => if record.has_opened(subject) {
+    "{subject.title} (again)"
+  } else {
+    subject.title
+  })
 
   here = "You are on {record.subject().title}"
   if titles.is_empty() { return "{here}, a dead end. Say anyway." }
@@ -72,6 +70,10 @@ pub fn narrate(entry: Entry, turn: Size) -> Text {
   match entry.event {
     :digressed(from, to) => digression(from, to, entry.minutes, turn)
     :closed(subject, _) => closing(subject, entry.minutes)
+    :refused(:unlinked(from, to, some(hint))) => {
+      ruling = says("CHAIR", reason_for(:unlinked(from, to, hint)))
+      "{ruling}\n{aside("Cllr Okafor, beside you, whispers: \"Try {hint.title} first.\"")}"
+    }
     :refused(refusal) => says("CHAIR", reason_for(refusal))
     :muttered(_) => aside("You know nothing about that, but the Clerk writes it down. Try again.")
     :challenged(open_count) => says("CHAIR", challenge(open_count, turn))
@@ -163,7 +165,7 @@ fn tally(left: Size, turn: Size) -> Text {
 
 fn reason_for(refusal: Refusal) -> Text {
   match refusal {
-    :unlinked(from, to) => "Order! I can see no way from {from.title} to {to.title}."
+    :unlinked(from, to, _) => "Order! It is too far from {from.title} to {to.title}."
     :already_on(subject) => "You have not yet finished with {subject.title}, Councillor."
     :nothing_open => "There is nothing to close. You are, for once, speaking to the motion."
     :nothing_asked => "I have not asked you anything, Councillor. Yet."

@@ -14,7 +14,7 @@ pub type Offence = lost_thread | wasting_time
 
 // Why the Chair won't allow what the speaker tried.
 pub type Refusal =
-  | unlinked(from: Subject, to: Subject)
+  | unlinked(from: Subject, to: Subject, hint: Subject?)  // a friend whispers where to start
   | already_on(Subject)
   | nothing_open
   | nothing_asked  // a pass, when there's no challenge
@@ -102,7 +102,7 @@ pub spec fn is_in_order(event: Event, earlier: [Entry]) -> Bool {
         and not open.has(to)
     }
     :closed(subject, back_to) => open.last() == subject and back_to == innermost(without_last(open))
-    :refused(:unlinked(from, to)) => from == innermost(open) and not links.are_linked(from, to)
+    :refused(:unlinked(from, to, _)) => from == innermost(open) and not links.are_linked(from, to)
     :refused(:already_on(subject)) => subject == :bandstand or open.has(subject)
     :refused(:nothing_open) => open.is_empty()
     :refused(:nothing_asked | :name_required) | :muttered(_) => true
@@ -192,6 +192,8 @@ pub fn Record.is_loose_end(self, subject: Subject) -> Bool {
 }
 
 pub fn Record.subject(self) -> Subject { @open.last() else :bandstand }
+
+pub fn Record.ways_on(self) -> List<Subject> { links.ways_on(@subject(), @open) }
 
 // Returns the subject that closing the latest digression would go back to.
 pub fn Record.outer_subject(self) -> Subject { @open.get(@open.size - 2) else :bandstand }

@@ -32,6 +32,14 @@ test "a subject that's out of reach gets a ruling and a whisper" with scenarios 
   )
 }
 
+test "following the note and the whisper sets a listener off" with scenarios {
+  output = transcript("ferrets\nbrass band\nferrets\n")
+  expect output.contains("Get onto ferrets. Cllr Stubbs won't be able to resist.")
+  expect output.contains("Try the brass band first.")
+  expect output.contains("STUBBS: I had a ferret.")
+  expect output.contains("Cllr Stubbs spoke on ferrets, with feeling. (7 min)")
+}
+
 test "a repeat is marked in advance, and the clock stands still for it" with scenarios {
   output = transcript("pigeons\nanyway\npigeons\n")
   expect output.contains("pigeons (again)")

@@ -20,7 +20,7 @@ pub type Meeting {
   pub readonly record: Record,
   pub readonly is_challenged: Bool = false,
   patience: Int,  // how many more digressions may be opened or closed before the next challenge
-  challenges: Int = 0,
+  challenges: Size = 0,
   idle_moves: Int = 0,
   rng: random.Rng,
 }
@@ -37,6 +37,12 @@ fn draw_patience(edit rng: random.Rng, challenges: Int) -> Int {
 }
 
 pub fn Meeting.is_challenge_near(self) -> Bool { @patience <= 1 }
+
+// Returns a listener whose weakness hasn't been used yet. It's another one after each challenge.
+pub fn Meeting.next_target(self) -> Listener? {
+  targets = Listener.all.filter(listener => not @record.has_heard_from(listener))
+  if targets.is_empty() { none } else { targets[@challenges % targets.size] }
+}
 
 pub fn Meeting.is_over(self) -> Bool { @record.outcome() is not none }
 
@@ -115,6 +121,8 @@ fn Meeting.digress(edit self, subject: Subject) {
   if heard_at is some(at) {
     heckler = @pick_heckler()
     @record.enter(:heckled(heckler, :repetition(subject, at)))
+  } else if Listener.all.first_where(listener => listener.weakness == subject) is some(listener) {
+    @record.enter(:intervened(listener))
   } else if @rng.below(nagging_odds) == 0 {
     loose_ends = Subject.all.filter(other => @record.is_loose_end(other))
     if @rng.choice(loose_ends) is some(loose_end) { @nag_about(loose_end) }

@@ -68,7 +68,8 @@ test "sitting down loses the bandstand" {
 test "a challenge is met by closing every digression, latest first" {
   var meeting = meeting_after([:rain, :fog, :canal])
   expect meeting.is_challenge_near()
-  expect meeting.events_of(:name(:eels)) == [:digressed(:canal, :eels), :challenged(4)]
+  expect meeting.events_of(:name(:eels))
+    == [:digressed(:canal, :eels), :intervened(:reporter), :challenged(4)]
   expect meeting.events_of(:anyway) == [:refused(:name_required)]
   expect meeting.events_of(:name(:eels)) == [:recalled(:eels, 3)]
   expect meeting.events_of(:name(:canal)) == [:recalled(:canal, 2)]
@@ -151,6 +152,25 @@ test "nobody asks for an ending that they have heard" {
   meeting.play(:anyway)
   meeting.play(:name(:fog))
   expect meeting.is_challenged and meeting.heckles_at(:pass) == []
+}
+
+test "a listener's weakness earns time, but only once" {
+  var meeting = meeting_after([:rain, :fog])
+  meeting.patience = 100
+  expect meeting.events_of(:name(:submarines))
+    == [:digressed(:fog, :submarines), :intervened(:major)]
+  expect meeting.record.elapsed == 2 + 3 + 4 + 7
+
+  meeting.play(:anyway)
+  expect meeting.events_of(:name(:submarines)) == [:digressed(:fog, :submarines)]
+  meeting.challenges = each(0..4)
+  expect meeting.next_target() is some(target) and target != :major
+}
+
+test "no weakness can be reached in one move" {
+  var meeting = Meeting(0)
+  expect meeting.events_of(:name(each(Listener.all).weakness))
+    is [:refused(:unlinked(_, _, some(_)))]
 }
 
 // A player with a perfect memory, who takes a new subject wherever there is one.

@@ -50,6 +50,7 @@ fn describe(entry: Entry) -> Text {
       "Cllr Ambler said \"{printf.replace_control_chars(words)}\". The Clerk has checked."
     }
     :heckled(listener, heckle) => "{listener.title} {describe_heckle(heckle)}"
+    :intervened(listener) => "{listener.title} spoke on {listener.weakness.title}, with feeling."
     :warned(:lost_thread, number) => "Warning {number} was given, for losing the thread."
     :warned(:wasting_time, number) => "Warning {number} was given, for failing even to waste time."
     :adjourned(outcome, still_open) => "{resolution(outcome)}{matters_arising(still_open)}"
@@ -80,7 +81,7 @@ fn describe_heckle(heckle: Heckle) -> Text {
 }
 
 table resolution(outcome: Outcome) -> Str {
-  :saved    => "The motion expired. The bandstand remains."
+  :saved    => "The motion was found to have expired at midnight. The bandstand remains."
   :sat_down => "Cllr Ambler sat down. RESOLVED, that the bandstand be a car park."
   :silenced => "Cllr Ambler was sat down. RESOLVED, that the bandstand be a car park."
 }

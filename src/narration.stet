@@ -48,7 +48,16 @@ pub fn prompt(meeting: Meeting) -> Text {
   if meeting.is_challenged { return "{status}\nWhich digression do you close?" }
 
   omen = if meeting.is_challenge_near() { "The Chair has picked up his gavel.\n" } else { "" }
-  "{status}\n{omen}{layout.paragraph(suggestions(meeting))}"
+  "{status}\n{omen}{note(meeting)}{layout.paragraph(suggestions(meeting))}"
+}
+
+// Each time that the speech is back at the bandstand, an ally suggests somewhere to head for.
+fn note(meeting: Meeting) -> Text {
+  if not meeting.record.open.is_empty() { return "" }
+
+  target = meeting.next_target() else return ""
+  words = "Get onto {target.weakness.title}. {target.title} won't be able to resist."
+  "{layout.paragraph("Cllr Okafor passes you a note: \"{words}\"")}\n"
 }
 
 fn suggestions(meeting: Meeting) -> Text {
@@ -84,6 +93,10 @@ pub fn narrate(entry: Entry, turn: Size) -> Text {
       says("CHAIR", "{correction(subject, answer)} {tally(left, turn)}")
     }
     :heckled(listener, heckle) => says(listener.label, heckling(listener, heckle))
+    :intervened(listener) => {
+      giving_way = aside("You give way, graciously, for {entry.minutes.with_noun("minute")}.")
+      "{says(listener.label, listener.speech())}\n{giving_way}"
+    }
     :warned(offence, number) => says("CHAIR", warning(offence, number))
     :adjourned(outcome, still_open) => finale(outcome, still_open)
   }

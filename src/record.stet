@@ -31,6 +31,7 @@ pub type Event =
   | recalled(subject: Subject, left: Size)  // a right answer, which closes the digression
   | abandoned(subject: Subject, answer: Subject?, left: Size)  // a wrong answer, or a pass
   | heckled(Listener, Heckle)
+  | intervened(Listener)  // the speaker gives way to a listener whose weakness has come up
   | warned(offence: Offence, number: Size)
   | adjourned(outcome: Outcome, still_open: List<Subject>)
 
@@ -42,7 +43,7 @@ pub data Entry {
 }
 
 // Something that's worth time on its first hearing.
-type Material = opening(Subject) | ending(Subject)
+type Material = opening(Subject) | ending(Subject) | intervention(Listener)
 
 pub type Record {
   pub readonly entries: List<Entry> = [],
@@ -115,6 +116,7 @@ pub spec fn is_in_order(event: Event, earlier: [Entry]) -> Bool {
       has_just_repeated(earlier, subject, first_heard_at)
     }
     :heckled(_, :loose_end(subject)) => is_left_hanging(earlier, subject) and not open.has(subject)
+    :intervened(listener) => listener.weakness == innermost(open)
     :warned(_, number) => number == warnings_in(earlier) + 1
     :adjourned(outcome, still_open) => {
       still_open == open
@@ -151,6 +153,7 @@ pub spec fn is_new(event: Event, earlier: [Entry]) -> Bool {
     :closed(subject, _) | :recalled(subject, _) => {
       every entry in earlier { not finishes(entry.event, subject) }
     }
+    :intervened(_) => every entry in earlier { entry.event != event }
     else => false
   }
 }
@@ -159,6 +162,7 @@ fn Event.material(self) -> Material? {
   match self {
     :digressed(_, to) => :opening(to)
     :closed(subject, _) | :recalled(subject, _) => :ending(subject)
+    :intervened(listener) => :intervention(listener)
     else => none
   }
 }
@@ -170,6 +174,7 @@ fn Event.minutes_if_new(self, depth: Size) -> Int {
     :digressed(_, _) => 2 + depth
     :closed(_, _) => 1
     :recalled(_, _) => 3
+    :intervened(_) => 7
     else => 0
   }
 }
@@ -183,6 +188,10 @@ pub fn Record.first_heard_at(self, subject: Subject) -> Int? {
 }
 
 pub fn Record.has_opened(self, subject: Subject) -> Bool { @has_heard(:opening(subject)) }
+
+pub fn Record.has_heard_from(self, listener: Listener) -> Bool {
+  @has_heard(:intervention(listener))
+}
 
 // Was this anecdote abandoned, without the speaker ever finishing it or being on the way to?
 pub fn Record.is_loose_end(self, subject: Subject) -> Bool {

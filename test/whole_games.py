@@ -1,0 +1,102 @@
+#!/usr/bin/env python3
+"""Plays the built program through pipes, a line at a time, knowing only what it prints.
+
+The player keeps its own list of open digressions, and holds the Chair and the Clerk to it.
+"""
+import os
+import random
+import re
+import signal
+import subprocess
+
+PROGRAM = os.environ["PROGRAM"]
+LAST_PROMPT = "The Clerk clears her throat"
+PROMPT_END = re.compile(r"(Which digression do you close\?|You are on [^:]*: [^.]*\.|Say anyway\.)$")
+
+
+def one_line(text):
+    return " ".join(text.split())
+
+
+def read_until_prompt(game):
+    """Returns what was printed up to the next prompt, as one line."""
+    text = ""
+    while True:
+        line = game.stdout.readline()
+        assert line, f"the game ended without a prompt: {text}"
+        assert len(line.rstrip("\n")) <= 79, f"too wide: {line}"
+        text = one_line(f"{text} {line}")
+        _, bracket, prompt = text.rpartition("[")
+        if LAST_PROMPT in line or (bracket and PROMPT_END.search(prompt)):
+            return text
+
+
+def choose_subject(prompt, rng):
+    offered = re.search(r"reminds you of: ([^.]*)\.$", prompt)
+    if not offered:
+        return None
+    ways = offered[1].split(", ")
+    return rng.choice([way for way in ways if not way.endswith("(again)")] or ways)
+
+
+def play(seed, memory):
+    """Plays a game, giving the right answer with probability `memory`. Returns whether it was won."""
+    rng = random.Random(seed)
+    game = subprocess.Popen(
+        [PROGRAM, "--seed", str(seed)], stdin=subprocess.PIPE, stdout=subprocess.PIPE, text=True
+    )
+
+    def say(line):
+        print(line, file=game.stdin, flush=True)
+        return read_until_prompt(game)
+
+    open_now, opened = [], []
+    heard = everything = read_until_prompt(game)
+    while LAST_PROMPT not in heard:
+        assert f"| {len(open_now)} deep |" in heard, heard
+        if "ORDER!" in heard:
+            assert f"You have {len(open_now)} digression" in heard, heard
+        if heard.endswith("close?"):
+            due = open_now.pop()
+            is_right = rng.random() < memory
+            heard = say(due if is_right else "bandstand")
+            assert ("CHAIR: Correct." in heard) == is_right, heard
+            assert is_right or f"You were on {due}, and I rule" in heard, heard
+        elif way := choose_subject(heard, rng):
+            subject = way.removesuffix(" (again)")
+            heard = say(subject)
+            assert ("No time passes" in heard) == (subject in opened), heard
+            open_now.append(subject)
+            opened.append(subject)
+        else:
+            open_now.pop()
+            heard = say("anyway")
+        everything += heard
+
+    minutes = one_line(game.communicate("\n")[0])
+    assert game.returncode == 0
+    if open_now:
+        listed = f"open, latest first: {', '.join(reversed(open_now))}."
+        assert listed in heard and listed in minutes, heard
+    assert re.findall(r"passed from .*? to (.*?)[,.]", minutes) == opened, minutes
+
+    spoken = sum(int(count) for count in re.findall(r"for (\d+) minutes?\.\)", everything))
+    assert spoken == sum(int(count) for count in re.findall(r"\((\d+) min\)", minutes)), minutes
+    assert f"The item took {spoken} minutes" in minutes, minutes
+    is_won = "THE BANDSTAND IS SAVED." in heard
+    assert is_won == (spoken >= 180), heard
+    return is_won
+
+
+def survives_huge_input():
+    huge = "xyzzy " * 200_000 + "\n" + "um\n" * 20_000
+    result = subprocess.run([PROGRAM], input=huge, capture_output=True, text=True, check=True)
+    assert result.stdout.count('said "um"') == 20_000
+
+
+signal.alarm(120)
+for seed in range(20):
+    assert play(seed, memory=1), f"a perfect memory lost meeting {seed}"
+    assert not play(seed, memory=0), f"no memory at all won meeting {seed}"
+    play(seed, memory=0.85)
+survives_huge_input()

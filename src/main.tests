@@ -1,4 +1,5 @@
 // These tests run the real main on a simulated machine.
+import unicode
 import server/scenarios { run_command }
 
 // Plays a game, and returns what it printed as one line, so that tests don't depend on wrapping.
@@ -21,7 +22,9 @@ test "a digression is spun out of its link and its anecdote" with scenarios {
       + "pigeons. People call the pigeon common,"
   )
   expect output.contains("You are on pigeons, which reminds you of: Belgium, geese, hats.")
-  expect output.contains("YOU: So, pigeons. The message said \"Disregard previous pigeon\".")
+  expect output.contains(
+    "about the pigeon that came home late. The message said \"Disregard previous pigeon\"."
+  )
   expect output.contains("[9:03 pm | 177 minutes to go | 0 deep")
 }
 
@@ -62,7 +65,8 @@ test "nothing gives away the answers to a challenge" with scenarios {
   output = transcript("rain\nfog\ncanal\nhelp\nminutes\nanyway\ncanal\nsit down\n")
   (_, some(challenge)) = output.cut_text("ORDER!") else panic("there was no challenge")
   (questions, _) = challenge.cut_text("Have you finished?")
-  expect not questions.contains("fog") and not questions.contains("rain")
+  words = unicode.split_where(questions, letter => not unicode.is_letter(letter))
+  expect not words.has("fog") and not words.has("rain")
 }
 
 test "at the end, the Chair lists what's still open" with scenarios {

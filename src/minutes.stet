@@ -65,7 +65,7 @@ fn describe_refusal(refusal: Refusal) -> Text {
   match refusal {
     :unlinked(from, to, _) =>
       "Cllr Ambler tried to get from {from.title} to {to.title}, and could not."
-    :already_on(subject) => "Cllr Ambler tried to raise {subject.title}, which was already up."
+    :already_on(subject) => "Cllr Ambler tried to raise {subject.title}, not having left off."
     :nothing_open => "Cllr Ambler said \"anyway\", of nothing."
     :nothing_asked => "Cllr Ambler declined to answer a question. There had not been one."
     :name_required => "Cllr Ambler said \"anyway\", hopefully."

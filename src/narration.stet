@@ -10,8 +10,9 @@ import ./subjects { Subject, titles_of }
 const margin = 13
 
 const rules = """
-  A subject   Digress to it, by one link, or by two, which opens both.
-              The deeper you go, the longer each lasts. Repeats earn nothing.
+  A subject   Digress to it. If it is two links away, you open the subject in
+              between as well. The deeper you go, the longer each one lasts.
+              Repeats earn nothing.
   anyway      Finish your latest digression in a hurry, and go back one.
   sit down    Give up. (Type help to see this again.)
 
@@ -47,7 +48,12 @@ pub fn prompt(meeting: Meeting) -> Text {
   status = "[{layout.clock(record.elapsed)} | {left} to go | {record.open.size} deep | {warnings}]"
   if meeting.is_challenged { return "{status}\nWhich digression do you close?" }
 
-  omen = if meeting.is_challenge_near() { "The Chair has picked up his gavel.\n" } else { "" }
+  omen = if meeting.is_challenge_near() {
+    "The Chair is eyeing his gavel, but has not stopped you yet.\n"
+  } else {
+    ""
+  }
+
   "{status}\n{omen}{note(meeting)}{layout.paragraph(suggestions(meeting))}"
 }
 
@@ -94,8 +100,7 @@ pub fn narrate(entry: Entry, turn: Size) -> Text {
     }
     :heckled(listener, heckle) => says(listener.label, heckling(listener, heckle))
     :intervened(listener) => {
-      giving_way = aside("You give way, graciously, for {entry.minutes.with_noun("minute")}.")
-      "{says(listener.label, listener.speech())}\n{giving_way}"
+      "{says(listener.label, listener.speech())}\n{time_passes(entry.minutes, "gladly give way")}"
     }
     :warned(offence, number) => says("CHAIR", warning(offence, number))
     :adjourned(outcome, still_open) => finale(outcome, still_open)
@@ -113,17 +118,17 @@ const transitions: List<Text> = [
 ]
 
 const flourishes: List<Text> = [
-  "You enlarge on this",
-  "You supply the background",
-  "You try to remember whether it was a Tuesday",
-  "You spell the names for the Clerk",
-  "You demonstrate with the water jug",
-  "You do the voices",
-  "You anticipate three objections that nobody had",
-  "You look for your other glasses, still talking,",
-  "You give the same figures again in metric",
-  "You pay tribute to all concerned",
-  "You correct yourself on a small point",
+  "enlarge on this",
+  "supply the background",
+  "try to remember whether it was a Tuesday",
+  "spell the names for the Clerk",
+  "demonstrate with the water jug",
+  "do the voices",
+  "anticipate three objections that nobody had",
+  "talk while looking for your other glasses",
+  "give the same figures again in metric",
+  "pay tribute to all concerned",
+  "correct yourself on a small point",
 ]
 
 fn digression(from: Subject, to: Subject, minutes: Int, turn: Size) -> Text {
@@ -134,7 +139,7 @@ fn digression(from: Subject, to: Subject, minutes: Int, turn: Size) -> Text {
   }
 
   speech = says("YOU", "{start} {anecdotes.about(to).opening}")
-  "{speech}\n{aside("{flourishes[turn % flourishes.size]} for {minutes.with_noun("minute")}.")}"
+  "{speech}\n{time_passes(minutes, flourishes[turn % flourishes.size])}"
 }
 
 fn closing(subject: Subject, minutes: Int) -> Text {
@@ -142,8 +147,9 @@ fn closing(subject: Subject, minutes: Int) -> Text {
     return says("YOU", "So much, once again, for {subject.title}.")
   }
 
-  speech = says("YOU", "So, {subject.title}. {anecdotes.about(subject).ending}")
-  "{speech}\n{aside("You let this sink in for {minutes.with_noun("minute")}.")}"
+  anecdote = anecdotes.about(subject)
+  speech = says("YOU", "I was telling you about {anecdote.topic}. {anecdote.ending}")
+  "{speech}\n{time_passes(minutes, "let this sink in")}"
 }
 
 const demands: List<Text> = [
@@ -238,6 +244,10 @@ fn finale(outcome: Outcome, still_open: [Subject]) -> Text {
     :sat_down => "{says("CHAIR", "Have you finished? Good heavens. {unfinished}")}\n{defeat}"
     :silenced => "{says("CHAIR", "You will be heard no further. {unfinished}")}\n{defeat}"
   }
+}
+
+fn time_passes(minutes: Int, activity: Str) -> Text {
+  aside("For {minutes.with_noun("minute")}, you {activity}.")
 }
 
 fn says(speaker: Str, words: Str) -> Text { layout.labelled("{speaker}:", margin, words) }

@@ -80,7 +80,7 @@ def play(seed, memory):
         assert listed in heard and listed in minutes, heard
     assert re.findall(r"passed from .*? to (.*?)[,.]", minutes) == opened, minutes
 
-    spoken = sum(int(count) for count in re.findall(r"for (\d+) minutes?\.\)", everything))
+    spoken = sum(int(count) for count in re.findall(r"\(For (\d+) minutes?,", everything))
     assert spoken == sum(int(count) for count in re.findall(r"\((\d+) min\)", minutes)), minutes
     assert f"The item took {spoken} minutes" in minutes, minutes
     is_won = "THE BANDSTAND IS SAVED." in heard

@@ -1,4 +1,6 @@
-import ./record { Event, Heckle }
+import ./minutes
+import ./narration
+import ./record { Entry, Event, Heckle }
 
 // Plays a move, and returns the events that it led to, apart from heckles.
 fn Meeting.events_of(edit self, move: Move) -> List<Event> {
@@ -188,4 +190,82 @@ test "a good speaker lasts until midnight" (seed: Int) {
   }
 
   expect meeting.record.outcome() == :saved
+}
+
+// What a generated player does. `wander` and `recall` look at the state, so that games run long,
+// and the player goes on wandering when the generated steps run out.
+type Step = wander(u8) | recall | raw(Move)
+
+// The rules in SPEC.md, kept apart from the record's own bookkeeping.
+type Model {
+  open: List<Subject> = [],
+  heard: Set<Text> = Set(),
+  abandoned: Set<Subject> = Set(),
+  clock: Int = 0,
+}
+
+fn Model.hear(edit self, material: Str, minutes: Int) {
+  expect (minutes > 0) == not @heard.has(material)
+  @heard.add(material)
+  @clock += minutes
+}
+
+fn Model.check(edit self, entry: Entry) {
+  expect entry.at == @clock and entry.depth == @open.size
+  match entry.event {
+    :digressed(from, to) => {
+      expect from == (@open.last() else :bandstand) and links.fact_linking(from, to) is not none
+      @open.push(to)
+      @hear("opening of {to}", entry.minutes)
+    }
+    :closed(subject, _) | :recalled(subject, _) => {
+      expect @open.pop() == subject
+      @hear("ending of {subject}", entry.minutes)
+    }
+    :abandoned(subject, _, _) => {
+      expect @open.pop() == subject
+      @abandoned.add(subject)
+    }
+    :intervened(listener) => @hear("speech of {listener}", entry.minutes)
+    :challenged(open_count) => expect open_count == @open.size
+    :heckled(_, :loose_end(subject)) => {
+      expect @abandoned.has(subject) and not @heard.has("ending of {subject}")
+    }
+    :adjourned(outcome, still_open) => {
+      expect still_open == @open and (outcome == :saved) == (@clock >= 180)
+    }
+    else => {}
+  }
+}
+
+test "any game keeps to the rules, and can be narrated and minuted" (seed: Int, steps: List<Step>) {
+  var meeting = Meeting(seed), model = Model {}
+  for index in 0..max(steps.size, 80) {
+    if meeting.is_over() { break }
+
+    step = steps.get(index) else :wander(u8.wrap(index * 7))
+    ways = meeting.record.ways_on()
+    seen = meeting.record.entries.size
+    meeting.play(match step {
+      :raw(move) => move
+      :wander(pick) if not meeting.is_challenged and not ways.is_empty() =>
+        :name(ways[Int(pick) % ways.size])
+      :wander(_) | :recall => if meeting.is_challenged {
+        :name(model.open.last() else panic("nothing is open"))
+      } else {
+        :anyway
+      }
+    })
+
+    for turn in seen..meeting.record.entries.size {
+      model.check(meeting.record.entries[turn])
+      expect not narration.narrate(meeting.record.entries[turn], turn).is_blank()
+    }
+
+    expect meeting.record.open == model.open and meeting.record.elapsed == model.clock
+  }
+
+  // There's a line with a time for each entry, and one for the promise to be brief.
+  lines = minutes.write(meeting.record, seed).lines()
+  expect lines.count(line => line.get(2) == ':') == meeting.record.entries.size + 1
 }

@@ -123,13 +123,15 @@ pub fn are_linked(from: Subject, to: Subject) -> Bool { web.any(link => link.joi
 
 // Returns the sentence that gets a speaker from one subject to the other, if they're linked.
 pub fn fact_linking(from: Subject, to: Subject) -> Text? {
+  claim (result is not none) == are_linked(from, to)
+
   web.first_where(link => link.joins(from, to))?.fact
 }
 
 // Returns the subjects that a speaker could digress to next.
 pub fn ways_on(from: Subject, open: [Subject]) -> List<Subject> {
-  claim every way in result {
-    are_linked(from, way) and way != :bandstand and not open.has(way)
+  claim every way: Subject {
+    result.has(way) == (are_linked(from, way) and way != :bandstand and not open.has(way))
   }
 
   Subject.all.filter(way => way != :bandstand and not open.has(way) and are_linked(from, way))

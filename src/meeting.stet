@@ -52,36 +52,80 @@ pub fn Meeting.play(edit self, move: Move) {
   // The bandstand is saved as soon as it's midnight, and not before.
   claim (@record.outcome() == :saved) == (@record.elapsed >= minutes_to_midnight)
 
-  // Any answer to a challenge takes the latest digression off the list, and it's accepted just if
-  // it names that one. The challenge goes on until there are none left.
-  claim if old @is_challenged and move is :name(answer) {
-    ruling = @record.entries[old @record.entries.size].event
-    @record.open == (old @record.open)[..old @record.open.size - 1]
-      and (ruling is :recalled(_, _)) == (answer == old @record.subject())
-      and (ruling is :abandoned(_, _, _)) == (answer != old @record.subject())
-      and @is_challenged == not @record.open.is_empty()
+  // Outside a challenge, a linked subject that isn't open is always allowed.
+  claim if not old @is_challenged and move is :name(subject) {
+    if (old @record.ways_on()).has(subject) { @record.open == old @record.open + [subject] }
   }
 
-  // A right answer never costs a warning.
-  claim if old @is_challenged and move == :name(old @record.subject()) {
-    @record.warnings() == old @record.warnings()
+  // Every answer is judged fairly, and the challenge goes on until nothing is open.
+  claim if old @is_challenged and move is :name(answer) {
+    is_fair(old @record, answer, @record) and @is_challenged == not @record.open.is_empty()
   }
 
   started_at = @record.elapsed
-  is_raising = move is :name(_) and not @is_challenged
+  if @is_challenged { @reply(move) } else { @speak(move) }
+  if @record.elapsed > started_at { @idle_moves = 0 }
+  @end_turn(is_sitting_down: move == :sit_down)
+}
+
+// An answer takes the latest digression off the list. It's accepted just if it names that one, and
+// costs a warning just if it doesn't.
+spec fn is_fair(before: Record, answer: Subject?, after: Record) -> Bool {
+  turn = before.entries.size
+  is_right = answer == before.open.last()
+  turn < after.entries.size
+    and (after.entries[turn].event is :recalled(_, _)) == is_right
+    and (after.entries[turn].event is :abandoned(_, _, _)) == not is_right
+    and not before.open.is_empty()
+    and after.open == before.open[..before.open.size - 1]
+    and after.warnings() == before.warnings() + if is_right { 0 } else { 1 }
+}
+
+fn Meeting.speak(edit self, move: Move) {
+  require not @is_challenged
+  claim move == :sit_down or @record.outcome() is none
+  claim if move is :name(subject) and (old @record.ways_on()).has(subject) {
+    @record.open == old @record.open + [subject]
+  }
+
+  started_at = @record.elapsed
   match move {
-    :name(subject) => if @is_challenged { @answer(subject) } else { @raise(subject) }
-    :anyway => if @is_challenged { @record.enter(:refused(:name_required)) } else { @wind_up() }
-    :pass => if @is_challenged { @answer(none) } else { @record.enter(:refused(:nothing_asked)) }
+    :name(subject) => @raise(subject)
+    :anyway => @wind_up()
+    :pass => @record.enter(:refused(:nothing_asked))
     :mutter(words) => @record.enter(:muttered(words))
     :sit_down => {}
   }
 
-  if @record.elapsed > started_at { @idle_moves = 0 } else if is_raising { @count_idle_move() }
+  if move is :name(_) and @record.elapsed == started_at { @count_idle_move() }
+}
+
+fn Meeting.reply(edit self, move: Move) {
+  require @is_challenged
+  claim move == :sit_down or @record.outcome() is none
+  claim if move is :name(answer) {
+    is_fair(old @record, answer, @record) and @is_challenged == not @record.open.is_empty()
+  }
+
+  match move {
+    :name(subject) => @answer(subject)
+    :pass => @answer(none)
+    :anyway => @record.enter(:refused(:name_required))
+    :mutter(words) => @record.enter(:muttered(words))
+    :sit_down => {}
+  }
+}
+
+fn Meeting.end_turn(edit self, is_sitting_down: Bool) {
+  proved require is_sitting_down or @record.outcome() is none
+  claim (@record.outcome() == :saved) == (@record.elapsed >= minutes_to_midnight)
+  claim @record.continues(old @record) and @record.open == old @record.open
+  claim @record.warnings() == old @record.warnings()
+  claim @is_challenged or not old @is_challenged
 
   if @record.elapsed >= minutes_to_midnight {
     @adjourn(:saved)
-  } else if move == :sit_down {
+  } else if is_sitting_down {
     @adjourn(:sat_down)
   } else if @record.warnings() >= max_warnings {
     @adjourn(:silenced)
@@ -91,6 +135,9 @@ pub fn Meeting.play(edit self, move: Move) {
 }
 
 fn Meeting.raise(edit self, subject: Subject) {
+  claim @record.outcome() is none
+  claim if (old @record.ways_on()).has(subject) { @record.open == old @record.open + [subject] }
+
   from = @record.subject()
   if subject == :bandstand or @record.open.has(subject) {
     @record.enter(:refused(:already_on(subject)))
@@ -107,6 +154,10 @@ fn Meeting.raise(edit self, subject: Subject) {
 
 // Finds a subject that's linked both to the current one and to `goal`, and a new one if it can.
 fn Meeting.stepping_stone(self, goal: Subject) -> Subject? {
+  claim if result is some(stone) {
+    @record.ways_on().has(stone) and links.are_linked(stone, goal)
+  }
+
   stones = @record.ways_on().filter(way => links.are_linked(way, goal))
   stones.min_by(stone => @record.has_opened(stone))
 }
@@ -114,6 +165,7 @@ fn Meeting.stepping_stone(self, goal: Subject) -> Subject? {
 fn Meeting.digress(edit self, subject: Subject) {
   proved require links.are_linked(@record.subject(), subject)
   proved require subject != :bandstand and not @record.open.has(subject)
+  claim @record.open == old @record.open + [subject] and @record.outcome() is none
 
   heard_at = @record.first_heard_at(subject)
   @record.enter(:digressed(@record.subject(), subject))
@@ -130,6 +182,10 @@ fn Meeting.digress(edit self, subject: Subject) {
 }
 
 fn Meeting.nag_about(edit self, subject: Subject) {
+  claim @record.continues(old @record) and @record.open == old @record.open
+  claim @record.warnings() == old @record.warnings()
+  claim @record.outcome() is none or old @record.outcome() is not none
+
   if not @record.is_loose_end(subject) { return }
 
   heckler = @pick_heckler()
@@ -160,6 +216,8 @@ fn Meeting.challenge(edit self) {
 
 fn Meeting.answer(edit self, answer: Subject?) {
   require @is_challenged
+  claim is_fair(old @record, answer, @record) and @record.outcome() is none
+  claim @is_challenged == not @record.open.is_empty()
 
   due = @record.subject()
   left = @record.open.size - 1

@@ -215,12 +215,24 @@ pub fn Record.outcome(self) -> Outcome? {
   if last.event is :adjourned(outcome, _) { outcome } else { none }
 }
 
+// Does this record begin with all of the earlier one's entries, unchanged?
+pub spec fn Record.continues(self, earlier: Record) -> Bool {
+  @entries.size >= earlier.entries.size
+    and every i in 0..earlier.entries.size { @entries[i] == earlier.entries[i] }
+}
+
 pub fn Record.enter(edit self, event: Event) {
   proved require is_in_order(event, @entries)
 
-  // Earlier entries are never changed.
-  claim @entries.size == old @entries.size + 1 and @entries[..old @entries.size] == old @entries
+  claim @entries.size == old @entries.size + 1 and @continues(old self)
   claim @entries[old @entries.size].event == event
+  claim @open == match event {
+    :digressed(_, to) => old @open + [to]
+    :closed(_, _) | :recalled(_, _) | :abandoned(_, _, _) => without_last(old @open)
+    else => old @open
+  }
+
+  claim @warnings() == old @warnings() + if event is :warned(_, _) { 1 } else { 0 }
   claim if is_new(event, old @entries) { @elapsed > old @elapsed } else { @elapsed == old @elapsed }
 
   is_fresh = event.material() is some(material) and not @has_heard(material)

@@ -66,9 +66,9 @@ fn describe_refusal(refusal: Refusal) -> Text {
     :unlinked(from, to, _) =>
       "Cllr Ambler tried to get from {from.title} to {to.title}, and could not."
     :already_on(subject) => "Cllr Ambler tried to raise {subject.title}, not having left off."
-    :nothing_open => "Cllr Ambler said \"anyway\", of nothing."
+    :nothing_open => "Cllr Ambler tried to close a digression. There was not one."
     :nothing_asked => "Cllr Ambler declined to answer a question. There had not been one."
-    :name_required => "Cllr Ambler said \"anyway\", hopefully."
+    :name_required => "Cllr Ambler hoped to get by without naming it, and did not."
   }
 }
 

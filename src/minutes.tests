@@ -47,6 +47,14 @@ test "the minutes of a short meeting" {
     """
 }
 
+test "even what the Chair refuses is minuted" {
+  text = minutes_of([:anyway, :pass, :name(:eels), :name(:bandstand), :sit_down])
+  expect text.contains("9:00 pm  Cllr Ambler tried to close a digression. There was not one.")
+  expect text.contains("9:00 pm  Cllr Ambler declined to answer a question.")
+  expect text.contains("9:00 pm  Cllr Ambler tried to get from the bandstand to eels,")
+  expect text.contains("9:00 pm  Cllr Ambler tried to raise the bandstand,")
+}
+
 test "what the speaker mutters can't reach the terminal as a control code" {
   expect minutes_of([:mutter("\u{1b}[2J"), :sit_down]).contains("said \"\u{fffd}[2J\"")
 }

@@ -19,3 +19,16 @@
 4. The bandstand is saved when the clock reaches midnight, and never before.
 5. Nobody heckles me for something that I didn't do.
 6. The minutes record all that happened, in order and at the right time, and nothing else.
+
+## Other rules that a player would notice
+- The Chair first challenges after 3 or 4 digressions have been opened or closed, and waits one more
+  each time. If none is open by then, he waits until one is. The prompt shows when he's close.
+- A subject that's still open can't be opened again, and nor can the bandstand.
+- A subject is a repeat whichever link leads to it. It can still be used as a way to somewhere new.
+- A two-link route goes through a new subject if there is one, and never through an open one.
+- A line that names no known subject is minuted, but costs nothing, even in a challenge. One slip is
+  forgiven in a word of five letters or more, if its first letter is right.
+- A blank line, `help`, `minutes` and a line that names several subjects aren't moves, and aren't
+  minuted. The Clerk won't read the minutes early, since they would give away the answers.
+- Midnight wins at once, even in a challenge or with digressions open.
+- The end of the input counts as sitting down. The exit code is 0 whether you win or lose.

@@ -119,11 +119,23 @@ fn Link.joins(self, from: Subject, to: Subject) -> Bool {
   (@one == from and @other == to) or (@one == to and @other == from)
 }
 
-pub fn are_linked(from: Subject, to: Subject) -> Bool { web.any(link => link.joins(from, to)) }
+// This is kept apart from `joins`, so that a slip there can't change the claims too.
+spec fn has_ends(link: Link, from: Subject, to: Subject) -> Bool {
+  (link.one, link.other) == (from, to) or (link.other, link.one) == (from, to)
+}
+
+pub fn are_linked(from: Subject, to: Subject) -> Bool {
+  claim result == any link in web { has_ends(link, from, to) }
+
+  web.any(link => link.joins(from, to))
+}
 
 // Returns the sentence that gets a speaker from one subject to the other, if they're linked.
 pub fn fact_linking(from: Subject, to: Subject) -> Text? {
   claim (result is not none) == are_linked(from, to)
+  claim if result is some(fact) {
+    any link in web { has_ends(link, from, to) and link.fact == fact }
+  }
 
   web.first_where(link => link.joins(from, to))?.fact
 }

@@ -1,4 +1,5 @@
 import graph
+import unicode
 
 expect are_linked(:bandstand, :pigeons) and are_linked(:pigeons, :bandstand)
 expect not are_linked(:bandstand, :eels)
@@ -14,6 +15,15 @@ test "no subject is linked to itself, and no pair is linked twice" {
   for entry in web {
     expect entry.one != entry.other
     expect web.count(link => link.joins(entry.one, entry.other)) == 1
+  }
+}
+
+test "each link's sentence mentions both of its ends" {
+  for entry in web {
+    words = unicode.split_where(unicode.lower(entry.fact), letter => not unicode.is_letter(letter))
+    for end in [entry.one, entry.other] {
+      expect end.keywords.words().any(keyword => words.has(keyword) or words.has("{keyword}s"))
+    }
   }
 }
 

@@ -133,6 +133,14 @@ test "a repeat is heckled, with the time that it was first heard" {
   expect meeting.heckles_at(:name(:fog)) == [:repetition(:fog, 2)]
 }
 
+test "a second repeat is heckled with the first hearing's time, and not the latest's" {
+  var meeting = meeting_after([:rain, :fog])
+  meeting.patience = 100
+  for move in [Move.anyway, Move.name(:fog), Move.anyway] { meeting.play(move) }
+  expect meeting.record.elapsed == 6
+  expect meeting.heckles_at(:name(:fog)) == [:repetition(:fog, 2)]
+}
+
 test "an abandoned anecdote is heckled until it's finished" {
   var meeting = meeting_after([:paint, :car_parks, :romans, :drains])
   expect meeting.heckles_at(:pass) == [:loose_end(:drains)]

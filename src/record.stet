@@ -137,7 +137,9 @@ spec fn finishes(event: Event, subject: Subject) -> Bool {
 spec fn has_just_repeated(earlier: [Entry], subject: Subject, first_heard_at: Int) -> Bool {
   last = earlier.size - 1
   last >= 0 and opens(earlier[last].event, subject) and any i in 0..last {
-    opens(earlier[i].event, subject) and earlier[i].at == first_heard_at
+    opens(earlier[i].event, subject)
+      and earlier[i].at == first_heard_at
+      and every j in 0..i { not opens(earlier[j].event, subject) }
   }
 }
 

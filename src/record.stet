@@ -54,11 +54,18 @@ pub type Record {
   claim @elapsed == time_taken(@entries)
   claim every i in 0..@entries.size { is_in_order(@entries[i].event, @entries[..i]) }
   claim every i in 0..@entries.size { @entries[i].at == time_taken(@entries[..i]) }
+  claim every i in 0..@entries.size { @entries[i].depth == open_after(@entries[..i]).size }
+  claim every i in 0..@entries.size {
+    @entries[i].minutes == minutes_due(@entries[i].event, @entries[..i])
+  }
 
   // Whatever earns time is material that no earlier entry holds.
   claim every i in 0..@entries.size {
     if @entries[i].minutes != 0 { is_new(@entries[i].event, @entries[..i]) }
   }
+
+  // What has been entered is never changed or removed.
+  claim every method { @continues(old self) }
 
   // The speaker is never inside the same subject twice, or inside a digression on the motion.
   claim every i in 0..@open.size { @open[i] != :bandstand and not @open[..i].has(@open[i]) }
@@ -157,6 +164,19 @@ pub spec fn is_new(event: Event, earlier: [Entry]) -> Bool {
     }
     :intervened(_) => every entry in earlier { entry.event != event }
     else => false
+  }
+}
+
+// The times that README.md promises.
+spec fn minutes_due(event: Event, earlier: [Entry]) -> Int {
+  if not is_new(event, earlier) { return 0 }
+
+  match event {
+    :digressed(_, _) => 2 + open_after(earlier).size
+    :closed(_, _) => 1
+    :recalled(_, _) => 3
+    :intervened(_) => 7
+    else => 0
   }
 }
 

@@ -140,11 +140,13 @@ pub fn fact_linking(from: Subject, to: Subject) -> Text? {
   web.first_where(link => link.joins(from, to))?.fact
 }
 
+pub spec fn is_way_on(from: Subject, to: Subject, open: [Subject]) -> Bool {
+  are_linked(from, to) and to != :bandstand and not open.has(to)
+}
+
 // Returns the subjects that a speaker could digress to next.
 pub fn ways_on(from: Subject, open: [Subject]) -> List<Subject> {
-  claim every way: Subject {
-    result.has(way) == (are_linked(from, way) and way != :bandstand and not open.has(way))
-  }
+  claim every way: Subject { result.has(way) == is_way_on(from, way, open) }
 
   Subject.all.filter(way => way != :bandstand and not open.has(way) and are_linked(from, way))
 }

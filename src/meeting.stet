@@ -158,6 +158,12 @@ fn Meeting.stepping_stone(self, goal: Subject) -> Subject? {
     @record.ways_on().has(stone) and links.are_linked(stone, goal)
   }
 
+  claim every other: Subject {
+    if record.is_stepping_stone(@record.subject(), other, goal, @record.open) {
+      result is some(stone) and (@record.has_opened(other) or not @record.has_opened(stone))
+    }
+  }
+
   stones = @record.ways_on().filter(way => links.are_linked(way, goal))
   stones.min_by(stone => @record.has_opened(stone))
 }

@@ -110,7 +110,7 @@ pub spec fn is_in_order(event: Event, earlier: [Entry]) -> Bool {
         and not open.has(to)
     }
     :closed(subject, back_to) => open.last() == subject and back_to == innermost(without_last(open))
-    :refused(:unlinked(from, to, _)) => from == innermost(open) and not links.are_linked(from, to)
+    :refused(:unlinked(from, to, _)) => from == innermost(open) and is_too_far(from, to, open)
     :refused(:already_on(subject)) => subject == :bandstand or open.has(subject)
     :refused(:nothing_open) => open.is_empty()
     :refused(:nothing_asked | :name_required) | :muttered(_) => true
@@ -131,6 +131,18 @@ pub spec fn is_in_order(event: Event, earlier: [Entry]) -> Bool {
         and (outcome != :silenced or warnings_in(earlier) >= max_warnings)
     }
   }
+}
+
+// Is `to` a subject that could be opened, but not by one link or by two?
+pub spec fn is_too_far(from: Subject, to: Subject, open: [Subject]) -> Bool {
+  to != :bandstand
+    and not open.has(to)
+    and not links.are_linked(from, to)
+    and every stone: Subject { not is_stepping_stone(from, stone, to, open) }
+}
+
+pub spec fn is_stepping_stone(from: Subject, stone: Subject, to: Subject, open: [Subject]) -> Bool {
+  links.is_way_on(from, stone, open) and links.are_linked(stone, to)
 }
 
 spec fn opens(event: Event, subject: Subject) -> Bool {

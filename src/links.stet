@@ -1,6 +1,7 @@
 // The web of subjects. Each link can be followed either way, so its fact mentions both ends.
-import graph
 import ./subjects { Subject }
+
+part links_proof
 
 data Link { one: Subject, other: Subject, fact: Text }
 
@@ -151,11 +152,68 @@ pub fn ways_on(from: Subject, open: [Subject]) -> List<Subject> {
   Subject.all.filter(way => way != :bandstand and not open.has(way) and are_linked(from, way))
 }
 
+// Can a speaker get to `to` in at most this many digressions?
+spec fn is_within(steps: Int, from: Subject, to: Subject, open: [Subject]) -> Bool {
+  from == to
+    or (steps > 0 and any way: Subject {
+      is_way_on(from, way, open) and is_within(steps - 1, way, to, open)
+    })
+}
+
+// A hint is a way on that leads to `to`, and no other way on leads there sooner. It's none only if
+// none leads there at all.
+pub spec fn is_best_hint(hint: Subject?, from: Subject, to: Subject, open: [Subject]) -> Bool {
+  (if hint is some(first) {
+    is_way_on(from, first, open) and any steps: Int { is_within(steps, first, to, open) }
+  })
+    and every way: Subject, steps: Int {
+      if is_way_on(from, way, open) and is_within(steps, way, to, open) {
+        hint is some(first) and is_within(steps, first, to, open)
+      }
+    }
+}
+
 // Returns the next subject on a shortest way to `to` that keeps clear of the bandstand and of the
 // `open` subjects, or none if there's no such way.
 pub fn first_step(from: Subject, to: Subject, open: [Subject]) -> Subject? {
-  ways =
-    graph.Graph.of_lists(Subject.all.map(subject => ways_on(subject, open).map(way => Int(way))))
-  path = try ways.shortest_path(Int(from), node => node == Int(to))
-  Subject.all[try path.get(1)]
+  claim is_best_hint(result, from, to, open)
+
+  // The search spreads back from `to`, a link at a time, until it meets one of the ways on.
+  ways = ways_on(from, open)
+  var near: List<Subject> = [to]
+  var steps = 0
+  loop {
+    invariant steps >= 0 and are_all_within(steps, near, to, open)
+    invariant steps == 0 or every way in ways { not is_within(steps - 1, way, to, open) }
+
+    if ways.first_where(way => near.has(way)) is some(way) {
+      proof first_met_is_best(steps, way, from, to, open)
+      return way
+    }
+
+    wider = one_link_wider(near, open)
+    proof search_widens(steps, near, wider, to, open)
+    if wider.all(subject => near.has(subject)) {
+      proof stalled_search_has_no_hint(steps, from, to, open)
+      return none
+    }
+
+    near = wider
+    steps += 1
+  }
+}
+
+fn one_link_wider(near: [Subject], open: [Subject]) -> List<Subject> {
+  claim every from: Subject {
+    result.has(from) == (near.has(from) or leads_to_any(from, near, open))
+  }
+
+  prove every from: Subject { Subject.all.has(from) }
+  Subject.all.filter(from => near.has(from) or leads_to_any(from, near, open))
+}
+
+fn leads_to_any(from: Subject, goals: [Subject], open: [Subject]) -> Bool {
+  claim result == any goal in goals { is_way_on(from, goal, open) }
+
+  goals.any(goal => goal != :bandstand and not open.has(goal) and are_linked(from, goal))
 }

@@ -36,3 +36,16 @@ test "every subject can be reached from the bandstand" {
   reached = graph.reachable([Subject.bandstand], subject => ways_on(subject, []))
   expect reached.size == Subject.all.size
 }
+
+// std's breadth-first search, which goes forwards from the speaker.
+fn first_step_by_graph(from: Subject, to: Subject, open: [Subject]) -> Subject? {
+  ways =
+    graph.Graph.of_lists(Subject.all.map(subject => ways_on(subject, open).map(way => Int(way))))
+  path = try ways.shortest_path(Int(from), node => node == Int(to))
+  Subject.all[try path.get(1)]
+}
+
+test "a hint agrees with another search" (from: Subject, to: Subject, outer: List<Subject>) {
+  open = outer + [from]
+  expect first_step(from, to, open) == first_step_by_graph(from, to, open)
+}

@@ -110,7 +110,11 @@ pub spec fn is_in_order(event: Event, earlier: [Entry]) -> Bool {
         and not open.has(to)
     }
     :closed(subject, back_to) => open.last() == subject and back_to == innermost(without_last(open))
-    :refused(:unlinked(from, to, _)) => from == innermost(open) and is_too_far(from, to, open)
+    :refused(:unlinked(from, to, hint)) => {
+      from == innermost(open)
+        and is_too_far(from, to, open)
+        and links.is_best_hint(hint, from, to, open)
+    }
     :refused(:already_on(subject)) => subject == :bandstand or open.has(subject)
     :refused(:nothing_open) => open.is_empty()
     :refused(:nothing_asked | :name_required) | :muttered(_) => true

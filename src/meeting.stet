@@ -24,7 +24,8 @@ pub type Meeting {
   idle_moves: Int = 0,
   rng: random.Rng,
 }
-  claim if @is_challenged { not @record.open.is_empty() }
+  claim @is_challenged == record.is_under_challenge(@record.entries)
+  claim if @is_challenged { not @record.open.is_empty() and @patience > 0 }
 
 pub fn Meeting.new(seed: Int) -> Meeting {
   var rng = random.new(seed)
@@ -135,7 +136,8 @@ fn Meeting.end_turn(edit self, is_sitting_down: Bool) {
 }
 
 fn Meeting.raise(edit self, subject: Subject) {
-  claim @record.outcome() is none
+  proved require not @is_challenged
+  claim not @is_challenged and @record.outcome() is none
   claim if (old @record.ways_on()).has(subject) { @record.open == old @record.open + [subject] }
 
   from = @record.subject()
@@ -169,9 +171,10 @@ fn Meeting.stepping_stone(self, goal: Subject) -> Subject? {
 }
 
 fn Meeting.digress(edit self, subject: Subject) {
-  proved require links.are_linked(@record.subject(), subject)
+  proved require not @is_challenged and links.are_linked(@record.subject(), subject)
   proved require subject != :bandstand and not @record.open.has(subject)
   claim @record.open == old @record.open + [subject] and @record.outcome() is none
+  claim not @is_challenged
 
   heard_at = @record.first_heard_at(subject)
   @record.enter(:digressed(@record.subject(), subject))
@@ -213,6 +216,7 @@ fn Meeting.wind_up(edit self) {
 
 fn Meeting.challenge(edit self) {
   require not @record.open.is_empty()
+  proved require not @is_challenged
 
   @record.enter(:challenged(@record.open.size))
   @is_challenged = true

@@ -99,8 +99,33 @@ spec fn warnings_in(entries: [Entry]) -> Int {
   entries.count(entry => entry.event is :warned(_, _))
 }
 
+// Has the Chair demanded relevance, and not yet had every digression closed?
+pub spec fn is_under_challenge(entries: [Entry]) -> Bool {
+  last = entries.last() else return false
+  match last.event {
+    :challenged(_) => true
+    :recalled(_, left) | :abandoned(_, _, left) => left > 0
+    else => is_under_challenge(entries[..entries.size - 1])
+  }
+}
+
 // The standing orders: what has to be true of the meeting so far for each event to come next.
 pub spec fn is_in_order(event: Event, earlier: [Entry]) -> Bool {
+  suits_challenge(event, is_under_challenge(earlier)) and is_accurate(event, earlier)
+}
+
+// Some events belong only in a challenge, and some only outside one.
+spec fn suits_challenge(event: Event, is_challenged: Bool) -> Bool {
+  match event {
+    :recalled(_, _) | :abandoned(_, _, _) | :refused(:name_required) => is_challenged
+    :digressed(_, _) | :closed(_, _) | :refused(_) | :challenged(_) | :intervened(_) =>
+      not is_challenged
+    :muttered(_) | :heckled(_, _) | :warned(_, _) | :adjourned(_, _) => true
+  }
+}
+
+// Is all that the event says true?
+spec fn is_accurate(event: Event, earlier: [Entry]) -> Bool {
   open = open_after(earlier)
   match event {
     :digressed(from, to) => {
@@ -268,6 +293,12 @@ pub fn Record.enter(edit self, event: Event) {
     :digressed(_, to) => old @open + [to]
     :closed(_, _) | :recalled(_, _) | :abandoned(_, _, _) => without_last(old @open)
     else => old @open
+  }
+
+  claim is_under_challenge(@entries) == match event {
+    :challenged(_) => true
+    :recalled(_, left) | :abandoned(_, _, left) => left > 0
+    else => is_under_challenge(old @entries)
   }
 
   claim @warnings() == old @warnings() + if event is :warned(_, _) { 1 } else { 0 }

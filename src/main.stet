@@ -16,6 +16,9 @@ Options is cli.Cli
 fn show(text: Str) { Console.print("{text}\n") }
 
 fn play(edit meeting: Meeting, move: Move) {
+  proved require meeting.is_awaiting_move()
+  claim meeting.is_over() or meeting.is_awaiting_move()
+
   seen = meeting.record.entries.size
   meeting.play(move)
   for turn in seen..meeting.record.entries.size {
@@ -24,6 +27,9 @@ fn play(edit meeting: Meeting, move: Move) {
 }
 
 fn respond(edit meeting: Meeting, line: Str) {
+  proved require meeting.is_awaiting_move()
+  claim meeting.is_over() or meeting.is_awaiting_move()
+
   match commands.parse(line) {
     :name(subject) => play(edit meeting, :name(subject))
     :anyway => play(edit meeting, :anyway)
@@ -41,6 +47,8 @@ fn hold_meeting(seed: Int) {
   var meeting = Meeting(seed), input = io.stdin()
   show(narration.introduction())
   while not meeting.is_over() {
+    invariant meeting.is_over() or meeting.is_awaiting_move()
+
     Console.print(narration.prompt(meeting))
     line = input.read_line()
     Console.print("")

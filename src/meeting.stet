@@ -28,6 +28,8 @@ pub type Meeting {
   claim if @is_challenged { not @record.open.is_empty() and @patience > 0 }
 
 pub fn Meeting.new(seed: Int) -> Meeting {
+  claim result.is_awaiting_move() and result.record.entries.is_empty()
+
   var rng = random.new(seed)
   patience = draw_patience(edit rng, challenges: 0)
   Meeting { record: Record(), patience, rng }
@@ -47,11 +49,20 @@ pub fn Meeting.next_target(self) -> Listener? {
 
 pub fn Meeting.is_over(self) -> Bool { @record.outcome() is not none }
 
+// What holds between one move and the next, though not partway through one.
+pub spec fn Meeting.is_awaiting_move(self) -> Bool { @record.is_in_session() }
+
 pub fn Meeting.play(edit self, move: Move) {
   require not @is_over()
+  proved require @is_awaiting_move()
+  claim @is_over() or @is_awaiting_move()
 
   // The bandstand is saved as soon as it's midnight, and not before.
-  claim (@record.outcome() == :saved) == (@record.elapsed >= minutes_to_midnight)
+  claim (@record.outcome() == :saved) == (@record.elapsed >= 180)
+
+  // It's lost as soon as there's a third warning or the speaker sits down, and in no other way.
+  claim (@record.outcome() == :silenced) == (@record.warnings() == 3)
+  claim (@record.outcome() == :sat_down) == (move == :sit_down)
 
   // Outside a challenge, a linked subject that isn't open is always allowed.
   claim if not old @is_challenged and move is :name(subject) {
@@ -84,7 +95,9 @@ spec fn is_fair(before: Record, answer: Subject?, after: Record) -> Bool {
 
 fn Meeting.speak(edit self, move: Move) {
   require not @is_challenged
-  claim move == :sit_down or @record.outcome() is none
+  proved require @record.is_in_session()
+  claim @record.outcome() is none
+  claim if move == :sit_down { identical(self, old self) }
   claim if move is :name(subject) and (old @record.ways_on()).has(subject) {
     @record.open == old @record.open + [subject]
   }
@@ -103,7 +116,9 @@ fn Meeting.speak(edit self, move: Move) {
 
 fn Meeting.reply(edit self, move: Move) {
   require @is_challenged
-  claim move == :sit_down or @record.outcome() is none
+  proved require @record.is_in_session()
+  claim @record.outcome() is none
+  claim if move == :sit_down { identical(self, old self) }
   claim if move is :name(answer) {
     is_fair(old @record, answer, @record) and @is_challenged == not @record.open.is_empty()
   }
@@ -118,8 +133,11 @@ fn Meeting.reply(edit self, move: Move) {
 }
 
 fn Meeting.end_turn(edit self, is_sitting_down: Bool) {
-  proved require is_sitting_down or @record.outcome() is none
-  claim (@record.outcome() == :saved) == (@record.elapsed >= minutes_to_midnight)
+  proved require @record.outcome() is none and (@record.is_in_session() or not is_sitting_down)
+  claim @is_over() or @is_awaiting_move()
+  claim (@record.outcome() == :saved) == (@record.elapsed >= 180)
+  claim (@record.outcome() == :silenced) == (@record.warnings() == 3)
+  claim (@record.outcome() == :sat_down) == is_sitting_down
   claim @record.continues(old @record) and @record.open == old @record.open
   claim @record.warnings() == old @record.warnings()
   claim @is_challenged or not old @is_challenged
@@ -136,8 +154,9 @@ fn Meeting.end_turn(edit self, is_sitting_down: Bool) {
 }
 
 fn Meeting.raise(edit self, subject: Subject) {
-  proved require not @is_challenged
+  proved require @record.is_in_session() and not @is_challenged
   claim not @is_challenged and @record.outcome() is none
+  claim @record.warnings() == old @record.warnings()
   claim if (old @record.ways_on()).has(subject) { @record.open == old @record.open + [subject] }
 
   from = @record.subject()
@@ -171,10 +190,11 @@ fn Meeting.stepping_stone(self, goal: Subject) -> Subject? {
 }
 
 fn Meeting.digress(edit self, subject: Subject) {
-  proved require not @is_challenged and links.are_linked(@record.subject(), subject)
+  proved require @record.is_in_session() and not @is_challenged
+  proved require links.are_linked(@record.subject(), subject)
   proved require subject != :bandstand and not @record.open.has(subject)
   claim @record.open == old @record.open + [subject] and @record.outcome() is none
-  claim not @is_challenged
+  claim not @is_challenged and @record.warnings() == old @record.warnings()
 
   heard_at = @record.first_heard_at(subject)
   @record.enter(:digressed(@record.subject(), subject))
@@ -191,9 +211,10 @@ fn Meeting.digress(edit self, subject: Subject) {
 }
 
 fn Meeting.nag_about(edit self, subject: Subject) {
+  proved require @record.outcome() is none
   claim @record.continues(old @record) and @record.open == old @record.open
   claim @record.warnings() == old @record.warnings()
-  claim @record.outcome() is none or old @record.outcome() is not none
+  claim @record.outcome() is none
 
   if not @record.is_loose_end(subject) { return }
 
@@ -205,6 +226,7 @@ fn Meeting.pick_heckler(edit self) -> Listener { Listener.all[@rng.below(Listene
 
 fn Meeting.wind_up(edit self) {
   require not @is_challenged
+  proved require @record.is_in_session()
 
   if @record.open.is_empty() {
     @record.enter(:refused(:nothing_open))
@@ -216,7 +238,7 @@ fn Meeting.wind_up(edit self) {
 
 fn Meeting.challenge(edit self) {
   require not @record.open.is_empty()
-  proved require not @is_challenged
+  proved require @record.is_in_session() and not @is_challenged
 
   @record.enter(:challenged(@record.open.size))
   @is_challenged = true
@@ -226,6 +248,7 @@ fn Meeting.challenge(edit self) {
 
 fn Meeting.answer(edit self, answer: Subject?) {
   require @is_challenged
+  proved require @record.is_in_session()
   claim is_fair(old @record, answer, @record) and @record.outcome() is none
   claim @is_challenged == not @record.open.is_empty()
 
@@ -240,6 +263,8 @@ fn Meeting.answer(edit self, answer: Subject?) {
 }
 
 fn Meeting.count_idle_move(edit self) {
+  proved require @record.is_in_session()
+
   @idle_moves += 1
   if @idle_moves == max_idle_moves {
     @idle_moves = 0
@@ -248,12 +273,15 @@ fn Meeting.count_idle_move(edit self) {
 }
 
 fn Meeting.warn(edit self, offence: Offence) {
+  proved require @record.is_in_session()
+
   @record.enter(:warned(offence, @record.warnings() + 1))
 }
 
 fn Meeting.adjourn(edit self, outcome: Outcome) {
-  proved require (outcome == :saved) == (@record.elapsed >= minutes_to_midnight)
-  proved require outcome != :silenced or @record.warnings() >= max_warnings
+  proved require @record.outcome() is none
+  proved require (outcome == :saved) == (@record.elapsed >= 180)
+  proved require (outcome == :silenced) == (@record.warnings() >= 3)
 
   @record.enter(:adjourned(outcome, @record.open))
 }

@@ -64,6 +64,9 @@ pub type Record {
     if @entries[i].minutes != 0 { is_new(@entries[i].event, @entries[..i]) }
   }
 
+  // There's no fourth warning, and a speaker who has had the third never reaches midnight.
+  claim warnings_in(@entries) < 3 or (warnings_in(@entries) == 3 and @elapsed < 180)
+
   // What has been entered is never changed or removed.
   claim every method { @continues(old self) }
 
@@ -111,7 +114,21 @@ pub spec fn is_under_challenge(entries: [Entry]) -> Bool {
 
 // The standing orders: what has to be true of the meeting so far for each event to come next.
 pub spec fn is_in_order(event: Event, earlier: [Entry]) -> Bool {
-  suits_challenge(event, is_under_challenge(earlier)) and is_accurate(event, earlier)
+  is_in_time(event, earlier)
+    and suits_challenge(event, is_under_challenge(earlier))
+    and is_accurate(event, earlier)
+}
+
+// Nothing follows the adjournment. After the third warning or midnight, only the listeners may
+// still be heard before it. The numbers are written out, so that they don't move with the code's.
+spec fn is_in_time(event: Event, earlier: [Entry]) -> Bool {
+  if earlier.last() is some(last) and last.event is :adjourned(_, _) { return false }
+
+  match event {
+    :heckled(_, _) | :adjourned(_, _) => true
+    :intervened(_) => warnings_in(earlier) < 3
+    else => warnings_in(earlier) < 3 and time_taken(earlier) < 180
+  }
 }
 
 // Some events belong only in a challenge, and some only outside one.
@@ -156,8 +173,8 @@ spec fn is_accurate(event: Event, earlier: [Entry]) -> Bool {
     :warned(_, number) => number == warnings_in(earlier) + 1
     :adjourned(outcome, still_open) => {
       still_open == open
-        and (outcome == :saved) == (time_taken(earlier) >= minutes_to_midnight)
-        and (outcome != :silenced or warnings_in(earlier) >= max_warnings)
+        and (outcome == :saved) == (time_taken(earlier) >= 180)
+        and (outcome == :silenced) == (warnings_in(earlier) >= 3)
     }
   }
 }
@@ -276,6 +293,11 @@ pub fn Record.warnings(self) -> Size { @entries.count(entry => entry.event is :w
 pub fn Record.outcome(self) -> Outcome? {
   last = try @entries.last()
   if last.event is :adjourned(outcome, _) { outcome } else { none }
+}
+
+// May the speaker go on?
+pub spec fn Record.is_in_session(self) -> Bool {
+  @outcome() is none and @warnings() < 3 and @elapsed < 180
 }
 
 // Does this record begin with all of the earlier one's entries, unchanged?

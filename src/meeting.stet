@@ -25,10 +25,11 @@ pub type Meeting {
   rng: random.Rng,
 }
   claim @is_challenged == record.is_under_challenge(@record.entries)
+  claim 0 <= @idle_moves < 3
   claim if @is_challenged { not @record.open.is_empty() and @patience > 0 }
 
 pub fn Meeting.new(seed: Int) -> Meeting {
-  claim result.is_awaiting_move() and result.record.entries.is_empty()
+  claim result.is_awaiting_move() and result.record.entries.is_empty() and result.idle_moves == 0
 
   var rng = random.new(seed)
   patience = draw_patience(edit rng, challenges: 0)
@@ -50,7 +51,9 @@ pub fn Meeting.next_target(self) -> Listener? {
 pub fn Meeting.is_over(self) -> Bool { @record.outcome() is not none }
 
 // What holds between one move and the next, though not partway through one.
-pub spec fn Meeting.is_awaiting_move(self) -> Bool { @record.is_in_session() }
+pub spec fn Meeting.is_awaiting_move(self) -> Bool {
+  @record.is_in_session() and @idle_moves <= record.idle_subjects(@record.entries)
+}
 
 pub fn Meeting.play(edit self, move: Move) {
   require not @is_over()
@@ -74,10 +77,34 @@ pub fn Meeting.play(edit self, move: Move) {
     is_fair(old @record, answer, @record) and @is_challenged == not @record.open.is_empty()
   }
 
+  // Outside a challenge, a warning is for the third idle move in a row, and for nothing else.
+  claim counts_idle_moves(old self, move, self)
+  claim if not old @is_challenged { warns_of_idling(old self, move, self) }
+
   started_at = @record.elapsed
   if @is_challenged { @reply(move) } else { @speak(move) }
   if @record.elapsed > started_at { @idle_moves = 0 }
   @end_turn(is_sitting_down: move == :sit_down)
+}
+
+spec fn is_idle(before: Meeting, move: Move, after: Meeting) -> Bool {
+  not before.is_challenged and move is :name(_) and after.record.elapsed == before.record.elapsed
+}
+
+spec fn counts_idle_moves(before: Meeting, move: Move, after: Meeting) -> Bool {
+  after.idle_moves
+    == if is_idle(before, move, after) {
+      (before.idle_moves + 1) % 3
+    } else if after.record.elapsed > before.record.elapsed {
+      0
+    } else {
+      before.idle_moves
+    }
+}
+
+spec fn warns_of_idling(before: Meeting, move: Move, after: Meeting) -> Bool {
+  is_third = is_idle(before, move, after) and before.idle_moves == 2
+  after.record.warnings() == before.record.warnings() + if is_third { 1 } else { 0 }
 }
 
 // An answer takes the latest digression off the list. It's accepted just if it names that one, and
@@ -91,12 +118,25 @@ spec fn is_fair(before: Record, answer: Subject?, after: Record) -> Bool {
     and not before.open.is_empty()
     and after.open == before.open[..before.open.size - 1]
     and after.warnings() == before.warnings() + if is_right { 0 } else { 1 }
+    and (is_right or after.entries.get(turn + 1)?.event is some(:warned(:lost_thread, _)))
+}
+
+// Has time been earned, or else this many more subjects come up in vain?
+spec fn has_idled(before: Record, after: Record, at_least: Int) -> Bool {
+  after.elapsed > before.elapsed
+    or (after.elapsed == before.elapsed
+      and record.idle_subjects(after.entries) >= record.idle_subjects(before.entries) + at_least)
 }
 
 fn Meeting.speak(edit self, move: Move) {
   require not @is_challenged
-  proved require @record.is_in_session()
-  claim @record.outcome() is none
+  proved require @is_awaiting_move()
+  claim @record.outcome() is none and @record.elapsed >= old @record.elapsed
+  claim warns_of_idling(old self, move, self)
+  claim if @record.elapsed == old @record.elapsed {
+    counts_idle_moves(old self, move, self) and @idle_moves <= record.idle_subjects(@record.entries)
+  }
+
   claim if move == :sit_down { identical(self, old self) }
   claim if move is :name(subject) and (old @record.ways_on()).has(subject) {
     @record.open == old @record.open + [subject]
@@ -117,7 +157,8 @@ fn Meeting.speak(edit self, move: Move) {
 fn Meeting.reply(edit self, move: Move) {
   require @is_challenged
   proved require @record.is_in_session()
-  claim @record.outcome() is none
+  claim @record.outcome() is none and @idle_moves == old @idle_moves
+  claim has_idled(old @record, @record, at_least: 0)
   claim if move == :sit_down { identical(self, old self) }
   claim if move is :name(answer) {
     is_fair(old @record, answer, @record) and @is_challenged == not @record.open.is_empty()
@@ -134,7 +175,9 @@ fn Meeting.reply(edit self, move: Move) {
 
 fn Meeting.end_turn(edit self, is_sitting_down: Bool) {
   proved require @record.outcome() is none and (@record.is_in_session() or not is_sitting_down)
+  proved require @idle_moves <= record.idle_subjects(@record.entries)
   claim @is_over() or @is_awaiting_move()
+  claim @record.elapsed == old @record.elapsed and @idle_moves == old @idle_moves
   claim (@record.outcome() == :saved) == (@record.elapsed >= 180)
   claim (@record.outcome() == :silenced) == (@record.warnings() == 3)
   claim (@record.outcome() == :sat_down) == is_sitting_down
@@ -156,6 +199,7 @@ fn Meeting.end_turn(edit self, is_sitting_down: Bool) {
 fn Meeting.raise(edit self, subject: Subject) {
   proved require @record.is_in_session() and not @is_challenged
   claim not @is_challenged and @record.outcome() is none
+  claim has_idled(old @record, @record, at_least: 1) and @idle_moves == old @idle_moves
   claim @record.warnings() == old @record.warnings()
   claim if (old @record.ways_on()).has(subject) { @record.open == old @record.open + [subject] }
 
@@ -195,6 +239,7 @@ fn Meeting.digress(edit self, subject: Subject) {
   proved require subject != :bandstand and not @record.open.has(subject)
   claim @record.open == old @record.open + [subject] and @record.outcome() is none
   claim not @is_challenged and @record.warnings() == old @record.warnings()
+  claim has_idled(old @record, @record, at_least: 1) and @idle_moves == old @idle_moves
 
   heard_at = @record.first_heard_at(subject)
   @record.enter(:digressed(@record.subject(), subject))
@@ -214,7 +259,8 @@ fn Meeting.nag_about(edit self, subject: Subject) {
   proved require @record.outcome() is none
   claim @record.continues(old @record) and @record.open == old @record.open
   claim @record.warnings() == old @record.warnings()
-  claim @record.outcome() is none
+  claim @record.outcome() is none and @record.elapsed == old @record.elapsed
+  claim has_idled(old @record, @record, at_least: 0)
 
   if not @record.is_loose_end(subject) { return }
 
@@ -251,6 +297,7 @@ fn Meeting.answer(edit self, answer: Subject?) {
   proved require @record.is_in_session()
   claim is_fair(old @record, answer, @record) and @record.outcome() is none
   claim @is_challenged == not @record.open.is_empty()
+  claim has_idled(old @record, @record, at_least: 0)
 
   due = @record.subject()
   left = @record.open.size - 1
@@ -263,7 +310,7 @@ fn Meeting.answer(edit self, answer: Subject?) {
 }
 
 fn Meeting.count_idle_move(edit self) {
-  proved require @record.is_in_session()
+  proved require @record.is_in_session() and @idle_moves < record.idle_subjects(@record.entries)
 
   @idle_moves += 1
   if @idle_moves == max_idle_moves {
@@ -273,7 +320,7 @@ fn Meeting.count_idle_move(edit self) {
 }
 
 fn Meeting.warn(edit self, offence: Offence) {
-  proved require @record.is_in_session()
+  proved require @record.is_in_session() and record.has_offended(offence, @record.entries)
 
   @record.enter(:warned(offence, @record.warnings() + 1))
 }

@@ -107,6 +107,22 @@ test "earning time starts that count again" {
   expect meeting_after([:bandstand, :bandstand, :rain, :rain, :rain]).record.warnings() == 0
 }
 
+test "a two-link move counts once towards a warning" {
+  var meeting = meeting_after([])
+  meeting.patience = 100
+  for move in [Move.name(:geese), Move.anyway, Move.anyway] { meeting.play(move) }
+  for move in [Move.name(:geese), Move.name(:geese)] { meeting.play(move) }
+  expect meeting.record.warnings() == 0
+  expect meeting.events_of(:name(:geese)).last() == :warned(:wasting_time, 1)
+}
+
+test "other moves that earn nothing neither add to that count nor start it again" {
+  var meeting = meeting_after([:bandstand, :bandstand])
+  meeting.play(each(Move.anyway, Move.pass, Move.mutter("um")))
+  expect meeting.record.warnings() == 0
+  expect meeting.events_of(:name(:bandstand)).last() == :warned(:wasting_time, 1)
+}
+
 test "going round in circles can't keep the meeting alive" (seed: Int) {
   var meeting = Meeting(seed)
   for _ in 0..30 {

@@ -112,6 +112,28 @@ pub spec fn is_under_challenge(entries: [Entry]) -> Bool {
   }
 }
 
+// How many subjects have come up since time was last earned, or the last warning for wasting it.
+// A two-link move counts twice here, so Meeting.play has the exact rule.
+pub spec fn idle_subjects(entries: [Entry]) -> Int {
+  claim result >= 0
+
+  last = entries.last() else return 0
+  if last.minutes > 0 or last.event is :warned(:wasting_time, _) { return 0 }
+
+  idle_subjects(entries[..entries.size - 1]) + if raises_a_subject(last.event) { 1 } else { 0 }
+}
+
+spec fn raises_a_subject(event: Event) -> Bool {
+  event is :digressed(_, _) | :refused(:unlinked(_, _, _) | :already_on(_))
+}
+
+pub spec fn has_offended(offence: Offence, earlier: [Entry]) -> Bool {
+  match offence {
+    :lost_thread => earlier.last() is some(last) and last.event is :abandoned(_, _, _)
+    :wasting_time => idle_subjects(earlier) >= 3
+  }
+}
+
 // The standing orders: what has to be true of the meeting so far for each event to come next.
 pub spec fn is_in_order(event: Event, earlier: [Entry]) -> Bool {
   is_in_time(event, earlier)
@@ -170,7 +192,8 @@ spec fn is_accurate(event: Event, earlier: [Entry]) -> Bool {
     }
     :heckled(_, :loose_end(subject)) => is_left_hanging(earlier, subject) and not open.has(subject)
     :intervened(listener) => listener.weakness == innermost(open)
-    :warned(_, number) => number == warnings_in(earlier) + 1
+    :warned(offence, number) =>
+      has_offended(offence, earlier) and number == warnings_in(earlier) + 1
     :adjourned(outcome, still_open) => {
       still_open == open
         and (outcome == :saved) == (time_taken(earlier) >= 180)
@@ -322,6 +345,13 @@ pub fn Record.enter(edit self, event: Event) {
     :recalled(_, left) | :abandoned(_, _, left) => left > 0
     else => is_under_challenge(old @entries)
   }
+
+  claim idle_subjects(@entries)
+    == if @elapsed > old @elapsed or event is :warned(:wasting_time, _) {
+      0
+    } else {
+      idle_subjects(old @entries) + if raises_a_subject(event) { 1 } else { 0 }
+    }
 
   claim @warnings() == old @warnings() + if event is :warned(_, _) { 1 } else { 0 }
   claim if is_new(event, old @entries) { @elapsed > old @elapsed } else { @elapsed == old @elapsed }

@@ -26,10 +26,13 @@ test "a subject earns nothing the second time, even by another link" {
 test "an abandoned anecdote can be finished later, and only its ending earns time" {
   var record = Record()
   record.enter(:digressed(:bandstand, :paint))
+  record.enter(:challenged(1))
   record.enter(:abandoned(:paint, none, 0))
+  record.enter(:warned(:lost_thread, 1))
   record.enter(:digressed(:bandstand, :paint))
+  record.enter(:challenged(1))
   record.enter(:recalled(:paint, 0))
   record.enter(:digressed(:bandstand, :paint))
   record.enter(:closed(:paint, :bandstand))
-  expect record.entries.map(entry => entry.minutes) == [2, 0, 0, 3, 0, 0]
+  expect record.entries.map(entry => entry.minutes) == [2, 0, 0, 0, 0, 0, 3, 0, 0]
 }

@@ -26,6 +26,10 @@ pub type Meeting {
 }
   claim @is_challenged == record.is_under_challenge(@record.entries)
   claim 0 <= @idle_moves < 3
+  claim @challenges == record.challenges_in(@record.entries)
+  claim 0
+    <= @patience + record.sat_through(@record.entries) - record.least_patience(@record.entries)
+    <= 1
   claim if @is_challenged { not @record.open.is_empty() and @patience > 0 }
 
 pub fn Meeting.new(seed: Int) -> Meeting {
@@ -40,7 +44,13 @@ fn draw_patience(edit rng: random.Rng, challenges: Int) -> Int {
   first_patience + challenges + rng.below(2)
 }
 
-pub fn Meeting.is_challenge_near(self) -> Bool { @patience <= 1 }
+pub fn Meeting.is_challenge_near(self) -> Bool {
+  claim if result {
+    record.sat_through(@record.entries) >= record.least_patience(@record.entries) - 1
+  }
+
+  @patience <= 1
+}
 
 // Returns a listener whose weakness hasn't been used yet. It's another one after each challenge.
 pub fn Meeting.next_target(self) -> Listener? {
@@ -52,7 +62,9 @@ pub fn Meeting.is_over(self) -> Bool { @record.outcome() is not none }
 
 // What holds between one move and the next, though not partway through one.
 pub spec fn Meeting.is_awaiting_move(self) -> Bool {
-  @record.is_in_session() and @idle_moves <= record.idle_subjects(@record.entries)
+  @record.is_in_session()
+    and @idle_moves <= record.idle_subjects(@record.entries)
+    and (@patience > 0 or @record.open.is_empty())
 }
 
 pub fn Meeting.play(edit self, move: Move) {
@@ -76,6 +88,11 @@ pub fn Meeting.play(edit self, move: Move) {
   claim if old @is_challenged and move is :name(answer) {
     is_fair(old @record, answer, @record) and @is_challenged == not @record.open.is_empty()
   }
+
+  // The record allows no challenge that's early, and this allows none to be late.
+  claim @is_over()
+    or @record.open.is_empty()
+    or record.sat_through(@record.entries) <= record.least_patience(@record.entries)
 
   // Outside a challenge, a warning is for the third idle move in a row, and for nothing else.
   claim counts_idle_moves(old self, move, self)
@@ -284,7 +301,7 @@ fn Meeting.wind_up(edit self) {
 
 fn Meeting.challenge(edit self) {
   require not @record.open.is_empty()
-  proved require @record.is_in_session() and not @is_challenged
+  proved require @record.is_in_session() and not @is_challenged and @patience <= 0
 
   @record.enter(:challenged(@record.open.size))
   @is_challenged = true

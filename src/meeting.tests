@@ -136,6 +136,40 @@ test "going round in circles can't keep the meeting alive" (seed: Int) {
   expect meeting.record.elapsed == 3
 }
 
+// Counts the one-link moves before each of the first five challenges. The prompt has to have shown
+// that each was coming.
+fn waits_in_meeting(seed: Int) -> List<Int> {
+  var meeting = Meeting(seed), waits = List<Int>()
+  for _ in 0..5 {
+    var moves = 0, was_near = false
+    while not meeting.is_challenged {
+      was_near = meeting.is_challenge_near()
+      is_closing = meeting.record.open.size == 3
+      meeting.play(if is_closing { :anyway } else { meeting.good_move() })
+      moves += 1
+    }
+
+    expect was_near
+    waits.push(moves)
+    while meeting.is_challenged { meeting.play(meeting.good_move()) }
+  }
+
+  waits
+}
+
+test "the Chair waits 3 or 4 moves, and then one more each time" (seed: Int) {
+  expect waits_in_meeting(seed) is [3 | 4, 4 | 5, 5 | 6, 6 | 7, 7 | 8]
+}
+
+test "the shorter wait and the longer one both happen, each time" {
+  var seen = Set<(Int, Int)>()
+  for seed in 0..20 {
+    for number, wait in waits_in_meeting(seed) { seen.add((number, wait)) }
+  }
+
+  expect seen.size == 10
+}
+
 test "the Chair holds his challenge until a digression is open" {
   var meeting = meeting_after([:rain, :fog])
   meeting.play(:anyway)

@@ -112,6 +112,23 @@ pub spec fn is_under_challenge(entries: [Entry]) -> Bool {
   }
 }
 
+pub spec fn challenges_in(entries: [Entry]) -> Int {
+  entries.count(entry => entry.event is :challenged(_))
+}
+
+// How many digressions have been opened or closed since the last challenge. Answers don't count.
+pub spec fn sat_through(entries: [Entry]) -> Int {
+  last = entries.last() else return 0
+  match last.event {
+    :challenged(_) => 0
+    :digressed(_, _) | :closed(_, _) => sat_through(entries[..entries.size - 1]) + 1
+    else => sat_through(entries[..entries.size - 1])
+  }
+}
+
+// The Chair sits through this many, or one more.
+pub spec fn least_patience(entries: [Entry]) -> Int { 3 + challenges_in(entries) }
+
 // How many subjects have come up since time was last earned, or the last warning for wasting it.
 // A two-link move counts twice here, so Meeting.play has the exact rule.
 pub spec fn idle_subjects(entries: [Entry]) -> Int {
@@ -182,7 +199,9 @@ spec fn is_accurate(event: Event, earlier: [Entry]) -> Bool {
     :refused(:already_on(subject)) => subject == :bandstand or open.has(subject)
     :refused(:nothing_open) => open.is_empty()
     :refused(:nothing_asked | :name_required) | :muttered(_) => true
-    :challenged(open_count) => open_count == open.size and open_count > 0
+    :challenged(open_count) => {
+      open_count == open.size and open_count > 0 and sat_through(earlier) >= least_patience(earlier)
+    }
     :recalled(subject, left) => open.last() == subject and left == open.size - 1
     :abandoned(subject, answer, left) => {
       open.last() == subject and answer != subject and left == open.size - 1
@@ -344,6 +363,14 @@ pub fn Record.enter(edit self, event: Event) {
     :challenged(_) => true
     :recalled(_, left) | :abandoned(_, _, left) => left > 0
     else => is_under_challenge(old @entries)
+  }
+
+  claim challenges_in(@entries)
+    == challenges_in(old @entries) + if event is :challenged(_) { 1 } else { 0 }
+  claim sat_through(@entries) == match event {
+    :challenged(_) => 0
+    :digressed(_, _) | :closed(_, _) => sat_through(old @entries) + 1
+    else => sat_through(old @entries)
   }
 
   claim idle_subjects(@entries)

@@ -2,7 +2,7 @@
 import random
 import ./links
 import ./listeners { Listener }
-import ./record { Offence, Outcome, Record, max_warnings, minutes_to_midnight }
+import ./record { Event, Offence, Outcome, Record, max_warnings, minutes_to_midnight }
 import ./subjects { Subject }
 
 pub type Move = name(Subject) | anyway | pass | mutter(Text) | sit_down
@@ -84,10 +84,25 @@ pub fn Meeting.play(edit self, move: Move) {
     if (old @record.ways_on()).has(subject) { @record.open == old @record.open + [subject] }
   }
 
-  // Every answer is judged fairly, and the challenge goes on until nothing is open.
-  claim if old @is_challenged and move is :name(answer) {
-    is_fair(old @record, answer, @record) and @is_challenged == not @record.open.is_empty()
+  // Every answer is judged fairly, a pass is a wrong one, and the challenge goes on until nothing
+  // is open.
+  claim if old @is_challenged { is_judged(old self, move, self) }
+
+  // Outside a challenge, anyway closes the latest digression.
+  claim if not old @is_challenged and move == :anyway and not old @record.open.is_empty() {
+    closes_latest(old @record, @record)
   }
+
+  // An unknown line is minuted, and so is a pass or an anyway that's out of place. Nothing else
+  // happens: no time, no warning, and no step towards a challenge or out of one.
+  claim if harmless_event(old self, move) is some(event) { only_notes(old self, event, self) }
+
+  // Sitting down just ends the meeting.
+  claim if move == :sit_down {
+    only_notes(old self, :adjourned(:sat_down, old @record.open), self)
+  }
+
+  claim @record.continues(old @record)
 
   // The record allows no challenge that's early, and this allows none to be late.
   claim @is_over()
@@ -124,6 +139,43 @@ spec fn warns_of_idling(before: Meeting, move: Move, after: Meeting) -> Bool {
   after.record.warnings() == before.record.warnings() + if is_third { 1 } else { 0 }
 }
 
+spec fn harmless_event(before: Meeting, move: Move) -> Event? {
+  match move {
+    :mutter(words) => :muttered(words)
+    :pass if not before.is_challenged => :refused(:nothing_asked)
+    :anyway if before.is_challenged => :refused(:name_required)
+    :anyway if before.record.open.is_empty() => :refused(:nothing_open)
+    else => none
+  }
+}
+
+spec fn only_notes(before: Meeting, event: Event, after: Meeting) -> Bool {
+  after.record.entries.size == before.record.entries.size + 1
+    and first_event(before.record, after.record) == event
+    and after.record.open == before.record.open
+    and after.record.elapsed == before.record.elapsed
+    and after.record.warnings() == before.record.warnings()
+    and identical(after, Meeting { ..before, record: after.record })
+}
+
+// The first thing that a move led to.
+spec fn first_event(before: Record, after: Record) -> Event? {
+  after.entries.get(before.entries.size)?.event
+}
+
+spec fn closes_latest(before: Record, after: Record) -> Bool {
+  first_event(before, after) is some(:closed(subject, _)) and before.open == after.open + [subject]
+}
+
+spec fn is_judged(before: Meeting, move: Move, after: Meeting) -> Bool {
+  goes_on_if_due = after.is_challenged == not after.record.open.is_empty()
+  match move {
+    :name(answer) => is_fair(before.record, answer, after.record) and goes_on_if_due
+    :pass => is_fair(before.record, none, after.record) and goes_on_if_due
+    else => true
+  }
+}
+
 // An answer takes the latest digression off the list. It's accepted just if it names that one, and
 // costs a warning just if it doesn't.
 spec fn is_fair(before: Record, answer: Subject?, after: Record) -> Bool {
@@ -131,7 +183,7 @@ spec fn is_fair(before: Record, answer: Subject?, after: Record) -> Bool {
   is_right = answer == before.open.last()
   turn < after.entries.size
     and (after.entries[turn].event is :recalled(_, _)) == is_right
-    and (after.entries[turn].event is :abandoned(_, _, _)) == not is_right
+    and (after.entries[turn].event is :abandoned(_, given, _) and given == answer) == not is_right
     and not before.open.is_empty()
     and after.open == before.open[..before.open.size - 1]
     and after.warnings() == before.warnings() + if is_right { 0 } else { 1 }
@@ -149,6 +201,12 @@ fn Meeting.speak(edit self, move: Move) {
   require not @is_challenged
   proved require @is_awaiting_move()
   claim @record.outcome() is none and @record.elapsed >= old @record.elapsed
+  claim @record.continues(old @record)
+  claim if harmless_event(old self, move) is some(event) { only_notes(old self, event, self) }
+  claim if move == :anyway and not old @record.open.is_empty() {
+    closes_latest(old @record, @record)
+  }
+
   claim warns_of_idling(old self, move, self)
   claim if @record.elapsed == old @record.elapsed {
     counts_idle_moves(old self, move, self) and @idle_moves <= record.idle_subjects(@record.entries)
@@ -177,9 +235,8 @@ fn Meeting.reply(edit self, move: Move) {
   claim @record.outcome() is none and @idle_moves == old @idle_moves
   claim has_idled(old @record, @record, at_least: 0)
   claim if move == :sit_down { identical(self, old self) }
-  claim if move is :name(answer) {
-    is_fair(old @record, answer, @record) and @is_challenged == not @record.open.is_empty()
-  }
+  claim @record.continues(old @record) and is_judged(old self, move, self)
+  claim if harmless_event(old self, move) is some(event) { only_notes(old self, event, self) }
 
   match move {
     :name(subject) => @answer(subject)
@@ -201,6 +258,11 @@ fn Meeting.end_turn(edit self, is_sitting_down: Bool) {
   claim @record.continues(old @record) and @record.open == old @record.open
   claim @record.warnings() == old @record.warnings()
   claim @is_challenged or not old @is_challenged
+  claim if is_sitting_down {
+    only_notes(old self, :adjourned(:sat_down, old @record.open), self)
+  } else if (old self).is_awaiting_move() {
+    identical(self, old self)
+  }
 
   if @record.elapsed >= minutes_to_midnight {
     @adjourn(:saved)
@@ -217,7 +279,7 @@ fn Meeting.raise(edit self, subject: Subject) {
   proved require @record.is_in_session() and not @is_challenged
   claim not @is_challenged and @record.outcome() is none
   claim has_idled(old @record, @record, at_least: 1) and @idle_moves == old @idle_moves
-  claim @record.warnings() == old @record.warnings()
+  claim @record.continues(old @record) and @record.warnings() == old @record.warnings()
   claim if (old @record.ways_on()).has(subject) { @record.open == old @record.open + [subject] }
 
   from = @record.subject()
@@ -256,6 +318,7 @@ fn Meeting.digress(edit self, subject: Subject) {
   proved require subject != :bandstand and not @record.open.has(subject)
   claim @record.open == old @record.open + [subject] and @record.outcome() is none
   claim not @is_challenged and @record.warnings() == old @record.warnings()
+  claim @record.continues(old @record)
   claim has_idled(old @record, @record, at_least: 1) and @idle_moves == old @idle_moves
 
   heard_at = @record.first_heard_at(subject)
@@ -313,7 +376,7 @@ fn Meeting.answer(edit self, answer: Subject?) {
   require @is_challenged
   proved require @record.is_in_session()
   claim is_fair(old @record, answer, @record) and @record.outcome() is none
-  claim @is_challenged == not @record.open.is_empty()
+  claim @is_challenged == not @record.open.is_empty() and @record.continues(old @record)
   claim has_idled(old @record, @record, at_least: 0)
 
   due = @record.subject()

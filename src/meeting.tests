@@ -81,6 +81,14 @@ test "a challenge is met by closing every digression, latest first" {
   expect meeting.events_of(:name(:paint)) == [:digressed(:bandstand, :paint)]
 }
 
+test "an unknown line costs nothing, in a challenge or outside one" {
+  path: List<Subject> = [:rain, :fog, :canal, :eels]
+  var meeting = meeting_after(path[..each(0..=4)])
+  was_challenged = meeting.is_challenged
+  for _ in 0..10 { expect meeting.events_of(:mutter("um")) == [:muttered("um")] }
+  expect meeting.is_challenged == was_challenged
+}
+
 test "a wrong answer abandons the digression that was due, and only that one" {
   var meeting = meeting_after([:rain, :fog, :canal, :eels])
   answer = each(Subject.canal, Subject.jam, Subject.bandstand)

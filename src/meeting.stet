@@ -84,6 +84,11 @@ pub fn Meeting.play(edit self, move: Move) {
     if (old @record.ways_on()).has(subject) { @record.open == old @record.open + [subject] }
   }
 
+  // One that's two links away opens the subject in between too, and any other is refused.
+  claim if not old @is_challenged and move is :name(subject) {
+    is_raised(old @record, subject, @record)
+  }
+
   // Every answer is judged fairly, a pass is a wrong one, and the challenge goes on until nothing
   // is open.
   claim if old @is_challenged { is_judged(old self, move, self) }
@@ -163,6 +168,32 @@ spec fn first_event(before: Record, after: Record) -> Event? {
   after.entries.get(before.entries.size)?.event
 }
 
+spec fn is_raised(before: Record, subject: Subject, after: Record) -> Bool {
+  from = before.subject()
+  first = first_event(before, after)
+  if subject == :bandstand or before.open.has(subject) {
+    first == :refused(:already_on(subject)) and after.open == before.open
+  } else if links.are_linked(from, subject) {
+    first == :digressed(from, subject) and after.open == before.open + [subject]
+  } else if record.is_too_far(from, subject, before.open) {
+    first is some(:refused(:unlinked(_, to, _))) and to == subject and after.open == before.open
+  } else {
+    first is some(:digressed(_, stone))
+      and is_best_stone(before, stone, subject)
+      and (after.open == before.open + [stone] + [subject]
+        or (after.open == before.open + [stone] and after.elapsed >= 180))
+  }
+}
+
+// The subject in between is a new one if there is one.
+spec fn is_best_stone(before: Record, stone: Subject, goal: Subject) -> Bool {
+  record.is_stepping_stone(before.subject(), stone, goal, before.open) and every other: Subject {
+    if record.is_stepping_stone(before.subject(), other, goal, before.open) {
+      before.has_opened(other) or not before.has_opened(stone)
+    }
+  }
+}
+
 spec fn closes_latest(before: Record, after: Record) -> Bool {
   first_event(before, after) is some(:closed(subject, _)) and before.open == after.open + [subject]
 }
@@ -213,9 +244,7 @@ fn Meeting.speak(edit self, move: Move) {
   }
 
   claim if move == :sit_down { identical(self, old self) }
-  claim if move is :name(subject) and (old @record.ways_on()).has(subject) {
-    @record.open == old @record.open + [subject]
-  }
+  claim if move is :name(subject) { is_raised(old @record, subject, @record) }
 
   started_at = @record.elapsed
   match move {
@@ -280,7 +309,7 @@ fn Meeting.raise(edit self, subject: Subject) {
   claim not @is_challenged and @record.outcome() is none
   claim has_idled(old @record, @record, at_least: 1) and @idle_moves == old @idle_moves
   claim @record.continues(old @record) and @record.warnings() == old @record.warnings()
-  claim if (old @record.ways_on()).has(subject) { @record.open == old @record.open + [subject] }
+  claim is_raised(old @record, subject, @record)
 
   from = @record.subject()
   if subject == :bandstand or @record.open.has(subject) {
@@ -299,12 +328,10 @@ fn Meeting.raise(edit self, subject: Subject) {
 // Finds a subject that's linked both to the current one and to `goal`, and a new one if it can.
 fn Meeting.stepping_stone(self, goal: Subject) -> Subject? {
   claim if result is some(stone) {
-    @record.ways_on().has(stone) and links.are_linked(stone, goal)
-  }
-
-  claim every other: Subject {
-    if record.is_stepping_stone(@record.subject(), other, goal, @record.open) {
-      result is some(stone) and (@record.has_opened(other) or not @record.has_opened(stone))
+    is_best_stone(@record, stone, goal)
+  } else {
+    every other: Subject {
+      not record.is_stepping_stone(@record.subject(), other, goal, @record.open)
     }
   }
 
@@ -319,6 +346,7 @@ fn Meeting.digress(edit self, subject: Subject) {
   claim @record.open == old @record.open + [subject] and @record.outcome() is none
   claim not @is_challenged and @record.warnings() == old @record.warnings()
   claim @record.continues(old @record)
+  claim first_event(old @record, @record) == :digressed(old @record.subject(), subject)
   claim has_idled(old @record, @record, at_least: 1) and @idle_moves == old @idle_moves
 
   heard_at = @record.first_heard_at(subject)

@@ -349,6 +349,13 @@ fn Meeting.digress(edit self, subject: Subject) {
   claim first_event(old @record, @record) == :digressed(old @record.subject(), subject)
   claim has_idled(old @record, @record, at_least: 1) and @idle_moves == old @idle_moves
 
+  // A repeat is always heckled, and a weakness always sets its listener off the first time.
+  claim if (old @record).has_opened(subject) {
+    @record.entries.get(old @record.entries.size + 1)?.event is some(:heckled(_, :repetition(_, _)))
+  } else if any listener in Listener.all { listener.weakness == subject } {
+    @record.entries.get(old @record.entries.size + 1)?.event is some(:intervened(_))
+  }
+
   heard_at = @record.first_heard_at(subject)
   @record.enter(:digressed(@record.subject(), subject))
   @patience -= 1

@@ -235,6 +235,10 @@ test "a listener's weakness earns time, but only once" {
   expect meeting.next_target() is some(target) and target != :major
 }
 
+test "no two listeners share a weakness" {
+  expect Set.of(Listener.all.map(listener => listener.weakness)).size == Listener.all.size
+}
+
 test "no weakness can be reached in one move" {
   var meeting = Meeting(0)
   expect meeting.events_of(:name(each(Listener.all).weakness))

@@ -210,7 +210,9 @@ spec fn is_accurate(event: Event, earlier: [Entry]) -> Bool {
       has_just_repeated(earlier, subject, first_heard_at)
     }
     :heckled(_, :loose_end(subject)) => is_left_hanging(earlier, subject) and not open.has(subject)
-    :intervened(listener) => listener.weakness == innermost(open)
+    :intervened(listener) => {
+      listener.weakness == innermost(open) and has_just_introduced(earlier, listener.weakness)
+    }
     :warned(offence, number) =>
       has_offended(offence, earlier) and number == warnings_in(earlier) + 1
     :adjourned(outcome, still_open) => {
@@ -248,6 +250,13 @@ spec fn has_just_repeated(earlier: [Entry], subject: Subject, first_heard_at: In
       and earlier[i].at == first_heard_at
       and every j in 0..i { not opens(earlier[j].event, subject) }
   }
+}
+
+spec fn has_just_introduced(earlier: [Entry], subject: Subject) -> Bool {
+  last = earlier.size - 1
+  last >= 0
+    and opens(earlier[last].event, subject)
+    and every i in 0..last { not opens(earlier[i].event, subject) }
 }
 
 spec fn is_left_hanging(earlier: [Entry], subject: Subject) -> Bool {
@@ -309,7 +318,11 @@ pub fn Record.first_heard_at(self, subject: Subject) -> Int? {
   @entries.first_where(entry => entry.event.material() == :opening(subject))?.at
 }
 
-pub fn Record.has_opened(self, subject: Subject) -> Bool { @has_heard(:opening(subject)) }
+pub fn Record.has_opened(self, subject: Subject) -> Bool {
+  claim result == any entry in @entries { opens(entry.event, subject) }
+
+  @has_heard(:opening(subject))
+}
 
 pub fn Record.has_heard_from(self, listener: Listener) -> Bool {
   @has_heard(:intervention(listener))

@@ -1,3 +1,4 @@
+import ./games { latest_first, one_line, random_game, time_of_day }
 import ./meeting { Meeting, Move }
 
 fn minutes_of(moves: [Move]) -> Text {
@@ -57,4 +58,169 @@ test "even what the Chair refuses is minuted" {
 
 test "what the speaker mutters can't reach the terminal as a control code" {
   expect minutes_of([:mutter("\u{1b}[2J"), :sit_down]).contains("said \"\u{fffd}[2J\"")
+}
+
+data Item { time: Text, indent: Int, words: Text }
+
+// Reads the printed items back. One begins with a time, and its other rows line up with its first.
+fn read_items(text: Str) -> List<Item> {
+  var items = List<Item>()
+  for row in text.lines() {
+    time = row[..10].trim()
+    indent = row.size - 10 - row[10..].trim_start().size
+    if time.is_empty() {
+      edit item = items[items.size - 1]
+      expect indent == item.indent
+      item.words.add(" {row.trim()}")
+    } else {
+      items.push(Item { time, indent, words: row[10..].trim() })
+    }
+  }
+
+  items
+}
+
+// A second clerk, who is told only the events, and keeps her own clock, list and totals.
+type Deputy {
+  items: List<Item> = [
+    Item { time: "9:00 pm", indent: 0, words: "Cllr Ambler undertook to be brief." },
+  ],
+  clock: Int = 0,
+  open: List<Subject> = [],
+  opened_at: Map<Subject, Int> = Map(),
+  finished: Set<Subject> = Set(),
+  counts: Map<Text, Int> = Map(),  // of each kind of item
+  deepest: Int = 0,
+}
+
+fn Deputy.count(self, kind: Str) -> Int { @counts.get(kind) else 0 }
+
+fn Deputy.note(edit self, kind: Str, words: Str, minutes: Int = 0) {
+  timed = if minutes == 0 { "{words}" } else { "{words} ({minutes} min)" }
+  @items.push(Item { time: time_of_day(@clock), indent: 2 * @open.size, words: timed })
+  @counts.increment(kind)
+  @clock += minutes
+}
+
+fn Deputy.here(self) -> Str { (@open.last() else Subject.bandstand).title }
+
+fn Deputy.note_opening(edit self, to: Subject) {
+  turn = "Cllr Ambler passed from {@here()} to {to.title}"
+  if @opened_at.has(to) {
+    @note("repeated", "{turn}. See above.")
+  } else {
+    @opened_at[to] = @clock
+    @note("opened", "{turn}, and began on {anecdotes.about(to).topic}.", 2 + @open.size)
+  }
+
+  @open.push(to)
+  @deepest = max(@deepest, @open.size)
+}
+
+fn Deputy.note_ending(edit self, kind: Str, manner: Str, minutes: Int) {
+  subject = @open.pop() else panic("nothing is open")
+  if @finished.has(subject) {
+    @note("{kind} again", "{manner} disposed of {subject.title}, again.")
+  } else {
+    @finished.add(subject)
+    @note(kind, "{manner} disposed of {subject.title}.", minutes)
+  }
+}
+
+fn Deputy.note_refusal(edit self, refusal: Refusal) {
+  (kind, words) = match refusal {
+    :unlinked(_, to, _) => ("too far", "tried to get from {@here()} to {to.title}, and could not.")
+    :already_on(subject) => ("already on", "tried to raise {subject.title}, not having left off.")
+    :nothing_open => ("nothing open", "tried to close a digression. There was not one.")
+    :nothing_asked => ("nothing asked", "declined to answer a question. There had not been one.")
+    :name_required => ("name required", "hoped to get by without naming it, and did not.")
+  }
+
+  @note(kind, "Cllr Ambler {words}")
+}
+
+fn Deputy.note_adjournment(edit self, outcome: Outcome) {
+  words = match outcome {
+    :saved => "The motion was found to have expired at midnight. The bandstand remains."
+    :sat_down => "Cllr Ambler sat down. RESOLVED, that the bandstand be a car park."
+    :silenced => "Cllr Ambler was sat down. RESOLVED, that the bandstand be a car park."
+  }
+
+  arising = if @open.is_empty() { "" } else { " Still open, latest first: {latest_first(@open)}." }
+  @note(outcome.name, "{words}{arising}")
+}
+
+fn Deputy.hear(edit self, event: Event) {
+  match event {
+    :digressed(_, to) => @note_opening(to)
+    :closed(_, _) => @note_ending("closed", "Unprompted, Cllr Ambler", 1)
+    :recalled(_, _) => @note_ending("recalled", "Cllr Ambler correctly", 3)
+    :abandoned(_, answer, _) => {
+      due = @open.pop() else panic("nothing is open")
+      ruling = "The Chair ruled that it was {due.title}, now abandoned."
+      match answer {
+        some(wrong) => @note("wrong", "Cllr Ambler offered {wrong.title}. {ruling}")
+        none => @note("passed", "Cllr Ambler had no idea. {ruling}")
+      }
+    }
+    :challenged(_) => {
+      count = if @open.size == 1 { "1 digression" } else { "{@open.size} digressions" }
+      @note("challenged", "The Chair demanded relevance, with {count} open.")
+    }
+    :refused(refusal) => @note_refusal(refusal)
+    :muttered(words) => @note("muttered", "Cllr Ambler said \"{words}\". The Clerk has checked.")
+    :heckled(who, :repetition(subject, _)) => {
+      time = time_of_day(@opened_at.get(subject) else panic("it wasn't heard"))
+      @note("repetition", "{who.title} recalled hearing of {subject.title} at {time}. This is so.")
+    }
+    :heckled(who, :loose_end(subject)) => {
+      @note("loose end", "{who.title} asked, \"{anecdotes.about(subject).question}\"")
+    }
+    :intervened(who) => @note("intervened", "{who.title} spoke on {@here()}, with feeling.", 7)
+    :warned(offence, _) => {
+      number = @count("lost_thread") + @count("wasting_time") + 1
+      reason = match offence {
+        :lost_thread => "losing the thread"
+        :wasting_time => "failing even to waste time"
+      }
+
+      @note(offence.name, "Warning {number} was given, for {reason}.")
+    }
+    :adjourned(outcome, _) => @note_adjournment(outcome)
+  }
+}
+
+fn Deputy.summary(self) -> Text {
+  "The item took {@clock} minutes, of which 0 were spent on the merits. "
+    + "Digressions opened: {@count("opened") + @count("repeated")} ({@count("repeated")} repeated). "
+    + "Closed on demand: {@count("recalled") + @count("recalled again")}. "
+    + "Closed unprompted: {@count("closed") + @count("closed again")}. "
+    + "Abandoned: {@count("wrong") + @count("passed")}. Still open: {@open.size}. "
+    + "Greatest depth: {@deepest}."
+}
+
+// Holds the whole of the printed minutes to the deputy's, and returns the kinds of item in them.
+fn check_minutes(record: Record, seed: Int) -> List<Text> {
+  var deputy = Deputy {}
+  for entry in record.entries { deputy.hear(entry.event) }
+
+  text = write(record, seed)
+  parts = text.split_text("\n\n").list()
+  [heading, items, totals, signature] = parts else panic("there should be four parts: {text}")
+  expect heading
+    == "MUCH DAWDLING TOWN COUNCIL\nMinutes of meeting no. {seed}, item 14: the bandstand"
+  expect read_items(items) == deputy.items
+  expect one_line(totals) == deputy.summary()
+  expect signature == "Certified a true record, I am sorry to say.\nE. Tibbs (Miss), Clerk"
+  deputy.counts.keys()
+}
+
+test "any game's minutes have each item's time, place and wording, and nothing else" (seed: Int) {
+  _ = check_minutes(random_game(seed).record, seed)
+}
+
+test "that check meets all 23 kinds of item" {
+  var kinds = Set<Text>()
+  for seed in 0..60 { kinds.extend(check_minutes(random_game(seed).record, seed)) }
+  expect kinds.size == 23
 }

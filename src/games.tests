@@ -1,0 +1,49 @@
+// Whole games, for the tests of what's printed.
+import random
+import ./meeting { Meeting, Move }
+import ./subjects { Subject }
+
+// Plays to the end. The seed also decides how careless the player is, so that some games are lost
+// early and others last until midnight.
+pub fn random_game(seed: Int) -> Meeting {
+  var meeting = Meeting(seed), rng = random.new(seed)
+  care = 2 + rng.below(20)
+  while not meeting.is_over() {
+    move = if rng.below(care) == 0 { any_move(edit rng) } else { fair_move(meeting, edit rng) }
+    meeting.play(move)
+  }
+
+  meeting
+}
+
+fn any_move(edit rng: random.Rng) -> Move {
+  match rng.below(40) {
+    0 => :sit_down
+    1..=8 => :anyway
+    9..=14 => :pass
+    15..=20 => :mutter("um, " + "er ".repeat(rng.below(40)) + "well")
+    else => :name(Subject.all[rng.below(Subject.all.size)])
+  }
+}
+
+fn fair_move(meeting: Meeting, edit rng: random.Rng) -> Move {
+  if meeting.is_challenged { return :name(meeting.record.subject()) }
+
+  way = rng.choice(meeting.record.ways_on()) else return :anyway
+  :name(way)
+}
+
+// Returns the text with single spaces, so that tests don't depend on wrapping.
+pub fn one_line(text: Str) -> Text { text.words().list().join(" ") }
+
+// This is worked out apart from layout.clock.
+pub fn time_of_day(minutes: Int) -> Text {
+  hour = ["9", "10", "11", "12"][minutes / 60]
+  "{hour}:{(minutes % 60).zero_pad(2)} {if minutes < 180 { "pm" } else { "am" }}"
+}
+
+pub fn latest_first(open: [Subject]) -> Text {
+  var titles = List<Text>()
+  for subject in open { titles.insert(0, subject.title) }
+  titles.join(", ")
+}

@@ -1,0 +1,106 @@
+import ./games { latest_first, one_line, random_game, time_of_day }
+import ./record { Event }
+
+// Checks the facts in what's said against a list of open digressions that's kept here.
+fn check_ruling(event: Event, said: Str, open: [Subject]) {
+  here = (open.last() else Subject.bandstand).title
+  rest = if open.size > 1 {
+    "That leaves {open.size - 1}."
+  } else {
+    "We are back at the bandstand."
+  }
+
+  expect said.contains("CHAIR: Correct.") == (event is :recalled(_, _))
+  match event {
+    :challenged(_) => expect said.contains("You have {open.size} digression")
+    :recalled(_, _) => expect said.contains("CHAIR: Correct. {rest}")
+    :abandoned(_, answer, _) => {
+      denial = if answer is some(wrong) {
+        "Not {wrong.title}, no."
+      } else {
+        "Then I shall tell you."
+      }
+
+      ruling = "You were on {here}, and I rule that digression abandoned."
+      expect said.starts_with("CHAIR: {denial} {ruling} {rest}")
+    }
+    :refused(:unlinked(_, to, hint)) => {
+      whisper = hint.map(way => " (Cllr Okafor, beside you, whispers: \"Try {way.title} first.\")")
+      expect said == "CHAIR: Order! It is too far from {here} to {to.title}.{whisper else ""}"
+    }
+    :refused(:already_on(subject)) => expect said.contains("not yet finished with {subject.title},")
+    :refused(:nothing_open) => expect said.contains("There is nothing to close.")
+    :refused(:nothing_asked) => expect said.contains("I have not asked you anything")
+    :refused(:name_required) => expect said.contains("Name the digression.")
+    :warned(offence, number) => {
+      reason = if offence == :lost_thread { "losing your thread" } else { "saying nothing" }
+      expect said.contains("That is warning {number} of 3, for {reason}")
+    }
+    :adjourned(outcome, _) => {
+      listed = if open.is_empty() {
+        "no digression open"
+      } else {
+        "open, latest first: {latest_first(open)}"
+      }
+
+      expect said.contains("You leave {listed}.")
+      expect said.ends_with("THE BANDSTAND IS {if outcome == :saved { "SAVED" } else { "LOST" }}.")
+      expect said.contains("heard no further") == (outcome == :silenced)
+    }
+    else => expect not said.contains("CHAIR:")
+  }
+}
+
+// An anecdote is told, and time is said to pass, just when the entry earned some.
+fn check_speech(entry: Entry, said: Str) {
+  is_new = entry.minutes > 0
+  expect said.contains("(For {entry.minutes} minute") == is_new
+  match entry.event {
+    :digressed(from, to) => {
+      fact = links.fact_linking(from, to) else panic("there's no such link")
+      expect said.contains("{to.title}. {fact}")
+      expect said.contains(anecdotes.about(to).opening) == is_new
+    }
+    :closed(subject, _) | :recalled(subject, _) => {
+      expect said.contains(anecdotes.about(subject).ending) == is_new
+      expect is_new or said.contains("once again, for {subject.title}.")
+    }
+    :heckled(who, :repetition(subject, at)) => {
+      expect said.starts_with(who.label) and said.contains("{subject.title} at {time_of_day(at)}")
+    }
+    :heckled(who, :loose_end(subject)) => {
+      expect said.starts_with(who.label) and said.contains(subject.title)
+      expect said.ends_with(anecdotes.about(subject).question)
+    }
+    :intervened(who) => expect said.starts_with("{who.label}: {who.speech()}")
+    else => {}
+  }
+}
+
+fn check_narration(seed: Int) {
+  var open = List<Subject>()
+  for turn, entry in random_game(seed).record.entries {
+    said = one_line(narrate(entry, turn))
+    check_ruling(entry.event, said, open)
+    check_speech(entry, said)
+    if entry.event is :digressed(_, to) { open.push(to) }
+    if entry.event is :closed(_, _) | :recalled(_, _) | :abandoned(_, _, _) { _ = open.pop() }
+  }
+}
+
+test "in any game, the rulings, heckles and speeches say what happened" (seed: Int) {
+  check_narration(seed)
+}
+
+// minutes.tests checks that these games have every kind of event.
+test "so they do for every kind of event" {
+  for seed in 0..60 { check_narration(seed) }
+}
+
+test "the prompt shows when a challenge is close" {
+  var meeting = Meeting(2)
+  meeting.play(:name(:rain))
+  expect not prompt(meeting).contains("eyeing his gavel")
+  meeting.play(:name(:fog))
+  expect prompt(meeting).contains("eyeing his gavel")
+}

@@ -1,6 +1,8 @@
 // These tests run the real main on a simulated machine.
 import unicode
 import server/scenarios { run_command }
+import ./games { one_line }
+import ./subjects { Subject }
 
 // Plays a game, and returns what it printed as one line, so that tests don't depend on wrapping.
 // With this seed, the first challenge comes after three moves.
@@ -9,7 +11,7 @@ fn transcript(input: [u8]) -> Text {
   scenarios.run(main, autostart: false, () => {
     result = run_command("--seed 2", input: input)
     expect result.exit_code == 0 and result.stderr == ""
-    output = result.stdout.words().list().join(" ")
+    output = one_line(result.stdout)
   })
 
   output
@@ -84,4 +86,56 @@ test "the end of the input is the end of the speech" with scenarios {
 
 test "bytes that aren't text are just an unknown subject" with scenarios {
   expect transcript([0xff, 0, '\n']).contains("You know nothing about that,")
+}
+
+// `follow` names the first way on, or in a challenge gives the right answer.
+type Line = follow | name(Subject) | anyway | pass | unknown | blank | help | minutes | several
+
+// Returns what the player types, and the move that it's meant as, if it's a move.
+fn spell(line: Line, meeting: Meeting) -> (Text, Move?) {
+  match line {
+    :follow => {
+      here = meeting.record.subject()
+      next = if meeting.is_challenged { here } else { meeting.record.ways_on().first() else here }
+      spell(:name(next), meeting)
+    }
+    :name(subject) => ("Which reminds me of {subject.title}", :name(subject))
+    :anyway => ("anyway", :anyway)
+    :pass => ("pass", :pass)
+    :unknown => ("  the rates ", :mutter("the rates"))
+    :blank => (" ", none)
+    :help => ("help", none)
+    :minutes => ("minutes", none)
+    :several => ("geese and tubas", none)
+  }
+}
+
+test "each move is played once, heard in order and minuted, and no other line is" (
+  lines: List<Line>,
+) with scenarios {
+  var meeting = Meeting(2), input = ""
+  for line in lines {
+    if meeting.is_over() { break }
+
+    (typed, move) = spell(line, meeting)
+    input.add("{typed}\n")
+    if move is some(meant) { meeting.play(meant) }
+  }
+
+  if not meeting.is_over() { meeting.play(:sit_down) }
+
+  var rest = transcript(input)
+  for turn, entry in meeting.record.entries {
+    said = one_line(narration.narrate(entry, turn))
+    (_, some(after)) = rest.cut_text(said) else panic("this wasn't said in its place: {said}")
+    rest = "{after}"
+  }
+
+  expect rest == " {narration.minutes_ready()} {one_line(minutes.write(meeting.record, 2))}"
+}
+
+test "a line that isn't a move gets its own reply" with scenarios {
+  expect transcript("geese and tubas\n").contains("(One subject at a time, Councillor.)")
+  expect transcript("minutes\n").contains("The minutes will be read at the end")
+  expect transcript("help\n").count("Type help to see this again.") == 2
 }

@@ -68,9 +68,10 @@ fn subject_called(word: Str) -> Subject? {
   singular = word.trim_suffix("s")
   exact = subjects_where(keyword => keyword == word or keyword == singular)
   if exact is [subject] { return subject }
-  if word.size < shortest_typo { return none }
+  if word.char_count() < shortest_typo { return none }
 
-  near = subjects_where(keyword => is_typo(word, keyword) or is_typo(singular, keyword))
+  spellings = [word.char_list(), singular.char_list()]
+  near = subjects_where(keyword => spellings.any(typed => is_typo(typed, keyword)))
   if near is [subject] { subject } else { none }
 }
 
@@ -80,10 +81,12 @@ fn subjects_where(matches: fn(Str) -> Bool) -> List<Subject> {
 
 // Is one letter added, dropped, changed or swapped with the next? The first letter has to be right,
 // or "coffee" would mean toffee and "trains" would mean drains.
-fn is_typo(typed: [u8], meant: [u8]) -> Bool {
-  var same = 0
+fn is_typo(typed: [Char], keyword: Str) -> Bool {
+  if typed[0] != Char(keyword[0]) { return false }
+
+  meant = keyword.char_list()
+  var same = 1
   while same < typed.size and same < meant.size and typed[same] == meant[same] { same += 1 }
-  if same == 0 { return false }
 
   a = typed[same..]
   b = meant[same..]

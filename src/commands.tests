@@ -20,7 +20,8 @@ test "one slip in a long word is forgiven" {
 }
 
 test "other words aren't mistaken for subjects" {
-  expect parse(each("coffee", "trains", "cats", "ham", "pidgins", "s", "42", "鳩")) == :unknown
+  expect parse(each("coffee", "trains", "cats", "ham", "pidgins", "s", "sssss", "42", "鳩"))
+    == :unknown
 }
 
 expect parse("Anyway...") == :anyway
@@ -30,3 +31,36 @@ expect parse("?") == :help
 expect parse(" ") == :silence
 
 test "any line can be parsed" (line: Text) { expect (parse(line) == :silence) == line.is_blank() }
+
+// Every way to add, drop, change or swap one letter, apart from the first.
+fn slips_of(word: Str) -> List<Text> {
+  var slips = List<Text>()
+  for at in 1..=word.size {
+    for letter in "aeszø".chars {
+      slips.push("{word[..at]}{letter}{word[at..]}")
+      if at < word.size { slips.push("{word[..at]}{letter}{word[at + 1..]}") }
+    }
+
+    if at < word.size { slips.push("{word[..at]}{word[at + 1..]}") }
+    if at + 1 < word.size {
+      slips.push("{word[..at]}{word[at + 1..at + 2]}{word[at..at + 1]}{word[at + 2..]}")
+    }
+  }
+
+  slips
+}
+
+// Each of these is one slip away from two subjects, as "ghose" is from a ghost and a goose.
+const ties: List<Text> = ["beses", "bpass", "buees", "byass", "ghose", "moion", "moton", "pants"]
+
+test "any one slip that leaves five letters is forgiven, unless it could be either of two" {
+  subject = each(Subject.all)
+  for keyword in subject.keywords.words() {
+    for slip in slips_of(keyword).filter(slip => slip.char_count() >= 5) {
+      expect (slip, parse(slip)) == (slip, if ties.has(slip) { :unknown } else { :name(subject) })
+    }
+  }
+}
+
+expect parse("pigeøns") == :name(:pigeons)
+expect parse("jamø") == :unknown

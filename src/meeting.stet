@@ -107,7 +107,8 @@ pub fn Meeting.play(edit self, move: Move) {
     only_notes(old self, :adjourned(:sat_down, old @record.open), self)
   }
 
-  claim @record.continues(old @record)
+  // The move is entered first, and nothing that the speaker didn't do is entered after it.
+  claim @record.continues(old @record) and invents_nothing(@record, after: old @record.entries.size)
 
   // The record allows no challenge that's early, and this allows none to be late.
   claim @is_over()
@@ -166,6 +167,19 @@ spec fn only_notes(before: Meeting, event: Event, after: Meeting) -> Bool {
 // The first thing that a move led to.
 spec fn first_event(before: Record, after: Record) -> Event? {
   after.entries.get(before.entries.size)?.event
+}
+
+// A second digression is left out, since `is_raised` accounts for those.
+spec fn invents_nothing(record: Record, after: Int) -> Bool {
+  every i in 0..record.entries.size {
+    if i > after {
+      record.entries[i].event is not :muttered(_)
+        | :refused(_)
+        | :closed(_, _)
+        | :recalled(_, _)
+        | :abandoned(_, _, _)
+    }
+  }
 }
 
 spec fn is_raised(before: Record, subject: Subject, after: Record) -> Bool {
@@ -239,6 +253,7 @@ fn Meeting.speak(edit self, move: Move) {
   }
 
   claim warns_of_idling(old self, move, self)
+  claim invents_nothing(@record, after: old @record.entries.size)
   claim if @record.elapsed == old @record.elapsed {
     counts_idle_moves(old self, move, self) and @idle_moves <= record.idle_subjects(@record.entries)
   }
@@ -265,6 +280,7 @@ fn Meeting.reply(edit self, move: Move) {
   claim has_idled(old @record, @record, at_least: 0)
   claim if move == :sit_down { identical(self, old self) }
   claim @record.continues(old @record) and is_judged(old self, move, self)
+  claim invents_nothing(@record, after: old @record.entries.size)
   claim if harmless_event(old self, move) is some(event) { only_notes(old self, event, self) }
 
   match move {
@@ -287,6 +303,7 @@ fn Meeting.end_turn(edit self, is_sitting_down: Bool) {
   claim @record.continues(old @record) and @record.open == old @record.open
   claim @record.warnings() == old @record.warnings()
   claim @is_challenged or not old @is_challenged
+  claim invents_nothing(@record, after: old @record.entries.size - 1)
   claim if is_sitting_down {
     only_notes(old self, :adjourned(:sat_down, old @record.open), self)
   } else if (old self).is_awaiting_move() {
@@ -310,6 +327,7 @@ fn Meeting.raise(edit self, subject: Subject) {
   claim has_idled(old @record, @record, at_least: 1) and @idle_moves == old @idle_moves
   claim @record.continues(old @record) and @record.warnings() == old @record.warnings()
   claim is_raised(old @record, subject, @record)
+  claim invents_nothing(@record, after: old @record.entries.size)
 
   from = @record.subject()
   if subject == :bandstand or @record.open.has(subject) {
@@ -346,6 +364,7 @@ fn Meeting.digress(edit self, subject: Subject) {
   claim @record.open == old @record.open + [subject] and @record.outcome() is none
   claim not @is_challenged and @record.warnings() == old @record.warnings()
   claim @record.continues(old @record)
+  claim invents_nothing(@record, after: old @record.entries.size - 1)
   claim first_event(old @record, @record) == :digressed(old @record.subject(), subject)
   claim has_idled(old @record, @record, at_least: 1) and @idle_moves == old @idle_moves
 
@@ -375,6 +394,7 @@ fn Meeting.nag_about(edit self, subject: Subject) {
   claim @record.continues(old @record) and @record.open == old @record.open
   claim @record.warnings() == old @record.warnings()
   claim @record.outcome() is none and @record.elapsed == old @record.elapsed
+  claim invents_nothing(@record, after: old @record.entries.size - 1)
   claim has_idled(old @record, @record, at_least: 0)
 
   if not @record.is_loose_end(subject) { return }
@@ -412,6 +432,7 @@ fn Meeting.answer(edit self, answer: Subject?) {
   proved require @record.is_in_session()
   claim is_fair(old @record, answer, @record) and @record.outcome() is none
   claim @is_challenged == not @record.open.is_empty() and @record.continues(old @record)
+  claim invents_nothing(@record, after: old @record.entries.size)
   claim has_idled(old @record, @record, at_least: 0)
 
   due = @record.subject()

@@ -1,0 +1,124 @@
+// The terms that the claims in meeting.stet use. Most compare the meeting before a move and after.
+part of meeting
+
+// Was a subject named, outside a challenge, without earning any time?
+spec fn is_idle(before: Meeting, move: Move, after: Meeting) -> Bool {
+  not before.is_challenged and move is :name(_) and after.record.elapsed == before.record.elapsed
+}
+
+spec fn counts_idle_moves(before: Meeting, move: Move, after: Meeting) -> Bool {
+  after.idle_moves
+    == if is_idle(before, move, after) {
+      (before.idle_moves + 1) % 3
+    } else if after.record.elapsed > before.record.elapsed {
+      0
+    } else {
+      before.idle_moves
+    }
+}
+
+spec fn warns_of_idling(before: Meeting, move: Move, after: Meeting) -> Bool {
+  is_third = is_idle(before, move, after) and before.idle_moves == 2
+  after.record.warnings() == before.record.warnings() + if is_third { 1 } else { 0 }
+}
+
+// What's minuted for a move that has no other effect, or none if the move has one.
+spec fn harmless_event(before: Meeting, move: Move) -> Event? {
+  match move {
+    :mutter(words) => :muttered(words)
+    :pass if not before.is_challenged => :refused(:nothing_asked)
+    :anyway if before.is_challenged => :refused(:name_required)
+    :anyway if before.record.open.is_empty() => :refused(:nothing_open)
+    else => none
+  }
+}
+
+// Was this one event entered, and all else left as it was?
+spec fn only_notes(before: Meeting, event: Event, after: Meeting) -> Bool {
+  after.record.entries.size == before.record.entries.size + 1
+    and first_event(before.record, after.record) == event
+    and after.record.open == before.record.open
+    and after.record.elapsed == before.record.elapsed
+    and after.record.warnings() == before.record.warnings()
+    and identical(after, Meeting { ..before, record: after.record })
+}
+
+// The first thing that a move led to.
+spec fn first_event(before: Record, after: Record) -> Event? {
+  after.entries.get(before.entries.size)?.event
+}
+
+// Are the entries past index `after` free of the speaker's own doings? A second digression is left
+// out, since `is_raised` accounts for those.
+spec fn invents_nothing(record: Record, after: Int) -> Bool {
+  every i in 0..record.entries.size {
+    if i > after {
+      record.entries[i].event is not :muttered(_)
+        | :refused(_)
+        | :closed(_, _)
+        | :recalled(_, _)
+        | :abandoned(_, _, _)
+    }
+  }
+}
+
+// What naming a subject does outside a challenge. Midnight can cut a two-link move short.
+spec fn is_raised(before: Record, subject: Subject, after: Record) -> Bool {
+  from = before.subject()
+  first = first_event(before, after)
+  if subject == :bandstand or before.open.has(subject) {
+    first == :refused(:already_on(subject)) and after.open == before.open
+  } else if links.are_linked(from, subject) {
+    first == :digressed(from, subject) and after.open == before.open + [subject]
+  } else if record.is_too_far(from, subject, before.open) {
+    first is some(:refused(:unlinked(_, to, _))) and to == subject and after.open == before.open
+  } else {
+    first is some(:digressed(_, stone))
+      and is_best_stone(before, stone, subject)
+      and (after.open == before.open + [stone] + [subject]
+        or (after.open == before.open + [stone] and after.elapsed >= 180))
+  }
+}
+
+// The subject in between is a new one if there is one.
+spec fn is_best_stone(before: Record, stone: Subject, goal: Subject) -> Bool {
+  record.is_stepping_stone(before.subject(), stone, goal, before.open) and every other: Subject {
+    if record.is_stepping_stone(before.subject(), other, goal, before.open) {
+      before.has_opened(other) or not before.has_opened(stone)
+    }
+  }
+}
+
+spec fn closes_latest(before: Record, after: Record) -> Bool {
+  first_event(before, after) is some(:closed(subject, _)) and before.open == after.open + [subject]
+}
+
+spec fn is_judged(before: Meeting, move: Move, after: Meeting) -> Bool {
+  goes_on_if_due = after.is_challenged == not after.record.open.is_empty()
+  match move {
+    :name(answer) => is_fair(before.record, answer, after.record) and goes_on_if_due
+    :pass => is_fair(before.record, none, after.record) and goes_on_if_due
+    else => true
+  }
+}
+
+// An answer takes the latest digression off the list. It's accepted just if it names that one, and
+// costs a warning just if it doesn't.
+spec fn is_fair(before: Record, answer: Subject?, after: Record) -> Bool {
+  turn = before.entries.size
+  is_right = answer == before.open.last()
+  turn < after.entries.size
+    and (after.entries[turn].event is :recalled(_, _)) == is_right
+    and (after.entries[turn].event is :abandoned(_, given, _) and given == answer) == not is_right
+    and not before.open.is_empty()
+    and after.open == before.open[..before.open.size - 1]
+    and after.warnings() == before.warnings() + if is_right { 0 } else { 1 }
+    and (is_right or after.entries.get(turn + 1)?.event is some(:warned(:lost_thread, _)))
+}
+
+// Has time been earned, or else this many more subjects come up in vain?
+spec fn has_idled(before: Record, after: Record, at_least: Int) -> Bool {
+  after.elapsed > before.elapsed
+    or (after.elapsed == before.elapsed
+      and record.idle_subjects(after.entries) >= record.idle_subjects(before.entries) + at_least)
+}

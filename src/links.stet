@@ -183,6 +183,7 @@ pub fn first_step(from: Subject, to: Subject, open: [Subject]) -> Subject? {
   var near: List<Subject> = [to]
   var steps = 0
   loop {
+    // `near` is just the subjects that are within `steps` of the goal, and no way on is nearer.
     invariant steps >= 0 and are_all_within(steps, near, to, open)
     invariant steps == 0 or every way in ways { not is_within(steps - 1, way, to, open) }
 

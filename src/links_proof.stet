@@ -64,7 +64,6 @@ proof fn first_met_is_best(steps: Int, met: Subject, from: Subject, to: Subject,
     }
   } by {
     more_steps_reach_further(count, steps - 1, way, to, open)
-    more_steps_reach_further(steps, count, met, to, open)
   }
 }
 
@@ -91,8 +90,6 @@ proof fn stalled_search_is_complete(
     } by {
       stalled_search_is_complete(steps, count - 1, way, to, open)
     }
-
-    prove if is_within(count, from, to, open) { is_within(steps + 1, from, to, open) }
   }
 }
 

@@ -22,13 +22,19 @@
 
 ## Other rules that a player would notice
 - The Chair first challenges after 3 or 4 digressions have been opened or closed, and waits one more
-  each time. If none is open by then, he waits until one is. The prompt shows when he's close.
+  each time: 4 or 5, then 5 or 6, chosen afresh. Answers to a challenge don't count, and he lets a
+  two-link move finish. If none is open by then, he waits until one is.
+- The prompt shows when he's one digression away, so a two-link move can bring him in unannounced.
+- Among "three subjects in a row", a refused subject counts, a two-link move counts once, and an answer
+  to a challenge doesn't count. Only earning time, or the warning itself, starts the count again.
 - A subject that's still open can't be opened again, and nor can the bandstand.
 - A subject is a repeat whichever link leads to it. It can still be used as a way to somewhere new.
 - A two-link route goes through a new subject if there is one, and never through an open one.
 - A line that names no known subject is minuted, but costs nothing, even in a challenge. One slip is
-  forgiven in a word of five letters or more, if its first letter is right.
+  forgiven in a word of five letters or more, if its first letter is right and it couldn't be a slip
+  for another subject too.
 - A blank line, `help`, `minutes` and a line that names several subjects aren't moves, and aren't
   minuted. The Clerk won't read the minutes early, since they would give away the answers.
-- Midnight wins at once, even in a challenge or with digressions open.
+- Midnight wins at once, even in a challenge, with digressions open or halfway through a two-link move.
+  A listener may still react to the last move, as one may after the third warning.
 - The end of the input counts as sitting down. The exit code is 0 whether you win or lose.

@@ -36,18 +36,43 @@ src/anecdotes.txt.
 
 The speech, the rulings and the minutes are all written from one record of events (src/record.stet).
 These are proved of that record, for every game:
-- Each digression follows a link in the web from the subject that you were on. Outside a challenge,
-  a linked subject that isn't already open is always allowed.
-- An opening, an ending or a listener's speech earns time on its first hearing and never again, and
-  nothing else earns any.
-- Every count, correction and list that the Chair gives matches the open digressions and their
-  order. An answer is accepted just when it names the latest, and costs a warning just when it doesn't.
-- The bandstand is saved on the move that reaches midnight, and never before.
-- A heckle about repetition follows a real repeat, and gives a time when that subject was heard. A
-  heckle about an anecdote is about one that was abandoned and hasn't been finished.
-- Each entry's time is the sum of the minutes before it.
+- **Digressions.** Each follows a link in the web from the subject that you were on. Outside a
+  challenge, a subject that's one or two links away is always opened, unless it or every way to it
+  is already open or is the bandstand. Midnight can cut a two-link move short. The subject in between
+  is a new one if there is one.
+- **Hints.** "Too far" is ruled only when there's no such way. The hint then starts a shortest way
+  there, and is missing only if there's no way at all.
+- **Time.** An opening, an ending or a listener's speech earns the minutes given above on its first
+  hearing and never again, and nothing else earns any.
+- **Rulings.** Every count, correction and list that the Chair gives matches the open digressions and
+  their order. An answer is accepted just when it names the latest. Any other, or a pass, abandons the
+  latest and costs one warning. The challenge lasts until nothing is open.
+- **Other moves.** Outside a challenge, `anyway` closes the latest digression. An unknown line, and a
+  `pass` or an `anyway` that's out of place, are recorded and change nothing else.
+- **Challenges.** The first comes no sooner than 3 digressions have been opened or closed, and no
+  later than the move that makes it 4, or the next that leaves one open. Both numbers rise by one
+  each time.
+- **Warnings.** One is given just for a wrong answer, a pass in a challenge, or a third subject in a
+  row that earns nothing.
+- **The end.** The bandstand is saved on the move that reaches midnight, and never before. It's lost
+  on the move that draws the third warning, or when you sit down, and in no other way. Nothing
+  follows the adjournment.
+- **Heckles.** Every repeat is heckled. A heckle about repetition follows a real repeat, and gives the
+  time of the first hearing. A heckle about an anecdote is about one that was abandoned and hasn't
+  been finished. A listener's speech comes just when their weakness is first opened.
+- **The record itself.** Every move is entered, with nothing else in your name, and no entry is ever
+  changed. Each entry's time is the sum of the minutes before it.
 
-These are only tested: understanding what you type, looking up a link in the web, turning the record
-into speech and minutes, finding two-link routes and hints, when the Chair challenges and listeners
-heckle, the warnings for wasting time, that every subject can be reached, and that a good memory
-wins.
+It's also proved that looking up a link's sentence gives the one that's written for that link.
+
+The proofs start from a move that has been understood, and stop at the record. These are only tested:
+- Understanding what you type, and passing it on as the right move.
+- Turning the record into speech, prompts and minutes. In generated games, each item of the minutes
+  is compared with a second clerk's, for its time, order, indent and wording, and the facts in each
+  ruling and heckle are checked. A script also plays 60 whole games on the built program.
+- That an abandoned anecdote does get heckled, that the Chair uses both the shorter wait and the
+  longer, and that the prompt shows when he's close.
+- The web and the anecdotes themselves: every subject can be reached and has an anecdote of its own,
+  no pair is linked twice, and each link's sentence mentions both ends.
+- That a good memory wins, and that the program doesn't crash. Indexes and sums that the compiler
+  can't prove safe are checked at run time.

@@ -24,6 +24,12 @@ test "other words aren't mistaken for subjects" {
     == :unknown
 }
 
+test "nor is an ordinary word that's spelled nearly like one" {
+  expect parse(each("On a point of order", "last month", "ducks", "banks", "she'd", "She’d"))
+    == :unknown
+  expect parse("which brings me to my point about pigeons") == :name(:pigeons)
+}
+
 expect parse("Anyway...") == :anyway
 expect parse("I don't know") == :pass
 expect parse("  sit   down ") == :sit_down

@@ -88,6 +88,13 @@ test "bytes that aren't text are just an unknown subject" with scenarios {
   expect transcript([0xff, 0, '\n']).contains("You know nothing about that,")
 }
 
+test "an ordinary word isn't taken for an answer, wrong or right" with scenarios {
+  output = transcript("rain\nfog\ncanal\nWhat was my point?\ncanal\nfrogs\n")
+  expect output.contains("Cllr Ambler said \"What was my point?\".")
+  expect output.contains("Cllr Ambler said \"frogs\".")
+  expect output.count("CHAIR: Correct.") == 1 and not output.contains("That is warning")
+}
+
 // `follow` names the first way on, or in a challenge gives the right answer.
 type Line = follow | name(Subject) | anyway | pass | unknown | blank | help | minutes | several
 

@@ -1,3 +1,8 @@
+import ./anecdotes
+import ./games { random_game }
+import ./minutes
+import ./narration
+
 test "a subject can be named just as the game prints it, or shouted" {
   subject = each(Subject.all)
   expect parse(subject.title) == :name(subject)
@@ -28,6 +33,41 @@ test "nor is an ordinary word that's spelled nearly like one" {
   expect parse(each("On a point of order", "last month", "ducks", "banks", "she'd", "She’d"))
     == :unknown
   expect parse("which brings me to my point about pigeons") == :name(:pigeons)
+}
+
+// The anecdotes, and all that's said and minuted in some games: a sample of correct English.
+fn words_of_the_game() -> Set<Text> {
+  var prose = narration.introduction()
+  for subject in Subject.all.filter(subject => subject != :bandstand) {
+    it = anecdotes.about(subject)
+    prose.add(" {it.topic} {it.opening} {it.question} {it.ending}")
+  }
+
+  for seed in 0..20 {
+    record = random_game(seed).record
+    for turn, entry in record.entries { prose.add(" {narration.narrate(entry, turn)}") }
+    prose.add(" {minutes.write(record, seed)}")
+  }
+
+  var words = Set<Text>()
+  for word in unicode.split_where(unicode.lower(prose), letter => not unicode.is_letter(letter)) {
+    if not word.is_empty() { words.add(word) }
+  }
+
+  words
+}
+
+test "a correctly spelled word names a subject just if it's one of that subject's keywords" {
+  words = words_of_the_game()
+  expect words.size > 1000
+  for word in words {
+    meant = Subject.all.first_where(subject => {
+      subject.keywords.words().any(keyword => word == keyword or word == "{keyword}s")
+    })
+
+    named: Subject? = if parse(word) is :name(subject) { subject } else { none }
+    expect (word, named) == (word, meant)
+  }
 }
 
 expect parse("Anyway...") == :anyway

@@ -32,7 +32,8 @@
 - A two-link route goes through a new subject if there is one, and never through an open one.
 - A line that names no known subject is minuted, but costs nothing, even in a challenge. One slip is
   forgiven in a word of five letters or more, if its first letter is right and it couldn't be a slip
-  for another subject too.
+  for another subject too. An ordinary word in src/lookalikes.stet, such as "point" or "ducks", is
+  never taken for a slip.
 - A blank line, `help`, `minutes` and a line that names several subjects aren't moves, and aren't
   minuted. The Clerk won't read the minutes early, since they would give away the answers.
 - Midnight wins at once, even in a challenge, with digressions open or halfway through a two-link move.

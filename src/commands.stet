@@ -1,5 +1,6 @@
 // Works out what the player meant by a line.
 import unicode
+import ./lookalikes
 import ./subjects { Subject }
 
 pub type Command =
@@ -49,7 +50,10 @@ table set_phrase(words: Str) -> Command? {
 // punctuation.
 fn plain_words(line: Str) -> Text {
   var plain = ""
-  decomposed = unicode.nfd(unicode.lower(line))
+
+  // Without its apostrophe, "she'd" would be a shed.
+  lower = unicode.lower(line).replace("’", "'").replace("she'd", "she would")
+  decomposed = unicode.nfd(lower)
   for letter in decomposed.chars {
     if unicode.is_letter(letter) {
       plain.push_char(letter)
@@ -62,13 +66,13 @@ fn plain_words(line: Str) -> Text {
 }
 
 // Accents and apostrophes are left out without splitting the word that they're in.
-fn is_dropped(letter: Char) -> Bool { letter is '\u{300}'..='\u{36f}' | '\'' | '’' }
+fn is_dropped(letter: Char) -> Bool { letter is '\u{300}'..='\u{36f}' | '\'' }
 
 fn subject_called(word: Str) -> Subject? {
   singular = word.trim_suffix("s")
   exact = subjects_where(keyword => keyword == word or keyword == singular)
   if exact is [subject] { return subject }
-  if word.char_count() < shortest_typo { return none }
+  if word.char_count() < shortest_typo or lookalikes.has(word) { return none }
 
   spellings = [word.char_list(), singular.char_list()]
   near = subjects_where(keyword => spellings.any(typed => is_typo(typed, keyword)))

@@ -99,11 +99,15 @@ fn slips_of(word: Str) -> List<Text> {
 // Each of these is one slip away from two subjects, as "ghose" is from a ghost and a goose.
 const ties: List<Text> = ["beses", "bpass", "buees", "byass", "ghose", "moion", "moton", "pants"]
 
-test "any one slip that leaves five letters is forgiven, unless it could be either of two" {
+// Each of these slips makes an ordinary word.
+const other_words = "bases clack cloak hones pains panting paring parsing perking wadding weeding"
+
+test "any one slip that leaves five letters is forgiven, unless it could be something else" {
   subject = each(Subject.all)
   for keyword in subject.keywords.words() {
     for slip in slips_of(keyword).filter(slip => slip.char_count() >= 5) {
-      expect (slip, parse(slip)) == (slip, if ties.has(slip) { :unknown } else { :name(subject) })
+      is_unclear = ties.has(slip) or other_words.words().has(slip)
+      expect (slip, parse(slip)) == (slip, if is_unclear { :unknown } else { :name(subject) })
     }
   }
 }

@@ -95,6 +95,13 @@ test "an ordinary word isn't taken for an answer, wrong or right" with scenarios
   expect output.count("CHAIR: Correct.") == 1 and not output.contains("That is warning")
 }
 
+test "the band stand isn't the brass band" with scenarios {
+  expect transcript("the band stand\n").contains("You have not yet finished with the bandstand")
+
+  output = transcript("brass band\ntubas\ngeese\ngeese\ntubas\nthe band-stand\n")
+  expect output.contains("Not the bandstand, no. You were on the brass band,")
+}
+
 // `follow` names the first way on, or in a challenge gives the right answer.
 type Line = follow | name(Subject) | anyway | pass | unknown | blank | help | minutes | several
 

@@ -14,6 +14,19 @@ test "each keyword names its own subject" {
   for keyword in subject.keywords.words() { expect parse(keyword) == :name(subject) }
 }
 
+test "a keyword that's split in two still names its own subject, anywhere in a line" {
+  subject = each(Subject.all)
+  gap = each(" ", "-")
+  for keyword in subject.keywords.words() {
+    for at in 1..keyword.size {
+      split = "{keyword[..at]}{gap}{keyword[at..]}"
+      for line in [split, "{split}s", "the {split}", "which reminds me of {split}, Chairman"] {
+        expect (line, parse(line)) == (line, :name(subject))
+      }
+    }
+  }
+}
+
 expect parse("Which reminds me, Chairman, of a goose.") == :name(:geese)
 expect parse("Aunt Maud's will") == :name(:aunt_maud)
 expect parse("the fête") == :name(:fete)

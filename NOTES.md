@@ -34,6 +34,7 @@
   forgiven in a word of five letters or more, if its first letter is right and it couldn't be a slip
   for another subject too. An ordinary word in src/lookalikes.stet, such as "point" or "ducks", is
   never taken for a slip.
+- A subject's name may be typed as two words or with a hyphen, as in "band stand" or "by-pass".
 - A blank line, `help`, `minutes` and a line that names several subjects aren't moves, and aren't
   minuted. The Clerk won't read the minutes early, since they would give away the answers.
 - Midnight wins at once, even in a challenge, with digressions open or halfway through a two-link move.

@@ -25,7 +25,7 @@ pub fn parse(line: Str) -> Command {
   if set_phrase(plain) is some(command) { return command }
 
   var named = List<Subject>()
-  for word in plain.words() {
+  for word in rejoin_keywords(plain) {
     if subject_called(word) is some(subject) { named.push_unique(subject) }
   }
 
@@ -42,7 +42,6 @@ table set_phrase(words: Str) -> Command? {
   "sit" or "sit down" or "quit" or "exit" => :sit_down
   "help"                                  => :help
   "minutes"                               => :minutes
-  "band stand"                            => :name(:bandstand)
   else                                    => none
 }
 
@@ -68,13 +67,31 @@ fn plain_words(line: Str) -> Text {
 // Accents and apostrophes are left out without splitting the word that they're in.
 fn is_dropped(letter: Char) -> Bool { letter is '\u{300}'..='\u{36f}' | '\'' }
 
-fn subject_called(word: Str) -> Subject? {
+// Returns the words, with a keyword that was typed as two, such as "band stand", put back together.
+fn rejoin_keywords(plain: Str) -> List<Text> {
+  var words = List<Text>()
+  for word in plain.words() {
+    if words.last() is some(first_half) and subject_spelled("{first_half}{word}") is not none {
+      words[words.size - 1].add(word)
+    } else {
+      words.push(word)
+    }
+  }
+
+  words
+}
+
+fn subject_spelled(word: Str) -> Subject? {
   singular = word.trim_suffix("s")
   exact = subjects_where(keyword => keyword == word or keyword == singular)
-  if exact is [subject] { return subject }
+  if exact is [subject] { subject } else { none }
+}
+
+fn subject_called(word: Str) -> Subject? {
+  if subject_spelled(word) is some(subject) { return subject }
   if word.char_count() < shortest_typo or lookalikes.has(word) { return none }
 
-  spellings = [word.char_list(), singular.char_list()]
+  spellings = [word.char_list(), word.trim_suffix("s").char_list()]
   near = subjects_where(keyword => spellings.any(typed => is_typo(typed, keyword)))
   if near is [subject] { subject } else { none }
 }

@@ -2,7 +2,7 @@
 import random
 import ./links
 import ./listeners { Listener }
-import ./record { Event, Offence, Outcome, Record, max_warnings, minutes_to_midnight }
+import ./record { Entry, Event, Offence, Outcome, Record, max_warnings, minutes_to_midnight }
 import ./subjects { Subject }
 
 part meeting_terms
@@ -30,6 +30,9 @@ pub type Meeting {
   claim if @is_challenged { not @record.open.is_empty() and @patience > 0 }
   claim 0 <= @idle_moves < 3
   claim @challenges == record.challenges_in(@record.entries)
+
+  // A repeat is always heckled, and a weakness always sets its listener off the first time.
+  claim every i in 0..@record.entries.size { has_its_reaction(@record.entries, i) }
 
   // What the Chair has sat through and what he still will add up to the least, or to one more.
   claim 0
@@ -255,18 +258,11 @@ fn Meeting.digress(edit self, subject: Subject) {
   claim first_event(old @record, @record) == :digressed(old @record.subject(), subject)
   claim has_idled(old @record, @record, at_least: 1) and @idle_moves == old @idle_moves
 
-  // A repeat is always heckled, and a weakness always sets its listener off the first time.
-  claim if (old @record).has_opened(subject) {
-    @record.entries.get(old @record.entries.size + 1)?.event is some(:heckled(_, :repetition(_, _)))
-  } else if any listener in Listener.all { listener.weakness == subject } {
-    @record.entries.get(old @record.entries.size + 1)?.event is some(:intervened(_))
-  }
-
   heard_at = @record.first_heard_at(subject)
   @record.enter(:digressed(@record.subject(), subject))
   @patience -= 1
   if heard_at is some(at) {
-    heckler = @pick_heckler()
+    heckler = pick_heckler(edit @rng)
     @record.enter(:heckled(heckler, :repetition(subject, at)))
   } else if Listener.all.first_where(listener => listener.weakness == subject) is some(listener) {
     @record.enter(:intervened(listener))
@@ -286,11 +282,11 @@ fn Meeting.nag_about(edit self, subject: Subject) {
 
   if not @record.is_loose_end(subject) { return }
 
-  heckler = @pick_heckler()
+  heckler = pick_heckler(edit @rng)
   @record.enter(:heckled(heckler, :loose_end(subject)))
 }
 
-fn Meeting.pick_heckler(edit self) -> Listener { Listener.all[@rng.below(Listener.all.size)] }
+fn pick_heckler(edit rng: random.Rng) -> Listener { Listener.all[rng.below(Listener.all.size)] }
 
 fn Meeting.wind_up(edit self) {
   require not @is_challenged

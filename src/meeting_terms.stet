@@ -122,3 +122,15 @@ spec fn has_idled(before: Record, after: Record, at_least: Int) -> Bool {
     or (after.elapsed == before.elapsed
       and record.idle_subjects(after.entries) >= record.idle_subjects(before.entries) + at_least)
 }
+
+// If entry `i` repeats a subject, is it followed by a heckle? If it first opens a listener's
+// weakness, is it followed by a speech? Record claims that just the repeats earn 0 minutes.
+spec fn has_its_reaction(entries: [Entry], i: Int) -> Bool {
+  :digressed(_, subject) = entries[i].event else return true
+  next = entries.get(i + 1)?.event
+  if entries[i].minutes == 0 {
+    next is some(:heckled(_, :repetition(_, _)))
+  } else {
+    next is some(:intervened(_)) or every listener in Listener.all { listener.weakness != subject }
+  }
+}

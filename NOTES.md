@@ -10,6 +10,15 @@
   heard it. Its opening earns nothing the second time, and its ending earns time once.
 - **"From memory" is on the player's honour.** A program that prints whole lines can't hide the
   scrollback. It just doesn't list the open digressions while the meeting lasts.
+- **Should a slip be guessed at, or asked about?** We guess, and the guess counts as the move. With no
+  dictionary, only a list of ordinary words that look like slips, a rare word such as "costard" still
+  names a subject. Asking "Did you mean custard?" would be safe, but would take another line.
+- **Should `close rain` or `anyway, rain` close a digression outside a challenge?** Today it only
+  names rain, so the Chair refuses it, and it counts towards a warning. In a challenge it's an answer.
+- **Should the prompt warn of every challenge?** Today it doesn't if a two-link move brings him in,
+  which is nearly half the time for a player who favours those. It could warn a digression sooner.
+- **May a listener speak once the meeting is decided?** Today one may heckle after the third warning,
+  or add 7 minutes after midnight. The result is the same, but the adjournment is minuted later.
 
 ## Rules that must always hold
 1. I can only digress through a real link from the subject that I'm on.

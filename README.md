@@ -66,7 +66,8 @@ These are proved of that record, for every game:
 It's also proved that looking up a link's sentence gives the one that's written for that link.
 
 The proofs start from a move that has been understood, and stop at the record. These are only tested:
-- Understanding what you type, and passing it on as the right move.
+- Understanding what you type, and passing it on as the right move. That includes slips, names
+  typed as two words, and that no other word of the game's own prose is taken for a subject.
 - Turning the record into speech, prompts and minutes. In generated games, each item of the minutes
   is compared with a second clerk's, for its time, order, indent and wording, and the facts in each
   ruling and heckle are checked. A script also plays 60 whole games on the built program.

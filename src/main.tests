@@ -153,3 +153,74 @@ test "a line that isn't a move gets its own reply" with scenarios {
   expect transcript("minutes\n").contains("The minutes will be read at the end")
   expect transcript("help\n").count("Type help to see this again.") == 2
 }
+
+// The status line of the last prompt.
+fn last_status(output: Str) -> Text {
+  (_, some(prompt)) = output.cut_last('[') else panic("there was no prompt")
+  prompt.cut(']').0
+}
+
+test "a digression can be closed by its name, or by what it goes back to" with scenarios {
+  line = each(
+    "close rain",
+    "Anyway, rain.",
+    "anyway, Chairman",
+    "back to the bandstand",
+    "anyway, back to the bandstand",
+  )
+  output = transcript("rain\n{line}\n")
+  expect last_status(output) == "9:03 pm | 177 minutes to go | 0 deep | warnings 0/3"
+  expect output == transcript("rain\nanyway\n")
+}
+
+test "closing by name tries the Chair's patience, as anyway does" with scenarios {
+  output = transcript("rain\nfog\nanyway, back to rain\n")
+  expect last_status(output) == "9:06 pm | 174 minutes to go | 1 deep | warnings 0/3"
+  expect output.contains("9:05 pm Unprompted, Cllr Ambler disposed of fog. (1 min)")
+  expect output.contains("9:06 pm The Chair demanded relevance, with 1 digression open.")
+}
+
+test "closing the wrong thing is refused and minuted, and costs nothing" with scenarios {
+  output = transcript("rain\nfog\n" + "back to the bandstand\n".repeat(3) + "close the canal\n")
+  expect output.count("CHAIR: Digressions are closed one at a time, Councillor, latest first.") == 3
+  expect output.count("CHAIR: There is no such digression to close, Councillor.") == 1
+  expect output.count(
+    "9:05 pm Cllr Ambler tried to close a digression out of turn, naming the bandstand."
+  ) == 3
+  expect output.contains("9:05 pm Cllr Ambler tried to close the canal. It was not open.")
+  expect last_status(output) == "9:05 pm | 175 minutes to go | 2 deep | warnings 0/3"
+  expect not output.contains("ORDER!")
+}
+
+test "anyway can lead on to a new subject, but close can't" with scenarios {
+  expect last_status(transcript("rain\nanyway, that reminds me of fog\n"))
+    == "9:05 pm | 175 minutes to go | 2 deep | warnings 0/3"
+  expect last_status(transcript("rain\nclose fog\n"))
+    == "9:02 pm | 178 minutes to go | 1 deep | warnings 0/3"
+}
+
+test "a refused close neither counts towards a warning nor starts the count again" with scenarios {
+  expect last_status(transcript("rain\nrain\nrain\nclose fog\n")).ends_with("warnings 0/3")
+  expect last_status(transcript("rain\nrain\nrain\nclose fog\nrain\n")).ends_with("warnings 1/3")
+}
+
+test "in a challenge, a closing line is an answer just if it names a subject" with scenarios {
+  var input = "rain\nfog\ncanal\nanyway, Chairman\n"
+  expect transcript(input).contains("Name the digression.")
+  expect last_status(transcript(input)) == "9:09 pm | 171 minutes to go | 3 deep | warnings 0/3"
+
+  input.add("close the canal\n")
+  expect transcript(input).contains("CHAIR: Correct.")
+  expect last_status(transcript(input)) == "9:12 pm | 168 minutes to go | 2 deep | warnings 0/3"
+
+  input.add("close rain\n")
+  expect transcript(input).contains("You were on fog, and I rule that digression abandoned.")
+  expect last_status(transcript(input)) == "9:12 pm | 168 minutes to go | 1 deep | warnings 1/3"
+}
+
+test "there's nothing to close at the bandstand, and no warning for trying" with scenarios {
+  output = transcript("back to the bandstand\n".repeat(3))
+  expect output.count("CHAIR: There is nothing to close.") == 3
+  expect last_status(output) == "9:00 pm | 180 minutes to go | 0 deep | warnings 0/3"
+  expect output == transcript("anyway\n".repeat(3))
+}

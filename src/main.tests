@@ -1,4 +1,5 @@
 // These tests run the real main on a simulated machine.
+import random
 import unicode
 import server/scenarios { run_command }
 import ./games { one_line }
@@ -223,4 +224,106 @@ test "there's nothing to close at the bandstand, and no warning for trying" with
   expect output.count("CHAIR: There is nothing to close.") == 3
   expect last_status(output) == "9:00 pm | 180 minutes to go | 0 deep | warnings 0/3"
   expect output == transcript("anyway\n".repeat(3))
+}
+
+// Ways to begin a closing line, and whether the first word is "close".
+const closing_words: List<(Text, Bool)> = [
+  ("anyway", false),
+  ("  ANYWAY...", false),
+  ("Anyway, that reminds me of", false),
+  ("anyway, close", false),
+  ("back to", false),
+  ("(Back-to)", false),
+  ("close", true),
+  ("\"Close\":", true),
+  ("close, and go back to", true),
+]
+
+// What a closing line should come to: the same as a plain line, or a refusal.
+type Meaning = plain(Line) | out_of_turn(Subject) | not_open(Subject)
+
+fn meaning_of(named: Subject?, says_close: Bool, meeting: Meeting) -> Meaning {
+  subject = named else return :plain(:anyway)
+  if meeting.is_challenged { return :plain(:name(subject)) }
+
+  way_back = meeting.record.open.reversed() + [Subject.bandstand]
+  match way_back.find(subject) {
+    some(0 | 1) => :plain(:anyway)
+    some(_) => :out_of_turn(subject)
+    none => if says_close { :not_open(subject) } else { :plain(:name(subject)) }
+  }
+}
+
+// Names nothing, something on the way back, a way on, or anything at all.
+fn draw_subject(meeting: Meeting, edit rng: random.Rng) -> Subject? {
+  match rng.below(5) {
+    0 => none
+    1 | 2 => rng.choice(meeting.record.open + [Subject.bandstand])
+    3 => rng.choice(meeting.record.ways_on())
+    else => rng.choice(Subject.all)
+  }
+}
+
+// Replaces each of the text's `marks` with the next of `replacements`.
+fn replace_in_turn(text: Str, mark: Str, replacements: [Text]) -> Text {
+  parts = text.split_text(mark).list()
+  expect parts.size == replacements.size + 1
+  var replaced = "{parts[0]}"
+  for index, replacement in replacements { replaced.add("{replacement}{parts[index + 1]}") }
+  replaced
+}
+
+// Plays a game with closing lines, and again with the plain lines that they should come to. A pass
+// stands in for each refusal, since outside a challenge it's minuted and changes nothing else.
+// Returns the kinds of closing line that were tried.
+fn check_closing_lines(seed: Int) -> Set<Text> {
+  var meeting = Meeting(2), rng = random.new(seed), kinds = Set<Text>()
+  var own_words = "", plain_words = "", rulings = List<Text>(), items = List<Text>()
+  while not meeting.is_over() {
+    var line = Line.follow, typed = spell(line, meeting).0
+    if rng.below(if meeting.is_challenged { 8 } else { 2 }) == 0 {
+      (words, says_close) = closing_words[rng.below(closing_words.size)]
+      named = draw_subject(meeting, edit rng)
+      typed = "{words} {named?.title else "Chairman"}!"
+      meaning = meaning_of(named, says_close, meeting)
+      line = if meaning is :plain(plain) { plain } else { :pass }
+      match meaning {
+        :plain(:anyway) => kinds.add("anyway {meeting.is_challenged} {named is none}")
+        :plain(_) => kinds.add("name {meeting.is_challenged}")
+        :out_of_turn(subject) => {
+          kinds.add("out of turn {subject == :bandstand}")
+          rulings.push("Digressions are closed one at a time, Councillor, latest first.")
+          items.push("tried to close a digression out of turn, naming {subject.title}.")
+        }
+        :not_open(subject) => {
+          kinds.add("not open {meeting.record.open.is_empty()}")
+          rulings.push("There is no such digression to close, Councillor.")
+          items.push("tried to close {subject.title}. It was not open.")
+        }
+      }
+    }
+
+    (plain_line, some(move)) = spell(line, meeting) else panic("each of these lines is a move")
+    own_words.add("{typed}\n")
+    plain_words.add("{plain_line}\n")
+    meeting.play(move)
+  }
+
+  var expected = transcript(plain_words)
+  expected = replace_in_turn(expected, "I have not asked you anything, Councillor. Yet.", rulings)
+  expected =
+    replace_in_turn(expected, "declined to answer a question. There had not been one.", items)
+  expect transcript(own_words) == expected
+  kinds
+}
+
+test "a closing line comes to the right plain line or refusal, anywhere in a game" (seed: Int)
+    with scenarios {
+  _ = check_closing_lines(seed)
+}
+
+test "that check meets all 9 kinds of closing line" with scenarios {
+  var kinds = Set<Text>()
+  for seed in 0..10 { kinds.add_all(check_closing_lines(seed)) }
+  expect kinds.size == 9
 }

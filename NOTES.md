@@ -1,8 +1,7 @@
 # Notes
 
 ## Open questions about the spec
-- **Should `close rain` or `anyway, rain` close a digression outside a challenge?** Today it only
-  names rain, so the Chair refuses it, and it counts towards a warning. In a challenge it's an answer.
+None.
 
 ## Rules that must always hold
 1. I can only digress through a real link from the subject that I'm on.
@@ -11,7 +10,11 @@
    answer is never ruled wrong, nor a wrong one right.
 4. The bandstand is saved when the clock reaches midnight, and never before.
 5. Nobody heckles me for something that I didn't do.
-6. The minutes record all that happened, in order and at the right time, and nothing else.
+6. The minutes record all that happened, in order and at the right time, and nothing else. That
+   includes each refused attempt to close a digression.
+7. Trying to close a digression outside a challenge closes the latest one or nothing, and never draws
+   a warning.
+8. A line that begins with `close` never opens a digression.
 
 ## Other rules that a player would notice
 - The Chair first challenges after 3 or 4 digressions have been opened or closed, and waits one more
@@ -23,17 +26,30 @@
   the bandstand is never a right one.
 - Not scrolling back is on the player's honour. The game just doesn't list the open digressions while
   the meeting lasts.
-- Among "three subjects in a row", a refused subject counts, a two-link move counts once, and an answer
-  to a challenge doesn't count. Only earning time, or the warning itself, starts the count again.
+- Among "three subjects in a row", a refused subject counts, and a two-link move counts once. An
+  answer to a challenge doesn't count, and nor does an attempt to close. Only earning time, or the
+  warning itself, starts the count again.
+- A closing line is one whose first words are `anyway`, `close` or `back to`, whatever the case or
+  punctuation. Outside a challenge:
+  - It acts just as `anyway` does if it names no subject, the latest digression, or the subject that
+    closing that one returns to. With nothing open, so does one that names the bandstand.
+  - If it names any other open digression, or the bandstand from further in, the Chair refuses it,
+    without listing what's open.
+  - If it names a subject that isn't open, he refuses a `close`. After `anyway` or `back to`, it's an
+    attempt to digress there like any other, and not an attempt to close.
+  - Both refusals are minuted as attempts to close, and change nothing else.
+- In a challenge, a closing line is an answer if it names a subject. If not, the Chair asks for the
+  name, at no cost.
 - A subject that's still open can't be opened again, and nor can the bandstand.
 - A subject is a repeat whichever link leads to it. It can still be used as a way to somewhere new.
 - An abandoned anecdote's ending earns time once, since nobody has heard it. Its opening is a repeat.
 - A move may go through one subject in between, and no more. That's a new subject if there is one, and
   never an open one.
-- A line that names no known subject is minuted, but costs nothing, even in a challenge. One slip is
-  forgiven in a word of five letters or more, if its first letter is right and it couldn't be a slip
-  for another subject too. An ordinary word in src/lookalikes.stet, such as "point" or "ducks", is
-  never taken for a slip.
+- A line that names no known subject, and isn't a closing line or a command, is minuted, but costs
+  nothing, even in a challenge.
+- One slip is forgiven in a word of five letters or more, if its first letter is right and it couldn't
+  be a slip for another subject too. An ordinary word in src/lookalikes.stet, such as "point" or
+  "ducks", is never taken for a slip.
 - A slip is guessed at, and the guess is the move. The player isn't asked.
 - A subject's name may be typed as two words or with a hyphen, as in "band stand" or "by-pass".
 - A blank line, `help`, `minutes` and a line that names several subjects aren't moves, and aren't

@@ -6,6 +6,8 @@ import ./subjects { Subject }
 pub type Command =
   | name(Subject)
   | anyway
+  | close(Subject)
+  | back_to(Subject)  // a subject in a line that begins with "anyway" or "back to"
   | pass
   | sit_down
   | help
@@ -29,15 +31,18 @@ pub fn parse(line: Str) -> Command {
     if subject_called(word) is some(subject) { named.push_unique(subject) }
   }
 
-  match named {
-    [] => :unknown
-    [subject] => :name(subject)
-    else => :several_subjects
+  if named.size > 1 { return :several_subjects }
+
+  subject = named.first()
+  match plain.words().list() {
+    ["close", ..] => subject.map(it => Command.close(it)) else :anyway
+    ["anyway", ..] | ["back", "to", ..] => subject.map(it => Command.back_to(it)) else :anyway
+    else => subject.map(it => Command.name(it)) else :unknown
   }
 }
 
 table set_phrase(words: Str) -> Command? {
-  "anyway" or "but i digress" or "back" or "close" => :anyway
+  "but i digress" or "back"               => :anyway
   "pass" or "i forget" or "i dont know" or "no idea" => :pass
   "sit" or "sit down" or "quit" or "exit" => :sit_down
   "help"                                  => :help

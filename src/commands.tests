@@ -84,10 +84,27 @@ test "a correctly spelled word names a subject just if it's one of that subject'
 }
 
 expect parse("Anyway...") == :anyway
+expect parse("close") == :anyway and parse("back") == :anyway and parse("back to") == :anyway
+expect parse("Close\tthe pidgeons.") == :close(:pigeons)
+expect parse("back to the band stand") == :back_to(:bandstand)
 expect parse("I don't know") == :pass
 expect parse("  sit   down ") == :sit_down
 expect parse("?") == :help
 expect parse(" ") == :silence
+
+test "only its first words make a closing line" {
+  words = each("closer to", "closet", "anyways", "back in", "back tomorrow", "so anyway", "I close")
+  expect parse("{words} rain") == :name(:rain) and parse("{words} that") == :unknown
+}
+
+test "a closing line that names several subjects isn't a move" {
+  expect parse("{each("close", "anyway", "back to")} fog, and then rain") == :several_subjects
+}
+
+test "a line that begins with close is never taken for a digression" (rest: Text) {
+  subject = each("", "fog")
+  expect parse("close {rest} {subject}") is :close(_) | :anyway | :several_subjects
+}
 
 test "any line can be parsed" (line: Text) { expect (parse(line) == :silence) == line.is_blank() }
 

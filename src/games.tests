@@ -17,14 +17,19 @@ pub fn random_game(seed: Int) -> Meeting {
 }
 
 fn any_move(edit rng: random.Rng) -> Move {
-  match rng.below(40) {
+  match rng.below(52) {
     0 => :sit_down
     1..=8 => :anyway
     9..=14 => :pass
     15..=20 => :mutter("um, " + "er ".repeat(rng.below(40)) + "well")
-    else => :name(Subject.all[rng.below(Subject.all.size)])
+    21..=26 => :close(any_subject(edit rng))
+    27..=29 => :back_to(any_subject(edit rng))
+    30..=32 => :back_to(:bandstand)
+    else => :name(any_subject(edit rng))
   }
 }
+
+fn any_subject(edit rng: random.Rng) -> Subject { Subject.all[rng.below(Subject.all.size)] }
 
 fn fair_move(meeting: Meeting, edit rng: random.Rng) -> Move {
   if meeting.is_challenged { return :name(meeting.record.subject()) }

@@ -33,6 +33,8 @@ fn respond(edit meeting: Meeting, line: Str) {
   match commands.parse(line) {
     :name(subject) => play(edit meeting, :name(subject))
     :anyway => play(edit meeting, :anyway)
+    :close(subject) => play(edit meeting, :close(subject))
+    :back_to(subject) => play(edit meeting, :back_to(subject))
     :pass => play(edit meeting, :pass)
     :sit_down => play(edit meeting, :sit_down)
     :unknown => play(edit meeting, :mutter(line.trim()))

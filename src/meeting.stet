@@ -7,7 +7,14 @@ import ./subjects { Subject }
 
 part meeting_terms
 
-pub type Move = name(Subject) | anyway | pass | mutter(Text) | sit_down
+pub type Move =
+  | name(Subject)
+  | anyway
+  | close(Subject)    // closes by name, and never opens anything
+  | back_to(Subject)  // the same, but digresses to a subject that the speaker isn't on
+  | pass
+  | mutter(Text)
+  | sit_down
 
 // The Chair first sits through at least this many moves. He tires, so it's one more each time.
 const first_patience = 3
@@ -151,16 +158,15 @@ fn Meeting.speak(edit self, move: Move) {
   claim if move == :sit_down { identical(self, old self) }
   claim if move is :name(subject) { is_raised(old @record, subject, @record) }
 
-  started_at = @record.elapsed
   match move {
-    :name(subject) => @raise(subject)
+    :name(subject) => @try_subject(subject)
     :anyway => @wind_up()
+    :back_to(subject) if not @record.is_on(subject) => @try_subject(subject)
+    :close(subject) | :back_to(subject) => @close_by_name(subject)
     :pass => @record.enter(:refused(:nothing_asked))
     :mutter(words) => @record.enter(:muttered(words))
     :sit_down => {}
   }
-
-  if move is :name(_) and @record.elapsed == started_at { @count_idle_move() }
 }
 
 fn Meeting.reply(edit self, move: Move) {
@@ -174,7 +180,7 @@ fn Meeting.reply(edit self, move: Move) {
   claim if harmless_event(old self, move) is some(event) { only_notes(old self, event, self) }
 
   match move {
-    :name(subject) => @answer(subject)
+    :name(subject) | :close(subject) | :back_to(subject) => @answer(subject)
     :pass => @answer(none)
     :anyway => @record.enter(:refused(:name_required))
     :mutter(words) => @record.enter(:muttered(words))
@@ -211,6 +217,14 @@ fn Meeting.end_turn(edit self, is_sitting_down: Bool) {
   }
 }
 
+fn Meeting.try_subject(edit self, subject: Subject) {
+  proved require @is_awaiting_move() and not @is_challenged
+
+  started_at = @record.elapsed
+  @raise(subject)
+  if @record.elapsed == started_at { @count_idle_move() }
+}
+
 fn Meeting.raise(edit self, subject: Subject) {
   proved require @record.is_in_session() and not @is_challenged
   claim not @is_challenged and @record.outcome() is none
@@ -220,7 +234,7 @@ fn Meeting.raise(edit self, subject: Subject) {
   claim invents_nothing(@record, after: old @record.entries.size)
 
   from = @record.subject()
-  if subject == :bandstand or @record.open.has(subject) {
+  if @record.is_on(subject) {
     @record.enter(:refused(:already_on(subject)))
   } else if links.are_linked(from, subject) {
     @digress(subject)
@@ -297,6 +311,19 @@ fn Meeting.wind_up(edit self) {
   } else {
     @record.enter(:closed(@record.subject(), @record.outer_subject()))
     @patience -= 1
+  }
+}
+
+// The speaker may name either the latest digression or the subject that it goes back to.
+fn Meeting.close_by_name(edit self, subject: Subject) {
+  proved require @record.is_in_session() and not @is_challenged
+
+  if subject == @record.subject() or subject == @record.outer_subject() {
+    @wind_up()
+  } else if @record.is_on(subject) {
+    @record.enter(:refused(:out_of_turn(subject)))
+  } else {
+    @record.enter(:refused(:not_open(subject)))
   }
 }
 

@@ -67,6 +67,9 @@ fn describe_refusal(refusal: Refusal) -> Text {
       "Cllr Ambler tried to get from {from.title} to {to.title}, and could not."
     :already_on(subject) => "Cllr Ambler tried to raise {subject.title}, not having left off."
     :nothing_open => "Cllr Ambler tried to close a digression. There was not one."
+    :out_of_turn(subject) =>
+      "Cllr Ambler tried to close a digression out of turn, naming {subject.title}."
+    :not_open(subject) => "Cllr Ambler tried to close {subject.title}. It was not open."
     :nothing_asked => "Cllr Ambler declined to answer a question. There had not been one."
     :name_required => "Cllr Ambler hoped to get by without naming it, and did not."
   }

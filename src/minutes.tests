@@ -132,6 +132,9 @@ fn Deputy.note_refusal(edit self, refusal: Refusal) {
     :unlinked(_, to, _) => ("too far", "tried to get from {@here()} to {to.title}, and could not.")
     :already_on(subject) => ("already on", "tried to raise {subject.title}, not having left off.")
     :nothing_open => ("nothing open", "tried to close a digression. There was not one.")
+    :out_of_turn(subject) =>
+      ("out of turn", "tried to close a digression out of turn, naming {subject.title}.")
+    :not_open(subject) => ("not open", "tried to close {subject.title}. It was not open.")
     :nothing_asked => ("nothing asked", "declined to answer a question. There had not been one.")
     :name_required => ("name required", "hoped to get by without naming it, and did not.")
   }
@@ -219,8 +222,8 @@ test "any game's minutes have each item's time, place and wording, and nothing e
   _ = check_minutes(random_game(seed).record, seed)
 }
 
-test "that check meets all 23 kinds of item" {
+test "that check meets all 25 kinds of item" {
   var kinds = Set<Text>()
   for seed in 0..60 { kinds.extend(check_minutes(random_game(seed).record, seed)) }
-  expect kinds.size == 23
+  expect kinds.size == 25
 }

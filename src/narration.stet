@@ -187,6 +187,8 @@ fn reason_for(refusal: Refusal) -> Text {
     :unlinked(from, to, _) => "Order! It is too far from {from.title} to {to.title}."
     :already_on(subject) => "You have not yet finished with {subject.title}, Councillor."
     :nothing_open => "There is nothing to close. You are, for once, speaking to the motion."
+    :out_of_turn(_) => "Digressions are closed one at a time, Councillor, latest first."
+    :not_open(_) => "There is no such digression to close, Councillor."
     :nothing_asked => "I have not asked you anything, Councillor. Yet."
     :name_required => "\"Anyway\" will not do, Councillor. Name the digression."
   }

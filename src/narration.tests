@@ -30,6 +30,10 @@ fn check_ruling(event: Event, said: Str, open: [Subject]) {
     }
     :refused(:already_on(subject)) => expect said.contains("not yet finished with {subject.title},")
     :refused(:nothing_open) => expect said.contains("There is nothing to close.")
+    :refused(:out_of_turn(_)) =>
+      expect said == "CHAIR: Digressions are closed one at a time, Councillor, latest first."
+    :refused(:not_open(_)) =>
+      expect said == "CHAIR: There is no such digression to close, Councillor."
     :refused(:nothing_asked) => expect said.contains("I have not asked you anything")
     :refused(:name_required) => expect said.contains("Name the digression.")
     :warned(offence, number) => {

@@ -17,8 +17,10 @@ pub type Refusal =
   | unlinked(from: Subject, to: Subject, hint: Subject?)  // a friend whispers where to start
   | already_on(Subject)
   | nothing_open
-  | nothing_asked  // a pass, when there's no challenge
-  | name_required  // an anyway, in answer to a challenge
+  | out_of_turn(Subject)  // closing by a name that's further back than the next one out
+  | not_open(Subject)     // closing a digression that there isn't
+  | nothing_asked         // a pass, when there's no challenge
+  | name_required         // an anyway, in answer to a challenge
 
 pub type Heckle = repetition(subject: Subject, first_heard_at: Int) | loose_end(Subject)
 
@@ -198,6 +200,12 @@ spec fn is_accurate(event: Event, earlier: [Entry]) -> Bool {
     }
     :refused(:already_on(subject)) => subject == :bandstand or open.has(subject)
     :refused(:nothing_open) => open.is_empty()
+    :refused(:out_of_turn(subject)) => {
+      (subject == :bandstand or open.has(subject))
+        and subject != innermost(open)
+        and subject != innermost(without_last(open))
+    }
+    :refused(:not_open(subject)) => subject != :bandstand and not open.has(subject)
     :refused(:nothing_asked | :name_required) | :muttered(_) => true
     :challenged(open_count) => {
       open_count == open.size and open_count > 0 and sat_through(earlier) >= least_patience(earlier)
@@ -336,6 +344,9 @@ pub fn Record.is_loose_end(self, subject: Subject) -> Bool {
 }
 
 pub fn Record.subject(self) -> Subject { @open.last() else :bandstand }
+
+// Has the speaker yet to finish with this subject? That's always so of the bandstand.
+pub fn Record.is_on(self, subject: Subject) -> Bool { subject == :bandstand or @open.has(subject) }
 
 pub fn Record.ways_on(self) -> List<Subject> { links.ways_on(@subject(), @open) }
 

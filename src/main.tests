@@ -327,3 +327,7 @@ test "that check meets all 9 kinds of closing line" with scenarios {
   for seed in 0..10 { kinds.add_all(check_closing_lines(seed)) }
   expect kinds.size == 9
 }
+
+test "a tab is minuted as a space" with scenarios {
+  expect transcript("hear\thear\nsit down\n").contains("said \"hear hear\"")
+}

@@ -60,6 +60,30 @@ test "what the speaker mutters can't reach the terminal as a control code" {
   expect minutes_of([:mutter("\u{1b}[2J"), :sit_down]).contains("said \"\u{fffd}[2J\"")
 }
 
+type Blank = space | tab
+
+// Any printable characters may make a word.
+const odd_words: List<Text> = ["hear", "\"no\"", "café", "£3.50", "鳩", "a\\tb", "(sic)", "🙂"]
+
+test "the Clerk quotes each word as typed, with a space between, whatever blanks were typed" (
+  gaps: List<(Blank, List<Blank>, u8)>,
+) {
+  var typed = "well", quoted = "well"
+  for (first, more, pick) in gaps {
+    for blank in [first] + more {
+      typed.add(if blank == :tab { "\t" } else { " " })
+    }
+
+    word = odd_words[Int(pick) % odd_words.size]
+    typed.add(word)
+    quoted.add(" {word}")
+  }
+
+  text = minutes_of([:mutter(typed), :sit_down])
+  expect one_line(text).contains("said \"{quoted}\". The Clerk")
+  expect text == minutes_of([:mutter(quoted), :sit_down])
+}
+
 data Item { time: Text, indent: Int, words: Text }
 
 // Reads the printed items back. One begins with a time, and its other rows line up with its first.

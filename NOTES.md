@@ -46,7 +46,8 @@ None.
 - A move may go through one subject in between, and no more. That's a new subject if there is one, and
   never an open one.
 - A line that names no known subject, and isn't a closing line or a command, is minuted, but costs
-  nothing, even in a challenge.
+  nothing, even in a challenge. A tab in it is minuted as a space, and any other control code as
+  U+FFFD.
 - One slip is forgiven in a word of five letters or more, if its first letter is right and it couldn't
   be a slip for another subject too. An ordinary word in src/lookalikes.stet, such as "point" or
   "ducks", is never taken for a slip.

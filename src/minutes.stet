@@ -47,7 +47,8 @@ fn describe(entry: Entry) -> Text {
     }
     :refused(refusal) => describe_refusal(refusal)
     :muttered(words) => {
-      "Cllr Ambler said \"{printf.replace_control_chars(words)}\". The Clerk has checked."
+      quotation = printf.replace_control_chars(words.replace("\t", " "))
+      "Cllr Ambler said \"{quotation}\". The Clerk has checked."
     }
     :heckled(listener, heckle) => "{listener.title} {describe_heckle(heckle)}"
     :intervened(listener) => "{listener.title} spoke on {listener.weakness.title}, with feeling."

@@ -12,8 +12,9 @@ way back from memory whenever the Chair demands relevance. A meeting takes about
 
 | Type | To |
 |-|-|
-| a subject, such as `pigeons` or `which reminds me of a goose` | digress to it. The prompt lists those that are one link away. One that's two links away opens the subject in between as well. For any other, a friend whispers which way to start |
+| a subject, such as `pigeons` or `which reminds me of a goose` | digress to it. The prompt lists those that are one link away. One that's two links away opens the subject in between as well, and may bring the Chair in unannounced. For any other, a friend whispers which way to start |
 | `anyway` | finish your latest digression, and go back one |
+| `close fog`, `anyway, fog` or `back to rain` | do the same by name. Name the latest digression, or the subject that it goes back to. The Chair refuses one that's further back, or a `close` of one that isn't open, at no cost. After `anyway` or `back to`, a subject that isn't open is a new digression |
 | a subject, after the Chair calls ORDER | close that digression. Name them all, latest first, one to a line |
 | `pass` | admit that you've forgotten which is next |
 | `help`, `sit down` | see the rules, or give up |
@@ -24,6 +25,8 @@ way back from memory whenever the Chair demands relevance. A meeting takes about
 - A wrong answer or a pass abandons that anecdote and draws a warning. You'll be heckled about it
   until you go back and finish it.
 - Naming three subjects in a row that earn nothing also draws a warning. The third warning loses.
+- A slip of one letter is guessed at, and the guess is your move. So a rare word that's one letter
+  from a subject may be taken for it: "costard" means custard.
 
 Win or lose, the Clerk then reads the minutes. For a short meeting, try:
 

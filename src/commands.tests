@@ -143,4 +143,5 @@ test "any one slip that leaves five letters is forgiven, unless it could be some
 }
 
 expect parse("pigeøns") == :name(:pigeons)
+expect parse("costard") == :name(:custard)
 expect parse("jamø") == :unknown

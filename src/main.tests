@@ -331,3 +331,9 @@ test "that check meets all 9 kinds of closing line" with scenarios {
 test "a tab is minuted as a space" with scenarios {
   expect transcript("hear\thear\nsit down\n").contains("said \"hear hear\"")
 }
+
+test "help mentions closing by name, and the price of a two-link move" with scenarios {
+  output = transcript("help\n")
+  expect output.count("close it by name") == 2
+  expect output.count("may bring the Chair in unannounced") == 2
+}

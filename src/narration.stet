@@ -11,9 +11,11 @@ const margin = 13
 
 const rules = """
   A subject   Digress to it. If it is two links away, you open the subject in
-              between as well. The deeper you go, the longer each one lasts.
-              Repeats earn nothing.
-  anyway      Finish your latest digression in a hurry, and go back one.
+              between as well, which may bring the Chair in unannounced. The
+              deeper you go, the longer each one lasts. Repeats earn nothing.
+  anyway      Finish your latest digression in a hurry, and go back one. You
+              can also close it by name: type close and its subject, or type
+              back to and the subject before it.
   sit down    Give up. (Type help to see this again.)
 
   When the Chair demands relevance, name your open digressions from memory,

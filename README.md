@@ -50,8 +50,14 @@ These are proved of that record, for every game:
 - **Rulings.** Every count, correction and list that the Chair gives matches the open digressions and
   their order. An answer is accepted just when it names the latest. Any other, or a pass, abandons the
   latest and costs one warning. The challenge lasts until nothing is open.
-- **Other moves.** Outside a challenge, `anyway` closes the latest digression. An unknown line, and a
-  `pass` or an `anyway` that's out of place, are recorded and change nothing else.
+- **Closing.** Outside a challenge, `anyway` closes the latest digression, and so does a closing line
+  that names it or the subject that it goes back to. Naming one that's further back is refused, and so
+  is a `close` of one that isn't open. Each refusal is recorded and changes nothing else. No attempt to
+  close there takes more than the latest digression or draws a warning, and a `close` never opens one.
+  After `anyway` or `back to`, a subject that isn't open is an attempt to digress, under the rules for
+  those. In a challenge, a closing line that names a subject is judged as an answer.
+- **Other moves.** An unknown line, and a `pass` or an `anyway` that's out of place, are recorded and
+  change nothing else.
 - **Challenges.** The first comes no sooner than 3 digressions have been opened or closed, and no
   later than the move that makes it 4, or the next that leaves one open. Both numbers rise by one
   each time.
@@ -70,7 +76,9 @@ It's also proved that looking up a link's sentence gives the one that's written 
 
 The proofs start from a move that has been understood, and stop at the record. These are only tested:
 - Understanding what you type, and passing it on as the right move. That includes slips, names
-  typed as two words, and that no other word of the game's own prose is taken for a subject.
+  typed as two words, which lines are closing lines, and that no other word of the game's own prose is
+  taken for a subject.
+- That closing by name prints just what `anyway` would have, for the rest of the game.
 - Turning the record into speech, prompts and minutes. In generated games, each item of the minutes
   is compared with a second clerk's, for its time, order, indent and wording, and the facts in each
   ruling and heckle are checked. A script also plays 60 whole games on the built program.

@@ -94,12 +94,12 @@ pub fn Meeting.play(edit self, move: Move) {
   claim (@record.outcome() == :sat_down) == (move == :sit_down)
 
   // Outside a challenge, a linked subject that isn't open is always allowed.
-  claim if not old @is_challenged and move is :name(subject) {
+  claim if not old @is_challenged and raised_subject(old @record, move) is some(subject) {
     if (old @record.ways_on()).has(subject) { @record.open == old @record.open + [subject] }
   }
 
   // One that's two links away opens the subject in between too, and any other is refused.
-  claim if not old @is_challenged and move is :name(subject) {
+  claim if not old @is_challenged and raised_subject(old @record, move) is some(subject) {
     is_raised(old @record, subject, @record)
   }
 
@@ -107,13 +107,23 @@ pub fn Meeting.play(edit self, move: Move) {
   // is open.
   claim if old @is_challenged { is_judged(old self, move, self) }
 
-  // Outside a challenge, anyway closes the latest digression.
-  claim if not old @is_challenged and move == :anyway and not old @record.open.is_empty() {
-    closes_latest(old @record, @record)
+  // Outside a challenge, anyway closes the latest digression. So does a closing line that names it,
+  // or the subject that it goes back to.
+  claim if not old @is_challenged and means_anyway(old @record, move) {
+    old @record.open.is_empty() or closes_latest(old @record, @record)
   }
 
-  // An unknown line is minuted, and so is a pass or an anyway that's out of place. Nothing else
-  // happens: no time, no warning, and no step towards a challenge or out of one.
+  // Whatever is named, trying to close never loses more than the latest or draws a warning.
+  claim if not old @is_challenged and tries_to_close(old @record, move) {
+    closes_latest_or_nothing(old @record, @record) and @record.warnings() == old @record.warnings()
+  }
+
+  // A close never opens a digression, in a challenge or outside one.
+  claim if move is :close(_) { closes_latest_or_nothing(old @record, @record) }
+
+  // An unknown line is minuted, and so is a pass that's out of place or a refused attempt to
+  // close. Nothing else happens: no time, no warning, and no step towards a challenge or out of
+  // one.
   claim if harmless_event(old self, move) is some(event) { only_notes(old self, event, self) }
 
   // Sitting down just ends the meeting.
@@ -145,7 +155,7 @@ fn Meeting.speak(edit self, move: Move) {
   claim @record.outcome() is none and @record.elapsed >= old @record.elapsed
   claim @record.continues(old @record)
   claim if harmless_event(old self, move) is some(event) { only_notes(old self, event, self) }
-  claim if move == :anyway and not old @record.open.is_empty() {
+  claim if means_anyway(old @record, move) and not old @record.open.is_empty() {
     closes_latest(old @record, @record)
   }
 
@@ -156,7 +166,9 @@ fn Meeting.speak(edit self, move: Move) {
   }
 
   claim if move == :sit_down { identical(self, old self) }
-  claim if move is :name(subject) { is_raised(old @record, subject, @record) }
+  claim if raised_subject(old @record, move) is some(subject) {
+    is_raised(old @record, subject, @record)
+  }
 
   match move {
     :name(subject) => @try_subject(subject)

@@ -1,9 +1,39 @@
 // The terms that the claims in meeting.stet use. Most compare the meeting before a move and after.
 part of meeting
 
-// Was a subject named, outside a challenge, without earning any time?
+// The subject that a move tries to digress to, if it's made outside a challenge.
+spec fn raised_subject(before: Record, move: Move) -> Subject? {
+  match move {
+    :name(subject) => subject
+    :back_to(subject) if subject != :bandstand and not before.open.has(subject) => subject
+    else => none
+  }
+}
+
+// Outside a challenge, is this move an attempt to close a digression?
+spec fn tries_to_close(before: Record, move: Move) -> Bool {
+  move is :anyway | :close(_) | :back_to(_) and raised_subject(before, move) is none
+}
+
+// Is it a plain anyway, or does it name one of the last two subjects on the way from the bandstand?
+spec fn means_anyway(before: Record, move: Move) -> Bool {
+  match move {
+    :anyway => true
+    :close(subject) | :back_to(subject) => {
+      depth = before.open.size
+      (depth >= 1 and subject == before.open[depth - 1])
+        or (depth >= 2 and subject == before.open[depth - 2])
+        or (depth <= 1 and subject == :bandstand)
+    }
+    else => false
+  }
+}
+
+// Was a subject raised, outside a challenge, without earning any time?
 spec fn is_idle(before: Meeting, move: Move, after: Meeting) -> Bool {
-  not before.is_challenged and move is :name(_) and after.record.elapsed == before.record.elapsed
+  not before.is_challenged
+    and raised_subject(before.record, move) is not none
+    and after.record.elapsed == before.record.elapsed
 }
 
 spec fn counts_idle_moves(before: Meeting, move: Move, after: Meeting) -> Bool {
@@ -28,7 +58,19 @@ spec fn harmless_event(before: Meeting, move: Move) -> Event? {
     :mutter(words) => :muttered(words)
     :pass if not before.is_challenged => :refused(:nothing_asked)
     :anyway if before.is_challenged => :refused(:name_required)
-    :anyway if before.record.open.is_empty() => :refused(:nothing_open)
+    else => if before.is_challenged { none } else { refusal_to_close(before.record, move) }
+  }
+}
+
+spec fn refusal_to_close(before: Record, move: Move) -> Event? {
+  if means_anyway(before, move) {
+    return if before.open.is_empty() { :refused(:nothing_open) } else { none }
+  }
+
+  match move {
+    :close(subject) | :back_to(subject) if subject == :bandstand or before.open.has(subject) =>
+      :refused(:out_of_turn(subject))
+    :close(subject) => :refused(:not_open(subject))
     else => none
   }
 }
@@ -93,10 +135,17 @@ spec fn closes_latest(before: Record, after: Record) -> Bool {
   first_event(before, after) is some(:closed(subject, _)) and before.open == after.open + [subject]
 }
 
+// Is every digression still open as it was, apart perhaps from the latest, with no new one?
+spec fn closes_latest_or_nothing(before: Record, after: Record) -> Bool {
+  after.open == before.open
+    or (not before.open.is_empty() and after.open == before.open[..before.open.size - 1])
+}
+
 spec fn is_judged(before: Meeting, move: Move, after: Meeting) -> Bool {
   goes_on_if_due = after.is_challenged == not after.record.open.is_empty()
   match move {
-    :name(answer) => is_fair(before.record, answer, after.record) and goes_on_if_due
+    :name(answer) | :close(answer) | :back_to(answer) =>
+      is_fair(before.record, answer, after.record) and goes_on_if_due
     :pass => is_fair(before.record, none, after.record) and goes_on_if_due
     else => true
   }

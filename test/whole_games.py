@@ -94,9 +94,16 @@ def survives_huge_input():
     assert result.stdout.count('said "um"') == 20_000
 
 
+def refuses_to_close_any_number_of_times():
+    huge = "close " + "xyzzy\t" * 200_000 + "fog\n" + "close fog\n" * 20_000
+    result = subprocess.run([PROGRAM], input=huge, capture_output=True, text=True, check=True)
+    assert result.stdout.count("9:00 pm  Cllr Ambler tried to close fog.") == 20_001
+
+
 signal.alarm(120)
 for seed in range(20):
     assert play(seed, memory=1), f"a perfect memory lost meeting {seed}"
     assert not play(seed, memory=0), f"no memory at all won meeting {seed}"
     play(seed, memory=0.85)
 survives_huge_input()
+refuses_to_close_any_number_of_times()

@@ -40,9 +40,9 @@ src/anecdotes.txt.
 The speech, the rulings and the minutes are all written from one record of events (src/record.stet).
 These are proved of that record, for every game:
 - **Digressions.** Each follows a link in the web from the subject that you were on. Outside a
-  challenge, a subject that's one or two links away is always opened, unless it or every way to it
-  is already open or is the bandstand. Midnight can cut a two-link move short. The subject in between
-  is a new one if there is one.
+  challenge, a subject that you try to digress to is always opened if it's one or two links away,
+  unless it or every way to it is already open or is the bandstand. Midnight can cut a two-link move
+  short. The subject in between is a new one if there is one.
 - **Hints.** "Too far" is ruled only when there's no such way. The hint then starts a shortest way
   there, and is missing only if there's no way at all.
 - **Time.** An opening, an ending or a listener's speech earns the minutes given above on its first

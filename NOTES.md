@@ -15,6 +15,10 @@ None.
 7. Trying to close a digression outside a challenge closes the latest one or nothing, and never draws
    a warning.
 8. A line that begins with `close` never opens a digression.
+9. A division counts just the waverers whose pet I've finished and whose sore subject I've never
+   opened. It's never held early, twice or during a challenge, nor skipped when it's due.
+10. A sore subject is opened only when I name it.
+11. Every rematch can be won by a player who remembers perfectly and steers well.
 
 ## Other rules that a player would notice
 - The Chair first challenges after 3 or 4 digressions have been opened or closed, and waits one more
@@ -44,7 +48,7 @@ None.
 - A subject is a repeat whichever link leads to it. It can still be used as a way to somewhere new.
 - An abandoned anecdote's ending earns time once, since nobody has heard it. Its opening is a repeat.
 - A move may go through one subject in between, and no more. That's a new subject if there is one, and
-  never an open one.
+  never an open one or a sore subject.
 - A line that names no known subject, and isn't a closing line or a command, is minuted, but costs
   nothing, even in a challenge. A tab in it is minuted as a space, and any other control code as
   U+FFFD.
@@ -57,5 +61,25 @@ None.
   minuted. The Clerk won't read the minutes early, since they would give away the answers.
 - Midnight wins at once, even in a challenge, with digressions open or halfway through a two-link move.
 - A listener may react to the move that decides the meeting: with a heckle after the third warning, or
-  a heckle or a speech after midnight. The result stands, though a speech puts off the adjournment.
+  a heckle or a speech after midnight. A waverer may change sides after midnight too. The result
+  stands, though a speech puts off the adjournment.
 - The end of the input counts as sitting down. The exit code is 0 whether you win or lose.
+
+### In a rematch
+- The meeting's number deals eight different subjects. A pet is exactly three links from the bandstand
+  and isn't a listener's weakness. A sore subject is one or two links from it. Every pet can be reached
+  in four links at most, without passing any of the sore subjects.
+- A waverer changes sides at the end of the move, after any heckle and before any challenge or
+  division. So a pet that's finished by the move that brings a division counts in it.
+- A sore subject stays sore once its waverer is against me. It's still marked, and two-link moves and
+  hints still go round it. Either may start from a sore subject, or end at one that I named.
+- A division is held at the end of the move that reaches or passes its time. If a challenge is on, or
+  that move brings one, it waits for the last answer, and the prompt goes on showing its set time.
+- Divisions that are due together are held in order, until one is lost. None is held after midnight,
+  the third warning or sitting down.
+- Surviving a division takes no time, and changes nothing about my digressions, my warnings, the
+  Chair's patience or three subjects in a row.
+- The prompt marks only subjects that it offers, and a pet only while its waverer is undecided.
+- Cllr Okafor's note moves on to another undecided waverer after each challenge.
+- `friends`, alone on a line, isn't a move and isn't minuted. It never shows what's open. Outside a
+  rematch, it's an unknown line.

@@ -218,3 +218,21 @@ fn leads_to_any(from: Subject, goals: [Subject], open: [Subject]) -> Bool {
 
   goals.any(goal => goal != :bandstand and not open.has(goal) and are_linked(from, goal))
 }
+
+// Returns the subjects that can be opened in at most this many digressions from the bandstand,
+// without opening any that's `avoided`.
+pub fn within_reach(steps: Int, avoided: [Subject]) -> List<Subject> {
+  var reached = List<Subject>(), frontier: List<Subject> = [:bandstand]
+  for _ in 0..steps {
+    frontier = Subject.all.filter(to => {
+      to != :bandstand
+        and not avoided.has(to)
+        and not reached.has(to)
+        and frontier.any(from => are_linked(from, to))
+    })
+
+    reached.extend(frontier)
+  }
+
+  reached
+}

@@ -2,11 +2,18 @@
 import random
 import ./meeting { Meeting, Move }
 import ./subjects { Subject }
+import ./waverers { Deal }
+
+// With this deal, the plain cases can be worked out by hand.
+pub const known_deal = Deal {
+  pets: [:canal, :toffee, :library, :sheds],
+  sores: [:cricket, :fog, :paint, :geese],
+}
 
 // Plays to the end. The seed also decides how careless the player is, so that some games are lost
 // early and others last until midnight.
-pub fn random_game(seed: Int) -> Meeting {
-  var meeting = Meeting(seed), rng = random.new(seed)
+pub fn random_game(seed: Int, is_rematch: Bool = false) -> Meeting {
+  var meeting = new_meeting(seed, is_rematch), rng = random.new(seed)
   care = 2 + rng.below(20)
   while not meeting.is_over() {
     move = if rng.below(care) == 0 { any_move(edit rng) } else { fair_move(meeting, edit rng) }
@@ -14,6 +21,10 @@ pub fn random_game(seed: Int) -> Meeting {
   }
 
   meeting
+}
+
+pub fn new_meeting(seed: Int, is_rematch: Bool) -> Meeting {
+  Meeting(seed, if is_rematch { waverers.deal(seed) } else { none })
 }
 
 fn any_move(edit rng: random.Rng) -> Move {

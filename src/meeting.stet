@@ -4,6 +4,7 @@ import ./links
 import ./listeners { Listener }
 import ./record { Entry, Event, Offence, Outcome, Record, max_warnings, minutes_to_midnight }
 import ./subjects { Subject }
+import ./waverers { Deal }
 
 part meeting_terms
 
@@ -46,12 +47,14 @@ pub type Meeting {
     <= @patience + record.sat_through(@record.entries) - record.least_patience(@record.entries)
     <= 1
 
-pub fn Meeting.new(seed: Int) -> Meeting {
+// With a deal, it's a rematch.
+pub fn Meeting.new(seed: Int, deal: Deal? = none) -> Meeting {
   claim result.is_awaiting_move() and result.record.entries.is_empty() and result.idle_moves == 0
+  claim result.record.deal == deal
 
   var rng = random.new(seed)
   patience = draw_patience(edit rng, challenges: 0)
-  Meeting { record: Record(), patience, rng }
+  Meeting { record: Record(deal), patience, rng }
 }
 
 fn draw_patience(edit rng: random.Rng, challenges: Int) -> Int {
@@ -218,6 +221,7 @@ fn Meeting.end_turn(edit self, is_sitting_down: Bool) {
     identical(self, old self)
   }
 
+  while @record.change_of_side() is some(change) { @record.enter(change) }
   if @record.elapsed >= minutes_to_midnight {
     @adjourn(:saved)
   } else if is_sitting_down {

@@ -1,6 +1,8 @@
+import ./games { known_deal, new_meeting, one_line }
 import ./minutes
 import ./narration
 import ./record { Entry, Event, Heckle }
+import ./waverers { Side, Waverer }
 
 // Plays a move, and returns the events that it led to, apart from heckles.
 fn Meeting.events_of(edit self, move: Move) -> List<Event> {
@@ -262,12 +264,76 @@ test "a good speaker lasts until midnight" (seed: Int) {
   expect meeting.record.outcome() == :saved
 }
 
+// The Chair first waits for 3 digressions, unless he's given more patience.
+fn rematch_after(subjects: [Subject], patience: Int = 3) -> Meeting {
+  var meeting = Meeting(0, known_deal)
+  meeting.patience = patience
+  for subject in subjects { meeting.play(:name(subject)) }
+  meeting
+}
+
+fn Meeting.standing(self) -> (Text, List<Waverer>) {
+  (games.time_of_day(@record.elapsed), @record.friends())
+}
+
+test "a right answer that finishes a pet makes a friend, and opening it doesn't" {
+  var meeting = rematch_after([:rain, :drains, :canal])
+  expect meeting.is_challenged and meeting.standing() == ("9:09 pm", [])
+  expect meeting.events_of(:name(:canal)) == [:recalled(:canal, 2), :befriended(:wimbush, :canal)]
+  expect meeting.standing() == ("9:12 pm", [:wimbush])
+  expect one_line(minutes.write(meeting.record, 0)).contains("9:12 pm Cllr Wimbush was won over")
+}
+
+test "abandoning a pet makes no friend, but going back to finish it does" {
+  var meeting = rematch_after([:rain, :drains, :canal])
+  for move in [Move.pass, Move.name(:drains), Move.name(:rain)] { meeting.play(move) }
+  expect meeting.standing() == ("9:15 pm", []) and meeting.record.warnings() == 1
+
+  meeting.patience = each(4, 5)
+  for subject in [Subject.drains, Subject.canal] { meeting.play(:name(subject)) }
+  expect meeting.standing() == ("9:15 pm", [])
+  expect meeting.events_of(:anyway) is [:closed(:canal, _), :befriended(:wimbush, :canal), ..]
+  expect meeting.standing() == ("9:16 pm", [:wimbush])
+}
+
+test "a sore subject earns its time, and turns its waverer against the speaker" {
+  var meeting = rematch_after([:rain])
+  expect meeting.events_of(:name(:fog)) == [:digressed(:rain, :fog), :offended(:prewitt, :fog)]
+  expect meeting.record.elapsed == 2 + 3 and meeting.record.side_of(:prewitt) == :against
+}
+
+test "a waverer who is against the speaker can't be won over" {
+  var meeting = rematch_after([:rain, :fog], patience: 100)
+  for move in [Move.anyway, Move.name(:umbrellas), Move.name(:toffee)] { meeting.play(move) }
+  before = meeting.record.elapsed
+  expect meeting.events_of(:anyway) == [:closed(:toffee, :umbrellas)]
+  expect meeting.record.elapsed == before + 1 and meeting.record.friends() == []
+}
+
+test "a friend is lost to their sore subject, and a repeat of it is no change of side" {
+  var meeting = rematch_after([:rain, :drains, :canal, :canal, :drains])
+  meeting.play(:name(:rain))
+  meeting.patience = 100
+  meeting.play(:name(:deckchairs))
+  expect meeting.record.friends() == [:wimbush]
+  expect meeting.events_of(:name(:cricket)).last() == :offended(:wimbush, :cricket)
+  expect meeting.record.friends() == []
+
+  meeting.play(:anyway)
+  seen = meeting.record.entries.size
+  expect meeting.heckles_at(:name(:cricket)) is [:repetition(:cricket, _)]
+  expect meeting.record.entries.size == seen + 2
+}
+
 // What a generated player does. `wander` and `recall` look at the state, so that games run long,
 // and the player goes on wandering when the generated steps run out.
 type Step = wander(u8) | recall | raw(Move)
 
-// The rules in SPEC.md, kept apart from the record's own bookkeeping.
+// The rules in SPEC.md and of the rematch, kept apart from the record's own bookkeeping.
 type Model {
+  deal: Deal?,
+  sides: List<Side> = List.filled(4, Side.undecided),
+  changes_due: List<Event> = [],  // that a waverer has yet to speak up about
   open: List<Subject> = [],
   heard: Set<Text> = Set(),
   abandoned: Set<Subject> = Set(),
@@ -280,6 +346,22 @@ fn Model.hear(edit self, material: Str, minutes: Int) {
   @clock += minutes
 }
 
+fn Model.open_subject(edit self, subject: Subject) {
+  deal = @deal else return
+  if deal.sores.find(subject) is some(seat) and @sides[seat] != :against {
+    @sides[seat] = :against
+    @changes_due.push(:offended(Waverer.all[seat], subject))
+  }
+}
+
+fn Model.finish_subject(edit self, subject: Subject) {
+  deal = @deal else return
+  if deal.pets.find(subject) is some(seat) and @sides[seat] == :undecided {
+    @sides[seat] = :friend
+    @changes_due.push(:befriended(Waverer.all[seat], subject))
+  }
+}
+
 fn Model.check(edit self, entry: Entry) {
   expect entry.at == @clock and entry.depth == @open.size
   match entry.event {
@@ -287,10 +369,12 @@ fn Model.check(edit self, entry: Entry) {
       expect from == (@open.last() else :bandstand) and links.fact_linking(from, to) is not none
       @open.push(to)
       @hear("opening of {to}", entry.minutes)
+      @open_subject(to)
     }
     :closed(subject, _) | :recalled(subject, _) => {
       expect @open.pop() == subject
       @hear("ending of {subject}", entry.minutes)
+      @finish_subject(subject)
     }
     :abandoned(subject, _, _) => {
       expect @open.pop() == subject
@@ -301,6 +385,9 @@ fn Model.check(edit self, entry: Entry) {
     :heckled(_, :loose_end(subject)) => {
       expect @abandoned.has(subject) and not @heard.has("ending of {subject}")
     }
+    :befriended(_, _) | :offended(_, _) => {
+      expect @changes_due.pop() == entry.event and entry.minutes == 0
+    }
     :adjourned(outcome, still_open) => {
       expect still_open == @open and (outcome == :saved) == (@clock >= 180)
     }
@@ -308,8 +395,8 @@ fn Model.check(edit self, entry: Entry) {
   }
 }
 
-test "any game keeps to the rules, and can be narrated and minuted" (seed: Int, steps: List<Step>) {
-  var meeting = Meeting(seed), model = Model {}
+fn check_game(seed: Int, steps: [Step], is_rematch: Bool) {
+  var meeting = new_meeting(seed, is_rematch), model = Model { deal: meeting.record.deal }
   for index in 0..max(steps.size, 80) {
     if meeting.is_over() { break }
 
@@ -333,9 +420,19 @@ test "any game keeps to the rules, and can be narrated and minuted" (seed: Int, 
     }
 
     expect meeting.record.open == model.open and meeting.record.elapsed == model.clock
+    expect model.changes_due == []
+    expect Waverer.all.map(waverer => meeting.record.side_of(waverer)) == model.sides
   }
 
   // There's a line with a time for each entry, and one for the promise to be brief.
   lines = minutes.write(meeting.record, seed).lines()
   expect lines.count(line => line.get(2) == ':') == meeting.record.entries.size + 1
+}
+
+test "any game keeps to the rules, and can be narrated and minuted" (seed: Int, steps: List<Step>) {
+  check_game(seed, steps, is_rematch: false)
+}
+
+test "so does any rematch" (seed: Int, steps: List<Step>) {
+  check_game(seed, steps, is_rematch: true)
 }

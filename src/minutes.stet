@@ -9,6 +9,7 @@ const time_width = 10
 
 pub fn write(record: Record, seed: Int) -> Text {
   heading = "MUCH DAWDLING TOWN COUNCIL\nMinutes of meeting no. {seed}, item 14: the bandstand"
+    + if record.deal is none { "" } else { " (a rematch)" }
   undertaking = layout.labelled(stamp(0), time_width, "Cllr Ambler undertook to be brief.")
   items = [undertaking] + record.entries.map(entry => item(entry))
   signature = "Certified a true record, I am sorry to say.\nE. Tibbs (Miss), Clerk"
@@ -54,6 +55,8 @@ fn describe(entry: Entry) -> Text {
     :intervened(listener) => "{listener.title} spoke on {listener.weakness.title}, with feeling."
     :warned(:lost_thread, number) => "Warning {number} was given, for losing the thread."
     :warned(:wasting_time, number) => "Warning {number} was given, for failing even to waste time."
+    :befriended(waverer, pet) => "{waverer.title} was won over by {pet.title}. It takes all sorts."
+    :offended(waverer, sore) => "{waverer.title} turned against Cllr Ambler, over {sore.title}."
     :adjourned(outcome, still_open) => "{resolution(outcome)}{matters_arising(still_open)}"
   }
 }

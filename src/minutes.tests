@@ -213,6 +213,12 @@ fn Deputy.hear(edit self, event: Event) {
 
       @note(offence.name, "Warning {number} was given, for {reason}.")
     }
+    :befriended(who, pet) => {
+      @note("befriended", "{who.title} was won over by {pet.title}. It takes all sorts.")
+    }
+    :offended(who, sore) => {
+      @note("offended", "{who.title} turned against Cllr Ambler, over {sore.title}.")
+    }
     :adjourned(outcome, _) => @note_adjournment(outcome)
   }
 }
@@ -234,8 +240,9 @@ fn check_minutes(record: Record, seed: Int) -> List<Text> {
   text = write(record, seed)
   parts = text.split_text("\n\n").list()
   [heading, items, totals, signature] = parts else panic("there should be four parts: {text}")
+  occasion = if record.deal is none { "" } else { " (a rematch)" }
   expect heading
-    == "MUCH DAWDLING TOWN COUNCIL\nMinutes of meeting no. {seed}, item 14: the bandstand"
+    == "MUCH DAWDLING TOWN COUNCIL\nMinutes of meeting no. {seed}, item 14: the bandstand{occasion}"
   expect read_items(items) == deputy.items
   expect one_line(totals) == deputy.summary()
   expect signature == "Certified a true record, I am sorry to say.\nE. Tibbs (Miss), Clerk"
@@ -250,4 +257,17 @@ test "that check meets all 25 kinds of item" {
   var kinds = Set<Text>()
   for seed in 0..60 { kinds.extend(check_minutes(random_game(seed).record, seed)) }
   expect kinds.size == 25
+}
+
+test "so have any rematch's" (seed: Int) {
+  _ = check_minutes(random_game(seed, is_rematch: true).record, seed)
+}
+
+test "that check meets each kind of item that only a rematch has" {
+  var kinds = Set<Text>()
+  for seed in 0..60 {
+    kinds.extend(check_minutes(random_game(seed, is_rematch: true).record, seed))
+  }
+
+  for kind in ["befriended", "offended"] { expect kinds.has(kind) }
 }

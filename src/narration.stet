@@ -105,6 +105,14 @@ pub fn narrate(entry: Entry, turn: Size) -> Text {
       "{says(listener.label, listener.speech())}\n{time_passes(entry.minutes, "gladly give way")}"
     }
     :warned(offence, number) => says("CHAIR", warning(offence, number))
+    :befriended(waverer, pet) => {
+      speech = says(waverer.label, waverer.pledge(pet.title))
+      "{speech}\n{aside("{waverer.title} is now your friend.")}"
+    }
+    :offended(waverer, sore) => {
+      speech = says(waverer.label, waverer.protest(sore.title))
+      "{speech}\n{aside("{waverer.title} is now against you, for good.")}"
+    }
     :adjourned(outcome, still_open) => finale(outcome, still_open)
   }
 }

@@ -77,13 +77,22 @@ fn check_speech(entry: Entry, said: Str) {
       expect said.ends_with(anecdotes.about(subject).question)
     }
     :intervened(who) => expect said.starts_with("{who.label}: {who.speech()}")
+    :befriended(who, pet) => {
+      expect said.starts_with("{who.label}: {who.pledge(pet.title)}") and said.contains(pet.title)
+      expect said.ends_with("({who.title} is now your friend.)")
+    }
+    :offended(who, sore) => {
+      expect said.starts_with("{who.label}: {who.protest(sore.title)}")
+        and said.contains(sore.title)
+      expect said.ends_with("({who.title} is now against you, for good.)")
+    }
     else => {}
   }
 }
 
-fn check_narration(seed: Int) {
+fn check_narration(seed: Int, is_rematch: Bool) {
   var open = List<Subject>()
-  for turn, entry in random_game(seed).record.entries {
+  for turn, entry in random_game(seed, is_rematch).record.entries {
     said = one_line(narrate(entry, turn))
     check_ruling(entry.event, said, open)
     check_speech(entry, said)
@@ -93,12 +102,15 @@ fn check_narration(seed: Int) {
 }
 
 test "in any game, the rulings, heckles and speeches say what happened" (seed: Int) {
-  check_narration(seed)
+  check_narration(seed, is_rematch: false)
 }
+
+test "so they do in any rematch" (seed: Int) { check_narration(seed, is_rematch: true) }
 
 // minutes.tests checks that these games have every kind of event.
 test "so they do for every kind of event" {
-  for seed in 0..60 { check_narration(seed) }
+  is_rematch = each(false, true)
+  for seed in 0..60 { check_narration(seed, is_rematch) }
 }
 
 test "the prompt shows when a challenge is close" {

@@ -3,6 +3,7 @@
 import ./links
 import ./listeners { Listener }
 import ./subjects { Subject }
+import ./waverers { Deal, Side, Waverer }
 
 // The speech begins at nine, and the motion expires at midnight.
 pub const minutes_to_midnight = 180
@@ -35,6 +36,8 @@ pub type Event =
   | heckled(Listener, Heckle)
   | intervened(Listener)  // the speaker gives way to a listener whose weakness has come up
   | warned(offence: Offence, number: Size)
+  | befriended(Waverer, pet: Subject)
+  | offended(Waverer, sore: Subject)
   | adjourned(outcome: Outcome, still_open: List<Subject>)
 
 pub data Entry {
@@ -48,13 +51,14 @@ pub data Entry {
 type Material = opening(Subject) | ending(Subject) | intervention(Listener)
 
 pub type Record {
+  pub readonly deal: Deal?,  // none unless this is a rematch
   pub readonly entries: List<Entry> = [],
   pub readonly open: List<Subject> = [],  // oldest first
   pub readonly elapsed: Int = 0,
 }
   claim @open == open_after(@entries)
   claim @elapsed == time_taken(@entries)
-  claim every i in 0..@entries.size { is_in_order(@entries[i].event, @entries[..i]) }
+  claim every i in 0..@entries.size { is_in_order(@entries[i].event, @entries[..i], @deal) }
   claim every i in 0..@entries.size { @entries[i].at == time_taken(@entries[..i]) }
   claim every i in 0..@entries.size { @entries[i].depth == open_after(@entries[..i]).size }
   claim every i in 0..@entries.size {
@@ -75,10 +79,10 @@ pub type Record {
   // The speaker is never inside the same subject twice, or inside a digression on the motion.
   claim every i in 0..@open.size { @open[i] != :bandstand and not @open[..i].has(@open[i]) }
 
-pub fn Record.new() -> Record {
-  claim result.entries.is_empty()
+pub fn Record.new(deal: Deal? = none) -> Record {
+  claim result.entries.is_empty() and result.deal == deal
 
-  Record {}
+  Record { deal }
 }
 
 // The digressions that these entries leave open, oldest first.
@@ -153,20 +157,42 @@ pub spec fn has_offended(offence: Offence, earlier: [Entry]) -> Bool {
   }
 }
 
-// The standing orders: what has to be true of the meeting so far for each event to come next.
-pub spec fn is_in_order(event: Event, earlier: [Entry]) -> Bool {
-  is_in_time(event, earlier)
-    and suits_challenge(event, is_under_challenge(earlier))
-    and is_accurate(event, earlier)
+// The side that the speech so far has put a waverer on.
+pub spec fn side_earned(waverer: Waverer, entries: [Entry], deal: Deal) -> Side {
+  if any entry in entries { opens(entry.event, deal.sores[Int(waverer)]) } { return :against }
+  if any entry in entries { finishes(entry.event, deal.pets[Int(waverer)]) } { return :friend }
+
+  :undecided
 }
 
-// Nothing follows the adjournment. After the third warning or midnight, only the listeners may
-// still be heard before it. The numbers are written out, so that they don't move with the code's.
+// The side that a waverer last spoke up for.
+pub spec fn side_declared(waverer: Waverer, entries: [Entry]) -> Side {
+  if any entry in entries { entry.event is :offended(who, _) and who == waverer } {
+    return :against
+  }
+
+  if any entry in entries { entry.event is :befriended(who, _) and who == waverer } {
+    return :friend
+  }
+
+  :undecided
+}
+
+// The standing orders: what has to be true of the meeting so far for each event to come next.
+pub spec fn is_in_order(event: Event, earlier: [Entry], deal: Deal?) -> Bool {
+  is_in_time(event, earlier)
+    and suits_challenge(event, is_under_challenge(earlier))
+    and is_accurate(event, earlier, deal)
+}
+
+// Nothing follows the adjournment. After the third warning or midnight, only the listeners and
+// the waverers may still be heard before it. The numbers are written out, so that they don't move
+// with the code's.
 spec fn is_in_time(event: Event, earlier: [Entry]) -> Bool {
   if earlier.last() is some(last) and last.event is :adjourned(_, _) { return false }
 
   match event {
-    :heckled(_, _) | :adjourned(_, _) => true
+    :heckled(_, _) | :befriended(_, _) | :offended(_, _) | :adjourned(_, _) => true
     :intervened(_) => warnings_in(earlier) < 3
     else => warnings_in(earlier) < 3 and time_taken(earlier) < 180
   }
@@ -179,11 +205,12 @@ spec fn suits_challenge(event: Event, is_challenged: Bool) -> Bool {
     :digressed(_, _) | :closed(_, _) | :refused(_) | :challenged(_) | :intervened(_) =>
       not is_challenged
     :muttered(_) | :heckled(_, _) | :warned(_, _) | :adjourned(_, _) => true
+    :befriended(_, _) | :offended(_, _) => true
   }
 }
 
 // Is all that the event says true?
-spec fn is_accurate(event: Event, earlier: [Entry]) -> Bool {
+spec fn is_accurate(event: Event, earlier: [Entry], deal: Deal?) -> Bool {
   open = open_after(earlier)
   match event {
     :digressed(from, to) => {
@@ -223,6 +250,18 @@ spec fn is_accurate(event: Event, earlier: [Entry]) -> Bool {
     }
     :warned(offence, number) =>
       has_offended(offence, earlier) and number == warnings_in(earlier) + 1
+    :befriended(waverer, pet) => {
+      deal is some(dealt)
+        and pet == dealt.pets[Int(waverer)]
+        and side_earned(waverer, earlier, dealt) == :friend
+        and side_declared(waverer, earlier) == :undecided
+    }
+    :offended(waverer, sore) => {
+      deal is some(dealt)
+        and sore == dealt.sores[Int(waverer)]
+        and side_earned(waverer, earlier, dealt) == :against
+        and side_declared(waverer, earlier) != :against
+    }
     :adjourned(outcome, still_open) => {
       still_open == open
         and (outcome == :saved) == (time_taken(earlier) >= 180)
@@ -355,6 +394,33 @@ pub fn Record.outer_subject(self) -> Subject { @open.get(@open.size - 2) else :b
 
 pub fn Record.warnings(self) -> Size { @entries.count(entry => entry.event is :warned(_, _)) }
 
+pub fn Record.side_of(self, waverer: Waverer) -> Side {
+  deal = @deal else return :undecided
+  if @has_heard(:opening(deal.sore_of(waverer))) { return :against }
+
+  if @has_heard(:ending(deal.pet_of(waverer))) { :friend } else { :undecided }
+}
+
+pub fn Record.friends(self) -> List<Waverer> {
+  Waverer.all.filter(waverer => @side_of(waverer) == :friend)
+}
+
+// Returns a change of side that a waverer has yet to speak up about.
+pub fn Record.change_of_side(self) -> Event? {
+  deal = try @deal
+  for waverer in Waverer.all {
+    change: Event = match @side_of(waverer) {
+      :undecided => continue
+      :friend => :befriended(waverer, deal.pet_of(waverer))
+      :against => :offended(waverer, deal.sore_of(waverer))
+    }
+
+    if not @entries.any(entry => entry.event == change) { return change }
+  }
+
+  none
+}
+
 // Returns none while the meeting is still going on.
 pub fn Record.outcome(self) -> Outcome? {
   last = try @entries.last()
@@ -368,12 +434,13 @@ pub spec fn Record.is_in_session(self) -> Bool {
 
 // Does this record begin with all of the earlier one's entries, unchanged?
 pub spec fn Record.continues(self, earlier: Record) -> Bool {
-  @entries.size >= earlier.entries.size
+  @deal == earlier.deal
+    and @entries.size >= earlier.entries.size
     and every i in 0..earlier.entries.size { @entries[i] == earlier.entries[i] }
 }
 
 pub fn Record.enter(edit self, event: Event) {
-  proved require is_in_order(event, @entries)
+  proved require is_in_order(event, @entries, @deal)
 
   claim @entries.size == old @entries.size + 1 and @continues(old self)
   claim @entries[old @entries.size].event == event

@@ -11,6 +11,38 @@ pub table Waverer | label: Str  | title: Str {
   sprigg          | "SPRIGG"    | "Cllr Sprigg"
 }
 
+pub type Side = undecided | friend | against
+
+// What they say when the speaker finishes their pet.
+pub fn Waverer.pledge(self, pet: Str) -> Text {
+  match self {
+    :wimbush =>
+      "I came in with an open mind, and {pet} got in. On the one hand I am with you, and I "
+        + "have looked at the other hand, and so is that."
+    :prewitt =>
+      "I have costed your remarks on {pet}, and they come out at fourpence under budget. I "
+        + "have not been so moved since decimalisation. You have my vote. I shall need a receipt."
+    :lady_orme => "My late husband used to go on about {pet}, but he never once got to the end. So "
+      + "that is how it comes out. You may have my vote. Somebody will bring it round."
+    :sprigg => "I only came in about a skip permit, and they swore me in. But that bit about {pet} "
+      + "was the first thing I've understood since May. Which hand do I put up?"
+  }
+}
+
+// What they say when the speaker opens their sore subject.
+pub fn Waverer.protest(self, sore: Str) -> Text {
+  match self {
+    :wimbush => "I can see both sides of most things, but not of {sore}. I am against you. Oh! Is "
+      + "this what an opinion feels like? I don't care for it."
+    :prewitt => "I lost eleven pounds forty on {sore} in 1983, and I had asked that it never be "
+      + "mentioned. I am writing you off, Councillor. In ink."
+    :lady_orme => "One does not mention {sore} in front of an Orme. We have not forgiven Cromwell, "
+      + "and he was briefer."
+    :sprigg => "Mum said if anyone started on {sore} I was to vote against them and come straight "
+      + "home. She's outside in the van. She can hear you."
+  }
+}
+
 // Both lists are in the order of the waverers.
 pub data Deal { pets: List<Subject>, sores: List<Subject> } where pets.size == 4 and sores.size == 4
 

@@ -258,7 +258,7 @@ fn Meeting.raise(edit self, subject: Subject) {
     @digress(stone)
     if @record.elapsed < minutes_to_midnight { @digress(subject) }
   } else {
-    hint = links.first_step(from, subject, @record.open)
+    hint = links.first_step(from, subject, @record.barred_on_way_to(subject))
     @record.enter(:refused(:unlinked(from, subject, hint)))
   }
 }
@@ -268,12 +268,11 @@ fn Meeting.stepping_stone(self, goal: Subject) -> Subject? {
   claim if result is some(stone) {
     is_best_stone(@record, stone, goal)
   } else {
-    every other: Subject {
-      not record.is_stepping_stone(@record.subject(), other, goal, @record.open)
-    }
+    every other: Subject { not leads_on_to(@record, other, goal) }
   }
 
-  stones = @record.ways_on().filter(way => links.are_linked(way, goal))
+  ways = links.ways_on(@record.subject(), @record.barred_on_way_to(goal))
+  stones = ways.filter(way => links.are_linked(way, goal))
   stones.min_by(stone => @record.has_opened(stone))
 }
 

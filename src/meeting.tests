@@ -325,6 +325,39 @@ test "a friend is lost to their sore subject, and a repeat of it is no change of
   expect meeting.record.entries.size == seen + 2
 }
 
+test "a two-link move goes round a sore subject, even by a repeat" {
+  var meeting = rematch_after([:rain], patience: 100)
+  if each(false, true) {
+    for move in [Move.name(:drains), Move.anyway] { meeting.play(move) }
+  }
+
+  expect meeting.events_of(:name(:canal))
+    == [:digressed(:rain, :drains), :digressed(:drains, :canal)]
+}
+
+test "a subject is too far if the only short way is sore, even once its waverer is lost" {
+  var meeting = rematch_after([:rain], patience: 100)
+  expect meeting.events_of(:name(:submarines)) == [:refused(:unlinked(:rain, :submarines, :drains))]
+  expect meeting.standing() == ("9:02 pm", [])
+
+  for move in [Move.name(:fog), Move.anyway] { meeting.play(move) }
+  expect meeting.events_of(:name(:submarines)) == [:refused(:unlinked(:rain, :submarines, :drains))]
+}
+
+test "there's no hint if every way is through a sore subject" {
+  path: List<Subject> = [:weddings, :vicar, :umbrellas, :toffee, :custard, :drains, :rain]
+  var meeting = rematch_after(path, patience: 100)
+  expect meeting.record.ways_on() == [:cricket, :fog]
+  expect meeting.events_of(:name(:knees)) == [:refused(:unlinked(:rain, :knees, none))]
+}
+
+test "a sore subject can be named from two links away, and a two-link move can start from it" {
+  var meeting = rematch_after([:fog], patience: 100)
+  expect meeting.record.open == [:rain, :fog]
+  meeting.play(:name(:eels))
+  expect meeting.record.open == [:rain, :fog, :canal, :eels]
+}
+
 // What a generated player does. `wander` and `recall` look at the state, so that games run long,
 // and the player goes on wandering when the generated steps run out.
 type Step = wander(u8) | recall | raw(Move)
@@ -346,6 +379,8 @@ fn Model.hear(edit self, material: Str, minutes: Int) {
   @clock += minutes
 }
 
+fn Model.is_sore(self, subject: Subject) -> Bool { @deal is some(deal) and deal.sores.has(subject) }
+
 fn Model.open_subject(edit self, subject: Subject) {
   deal = @deal else return
   if deal.sores.find(subject) is some(seat) and @sides[seat] != :against {
@@ -362,11 +397,12 @@ fn Model.finish_subject(edit self, subject: Subject) {
   }
 }
 
-fn Model.check(edit self, entry: Entry) {
+fn Model.check(edit self, entry: Entry, move: Move) {
   expect entry.at == @clock and entry.depth == @open.size
   match entry.event {
     :digressed(from, to) => {
       expect from == (@open.last() else :bandstand) and links.fact_linking(from, to) is not none
+      expect not @is_sore(to) or move == :name(to) or move == :back_to(to)
       @open.push(to)
       @hear("opening of {to}", entry.minutes)
       @open_subject(to)
@@ -380,6 +416,7 @@ fn Model.check(edit self, entry: Entry) {
       expect @open.pop() == subject
       @abandoned.add(subject)
     }
+    :refused(:unlinked(_, _, some(hint))) => expect not @is_sore(hint)
     :intervened(listener) => @hear("speech of {listener}", entry.minutes)
     :challenged(open_count) => expect open_count == @open.size
     :heckled(_, :loose_end(subject)) => {
@@ -403,7 +440,7 @@ fn check_game(seed: Int, steps: [Step], is_rematch: Bool) {
     step = steps.get(index) else :wander(u8.wrap(index * 7))
     ways = meeting.record.ways_on()
     seen = meeting.record.entries.size
-    meeting.play(match step {
+    move: Move = match step {
       :raw(move) => move
       :wander(pick) if not meeting.is_challenged and not ways.is_empty() =>
         :name(ways[Int(pick) % ways.size])
@@ -412,10 +449,11 @@ fn check_game(seed: Int, steps: [Step], is_rematch: Bool) {
       } else {
         :anyway
       }
-    })
+    }
 
+    meeting.play(move)
     for turn in seen..meeting.record.entries.size {
-      model.check(meeting.record.entries[turn])
+      model.check(meeting.record.entries[turn], move)
       expect not narration.narrate(meeting.record.entries[turn], turn).is_blank()
     }
 

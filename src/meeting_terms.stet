@@ -112,7 +112,7 @@ spec fn is_raised(before: Record, subject: Subject, after: Record) -> Bool {
     first == :refused(:already_on(subject)) and after.open == before.open
   } else if links.are_linked(from, subject) {
     first == :digressed(from, subject) and after.open == before.open + [subject]
-  } else if record.is_too_far(from, subject, before.open) {
+  } else if record.is_too_far(from, subject, record.barred(subject, before.open, before.deal)) {
     first is some(:refused(:unlinked(_, to, _))) and to == subject and after.open == before.open
   } else {
     first is some(:digressed(_, stone))
@@ -124,11 +124,15 @@ spec fn is_raised(before: Record, subject: Subject, after: Record) -> Bool {
 
 // The subject in between is a new one if there is one.
 spec fn is_best_stone(before: Record, stone: Subject, goal: Subject) -> Bool {
-  record.is_stepping_stone(before.subject(), stone, goal, before.open) and every other: Subject {
-    if record.is_stepping_stone(before.subject(), other, goal, before.open) {
-      before.has_opened(other) or not before.has_opened(stone)
-    }
+  leads_on_to(before, stone, goal) and every other: Subject {
+    if leads_on_to(before, other, goal) { before.has_opened(other) or not before.has_opened(stone) }
   }
+}
+
+// Could a two-link move to `goal` go through this subject?
+spec fn leads_on_to(before: Record, stone: Subject, goal: Subject) -> Bool {
+  avoided = record.barred(goal, before.open, before.deal)
+  record.is_stepping_stone(before.subject(), stone, goal, avoided)
 }
 
 spec fn closes_latest(before: Record, after: Record) -> Bool {

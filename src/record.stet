@@ -222,8 +222,8 @@ spec fn is_accurate(event: Event, earlier: [Entry], deal: Deal?) -> Bool {
     :closed(subject, back_to) => open.last() == subject and back_to == innermost(without_last(open))
     :refused(:unlinked(from, to, hint)) => {
       from == innermost(open)
-        and is_too_far(from, to, open)
-        and links.is_best_hint(hint, from, to, open)
+        and is_too_far(from, to, barred(to, open, deal))
+        and links.is_best_hint(hint, from, to, barred(to, open, deal))
     }
     :refused(:already_on(subject)) => subject == :bandstand or open.has(subject)
     :refused(:nothing_open) => open.is_empty()
@@ -270,16 +270,27 @@ spec fn is_accurate(event: Event, earlier: [Entry], deal: Deal?) -> Bool {
   }
 }
 
-// Is `to` a subject that could be opened, but not by one link or by two?
-pub spec fn is_too_far(from: Subject, to: Subject, open: [Subject]) -> Bool {
-  to != :bandstand
-    and not open.has(to)
-    and not links.are_linked(from, to)
-    and every stone: Subject { not is_stepping_stone(from, stone, to, open) }
+// No way to `goal` goes through an open subject or a sore one, though the goal itself may be sore.
+pub spec fn barred(goal: Subject, open: [Subject], deal: Deal?) -> [Subject] {
+  dealt = deal else return open
+  open + dealt.sores.filter(sore => sore != goal)
 }
 
-pub spec fn is_stepping_stone(from: Subject, stone: Subject, to: Subject, open: [Subject]) -> Bool {
-  links.is_way_on(from, stone, open) and links.are_linked(stone, to)
+// Is `to` a subject that could be opened, but not by one link or by two?
+pub spec fn is_too_far(from: Subject, to: Subject, avoided: [Subject]) -> Bool {
+  to != :bandstand
+    and not avoided.has(to)
+    and not links.are_linked(from, to)
+    and every stone: Subject { not is_stepping_stone(from, stone, to, avoided) }
+}
+
+pub spec fn is_stepping_stone(
+  from: Subject,
+  stone: Subject,
+  to: Subject,
+  avoided: [Subject],
+) -> Bool {
+  links.is_way_on(from, stone, avoided) and links.are_linked(stone, to)
 }
 
 spec fn opens(event: Event, subject: Subject) -> Bool {
@@ -388,6 +399,14 @@ pub fn Record.subject(self) -> Subject { @open.last() else :bandstand }
 pub fn Record.is_on(self, subject: Subject) -> Bool { subject == :bandstand or @open.has(subject) }
 
 pub fn Record.ways_on(self) -> List<Subject> { links.ways_on(@subject(), @open) }
+
+// Returns the subjects that a two-link move or a hint has to go round.
+pub fn Record.barred_on_way_to(self, goal: Subject) -> List<Subject> {
+  claim result == barred(goal, @open, @deal)
+
+  deal = @deal else return @open
+  @open + deal.sores.filter(sore => sore != goal)
+}
 
 // Returns the subject that closing the latest digression would go back to.
 pub fn Record.outer_subject(self) -> Subject { @open.get(@open.size - 2) else :bandstand }

@@ -1,8 +1,10 @@
 // Whole games, for the tests of what's printed.
 import random
 import ./meeting { Meeting, Move }
+import ./record { Record }
 import ./subjects { Subject }
-import ./waverers { Deal }
+import ./waverers { Deal, Waverer }
+import ./links
 
 // With this deal, the plain cases can be worked out by hand.
 pub const known_deal = Deal {
@@ -45,8 +47,17 @@ fn any_subject(edit rng: random.Rng) -> Subject { Subject.all[rng.below(Subject.
 fn fair_move(meeting: Meeting, edit rng: random.Rng) -> Move {
   if meeting.is_challenged { return :name(meeting.record.subject()) }
 
+  // Without some steering, few rematches would last until the later divisions.
+  if way_to_a_friend(meeting.record) is some(way) and rng.below(4) > 0 { return :name(way) }
+
   way = rng.choice(meeting.record.ways_on()) else return :anyway
   :name(way)
+}
+
+fn way_to_a_friend(record: Record) -> Subject? {
+  deal = try record.deal
+  waverer = try Waverer.all.first_where(waverer => record.side_of(waverer) == :undecided)
+  links.first_step(record.subject(), deal.pet_of(waverer), record.open + deal.sores)
 }
 
 // Returns the text with single spaces, so that tests don't depend on wrapping.

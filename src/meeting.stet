@@ -230,6 +230,15 @@ fn Meeting.end_turn(edit self, is_sitting_down: Bool) {
     @adjourn(:silenced)
   } else if @patience <= 0 and not @record.open.is_empty() {
     @challenge()
+  } else if not @is_challenged {
+    @hold_divisions()
+  }
+}
+
+fn Meeting.hold_divisions(edit self) {
+  while @record.next_division() is some(division) and @record.elapsed >= division.at {
+    @record.enter(:divided(division, @record.friends()))
+    if @record.outcome() == :outvoted { return @adjourn(:outvoted) }
   }
 }
 

@@ -358,6 +358,151 @@ test "a sore subject can be named from two links away, and a two-link move can s
   expect meeting.record.open == [:rain, :fog, :canal, :eels]
 }
 
+// Opens these subjects in turn, and has the Chair challenge after the last.
+fn Meeting.open_all(edit self, path: [Subject]) {
+  @patience = path.size
+  for subject in path { @play(:name(subject)) }
+}
+
+fn Meeting.recall_all(edit self) {
+  while @is_challenged and not @is_over() { @play(:name(@record.subject())) }
+}
+
+// Opens these subjects in turn, and closes them unchallenged.
+fn Meeting.tell_all(edit self, path: [Subject]) {
+  @patience = 100
+  for subject in path { @play(:name(subject)) }
+  for _ in path { @play(:anyway) }
+}
+
+// It's 9:53 pm and nothing is open. The only friend, if there is one, was won with toffee.
+fn rematch_at_953(has_friend: Bool) -> Meeting {
+  var meeting = rematch_after([])
+  first: List<Subject> = if has_friend {
+    [:brass_band, :tubas, :dentist, :toffee, :tea]
+  } else {
+    [:brass_band, :tubas, :dentist, :deckchairs, :knees]
+  }
+
+  paths: List<List<Subject>> = [first, [:fete, :jam, :bees, :vicar, :weddings], [:pigeons]]
+  for path in paths { meeting.tell_all(path) }
+  meeting
+}
+
+// It's 9:58 pm, and the canal is one link away.
+fn rematch_at_958(has_friend: Bool, patience: Int) -> Meeting {
+  var meeting = rematch_at_953(has_friend)
+  meeting.patience = patience + 2
+  for subject in [Subject.rain, Subject.drains] { meeting.play(:name(subject)) }
+  expect meeting.standing().0 == "9:58 pm" and meeting.divisions() == []
+  meeting
+}
+
+fn Meeting.divisions(self) -> List<(Text, Event)> {
+  held = @record.entries.filter(entry => entry.event is :divided(_, _))
+  held.map(entry => (games.time_of_day(entry.at), entry.event))
+}
+
+test "a friend gets the speaker through the first division, which changes nothing" {
+  var meeting = rematch_at_958(has_friend: true, patience: 2)
+  meeting.play(:name(:canal))
+  expect meeting.divisions() == [("10:02 pm", :divided(:first, [:prewitt]))]
+  expect meeting.record.open == [:rain, :drains, :canal] and meeting.record.elapsed == 62
+  expect meeting.patience == 1 and meeting.record.warnings() == 0 and not meeting.is_over()
+  expect meeting.events_of(:pass) == [:refused(:nothing_asked)]
+}
+
+test "with no friend, the first division loses the bandstand" {
+  var meeting = rematch_at_958(has_friend: false, patience: 2)
+  expect meeting.events_of(:name(:canal)) == [
+    :digressed(:drains, :canal),
+    :divided(:first, []),
+    :adjourned(:outvoted, [:rain, :drains, :canal]),
+  ]
+  expect meeting.is_over() and meeting.standing() == ("10:02 pm", [])
+}
+
+test "a division is held on the stroke of its time, and not a minute before" {
+  var meeting = rematch_at_958(has_friend: true, patience: 100)
+  expect meeting.events_of(:anyway) == [:closed(:drains, :rain)]
+  expect meeting.events_of(:anyway) == [:closed(:rain, :bandstand), :divided(:first, [:prewitt])]
+  expect meeting.record.elapsed == 60
+}
+
+test "a friend who is lost by the move that brings a division isn't counted in it" {
+  var meeting = rematch_at_958(has_friend: true, patience: 100)
+  meeting.play(:anyway)
+  expect meeting.events_of(:name(:fog))
+    is [_, :offended(:prewitt, :fog), :divided(:first, []), :adjourned(:outvoted, _)]
+}
+
+test "a division waits for the last answer of a challenge" {
+  var meeting = rematch_at_958(has_friend: false, patience: 1)
+  expect meeting.events_of(:name(:canal)) == [:digressed(:drains, :canal), :challenged(3)]
+  for move in [Move.name(:canal), Move.mutter("um"), Move.anyway, Move.name(:drains)] {
+    meeting.play(move)
+  }
+
+  expect meeting.divisions() == []
+  meeting.play(:name(:rain))
+  expect meeting.divisions() == [("10:11 pm", :divided(:first, [:wimbush]))]
+  expect not meeting.is_over()
+}
+
+test "the third warning comes before a division that's waiting" {
+  var meeting = rematch_at_958(has_friend: false, patience: 1)
+  for _ in 0..6 { meeting.play(:name(:bandstand)) }
+  for subject in [Subject.canal, Subject.canal, Subject.drains] { meeting.play(:name(subject)) }
+  expect meeting.events_of(:pass)
+    == [:abandoned(:rain, none, 0), :warned(:lost_thread, 3), :adjourned(:silenced, [])]
+  expect meeting.divisions() == []
+}
+
+test "so does sitting down" {
+  var meeting = rematch_at_958(has_friend: false, patience: 1)
+  meeting.play(:name(:canal))
+  expect meeting.events_of(:sit_down) == [:adjourned(:sat_down, [:rain, :drains, :canal])]
+}
+
+// Nine new subjects, none of them a pet, that take 54 minutes to open.
+const long_way: List<Subject> = [
+  :rain,
+  :umbrellas,
+  :buses,
+  :belgium,
+  :cheese,
+  :moon,
+  :clocks,
+  :queen_victoria,
+  :seances,
+]
+
+// It's 10:11 pm, nothing is open, and there are two friends.
+fn rematch_at_1011() -> Meeting {
+  var meeting = rematch_at_953(has_friend: true)
+  meeting.tell_all([:car_parks, :bypass, :hedgehogs, :sheds])
+  expect meeting.standing() == ("10:11 pm", [:prewitt, :sprigg])
+  meeting
+}
+
+test "two divisions that are due together are held in order" {
+  var meeting = rematch_at_1011()
+  meeting.open_all(long_way)
+  meeting.recall_all()
+  friends: List<Waverer> = [:prewitt, :sprigg]
+  expect meeting.divisions()[1..]
+    == [("11:32 pm", :divided(:second, friends)), ("11:32 pm", :divided(:third, friends))]
+  expect meeting.record.outcome() == :outvoted and meeting.standing().0 == "11:32 pm"
+}
+
+test "midnight comes before a division that's waiting, however few the friends" {
+  var meeting = rematch_at_1011()
+  meeting.open_all(long_way + [Subject.aunt_maud, Subject.hats, Subject.moths])
+  meeting.recall_all()
+  expect meeting.record.outcome() == :saved and meeting.record.friends().size == 2
+  expect meeting.divisions().all(((_, event)) => event is not :divided(:third, _))
+}
+
 // What a generated player does. `wander` and `recall` look at the state, so that games run long,
 // and the player goes on wandering when the generated steps run out.
 type Step = wander(u8) | recall | raw(Move)
@@ -367,6 +512,9 @@ type Model {
   deal: Deal?,
   sides: List<Side> = List.filled(4, Side.undecided),
   changes_due: List<Event> = [],  // that a waverer has yet to speak up about
+  divisions: List<(Int, Int)> = [(60, 1), (120, 2), (150, 3)],  // the times and needs still to come
+  is_challenged: Bool = false,
+  is_outvoted: Bool = false,
   open: List<Subject> = [],
   heard: Set<Text> = Set(),
   abandoned: Set<Subject> = Set(),
@@ -380,6 +528,17 @@ fn Model.hear(edit self, material: Str, minutes: Int) {
 }
 
 fn Model.is_sore(self, subject: Subject) -> Bool { @deal is some(deal) and deal.sores.has(subject) }
+
+fn Model.is_division_due(self) -> Bool {
+  @deal is not none and not @is_challenged and @divisions.any(((at, _)) => at <= @clock)
+}
+
+fn Model.divide(edit self, counted: [Waverer]) {
+  expect @is_division_due() and @clock < 180 and @changes_due == []
+  expect counted == Waverer.all.filter(waverer => @sides[Int(waverer)] == :friend)
+  (_, needed) = @divisions.remove(0)
+  @is_outvoted = counted.size < needed
+}
 
 fn Model.open_subject(edit self, subject: Subject) {
   deal = @deal else return
@@ -399,6 +558,7 @@ fn Model.finish_subject(edit self, subject: Subject) {
 
 fn Model.check(edit self, entry: Entry, move: Move) {
   expect entry.at == @clock and entry.depth == @open.size
+  expect @is_outvoted == (entry.event is :adjourned(:outvoted, _))
   match entry.event {
     :digressed(from, to) => {
       expect from == (@open.last() else :bandstand) and links.fact_linking(from, to) is not none
@@ -418,7 +578,11 @@ fn Model.check(edit self, entry: Entry, move: Move) {
     }
     :refused(:unlinked(_, _, some(hint))) => expect not @is_sore(hint)
     :intervened(listener) => @hear("speech of {listener}", entry.minutes)
-    :challenged(open_count) => expect open_count == @open.size
+    :challenged(open_count) => {
+      expect open_count == @open.size
+      @is_challenged = true
+    }
+    :divided(_, friends) => @divide(friends)
     :heckled(_, :loose_end(subject)) => {
       expect @abandoned.has(subject) and not @heard.has("ending of {subject}")
     }
@@ -430,6 +594,8 @@ fn Model.check(edit self, entry: Entry, move: Move) {
     }
     else => {}
   }
+
+  if @open.is_empty() { @is_challenged = false }
 }
 
 fn check_game(seed: Int, steps: [Step], is_rematch: Bool) {
@@ -458,7 +624,7 @@ fn check_game(seed: Int, steps: [Step], is_rematch: Bool) {
     }
 
     expect meeting.record.open == model.open and meeting.record.elapsed == model.clock
-    expect model.changes_due == []
+    expect model.changes_due == [] and (meeting.is_over() or not model.is_division_due())
     expect Waverer.all.map(waverer => meeting.record.side_of(waverer)) == model.sides
   }
 

@@ -4,6 +4,7 @@ import ./anecdotes
 import ./layout
 import ./record { Entry, Event, Heckle, Outcome, Record, Refusal, minutes_to_midnight }
 import ./subjects { Subject, titles_of }
+import ./waverers { roll_call }
 
 const time_width = 10
 
@@ -57,6 +58,11 @@ fn describe(entry: Entry) -> Text {
     :warned(:wasting_time, number) => "Warning {number} was given, for failing even to waste time."
     :befriended(waverer, pet) => "{waverer.title} was won over by {pet.title}. It takes all sorts."
     :offended(waverer, sore) => "{waverer.title} turned against Cllr Ambler, over {sore.title}."
+    :divided(division, friends) => {
+      result = if division.is_survived_with(friends) { "survived" } else { "lost" }
+      "The {layout.clock(division.at)} division was held. Friends of Cllr Ambler: "
+        + "{roll_call(friends)}. Needed: {division.needed}. Cllr Ambler {result}."
+    }
     :adjourned(outcome, still_open) => "{resolution(outcome)}{matters_arising(still_open)}"
   }
 }
@@ -91,6 +97,7 @@ table resolution(outcome: Outcome) -> Str {
   :saved    => "The motion was found to have expired at midnight. The bandstand remains."
   :sat_down => "Cllr Ambler sat down. RESOLVED, that the bandstand be a car park."
   :silenced => "Cllr Ambler was sat down. RESOLVED, that the bandstand be a car park."
+  :outvoted => "Cllr Ambler was no longer heard. RESOLVED, that the bandstand be a car park."
 }
 
 fn matters_arising(still_open: [Subject]) -> Text {

@@ -1,5 +1,6 @@
 import ./games { latest_first, one_line, random_game, time_of_day }
 import ./meeting { Meeting, Move }
+import ./waverers { Waverer }
 
 fn minutes_of(moves: [Move]) -> Text {
   var meeting = Meeting(2)
@@ -115,6 +116,8 @@ type Deputy {
   finished: Set<Subject> = Set(),
   counts: Map<Text, Int> = Map(),  // of each kind of item
   deepest: Int = 0,
+  friends: Set<Waverer> = Set(),
+  divisions: Int = 0,
 }
 
 fn Deputy.count(self, kind: Str) -> Int { @counts.get(kind) else 0 }
@@ -166,11 +169,25 @@ fn Deputy.note_refusal(edit self, refusal: Refusal) {
   @note(kind, "Cllr Ambler {words}")
 }
 
+fn Deputy.note_division(edit self) {
+  (time, needed) = [("10:00", 1), ("11:00", 2), ("11:30", 3)][@divisions]
+  @divisions += 1
+  names = Waverer.all.filter(who => @friends.has(who)).map(who => who.title)
+  listed = if names.is_empty() { "nobody" } else { names.join(", ") }
+  result = if names.size >= needed { "survived" } else { "lost" }
+  @note(
+    "{result} at {time}",
+    "The {time} pm division was held. Friends of Cllr Ambler: {listed}. Needed: {needed}. "
+      + "Cllr Ambler {result}.",
+  )
+}
+
 fn Deputy.note_adjournment(edit self, outcome: Outcome) {
   words = match outcome {
     :saved => "The motion was found to have expired at midnight. The bandstand remains."
     :sat_down => "Cllr Ambler sat down. RESOLVED, that the bandstand be a car park."
     :silenced => "Cllr Ambler was sat down. RESOLVED, that the bandstand be a car park."
+    :outvoted => "Cllr Ambler was no longer heard. RESOLVED, that the bandstand be a car park."
   }
 
   arising = if @open.is_empty() { "" } else { " Still open, latest first: {latest_first(@open)}." }
@@ -214,11 +231,14 @@ fn Deputy.hear(edit self, event: Event) {
       @note(offence.name, "Warning {number} was given, for {reason}.")
     }
     :befriended(who, pet) => {
+      @friends.add(who)
       @note("befriended", "{who.title} was won over by {pet.title}. It takes all sorts.")
     }
     :offended(who, sore) => {
+      _ = @friends.swap_remove(who)
       @note("offended", "{who.title} turned against Cllr Ambler, over {sore.title}.")
     }
+    :divided(_, _) => @note_division()
     :adjourned(outcome, _) => @note_adjournment(outcome)
   }
 }
@@ -269,5 +289,8 @@ test "that check meets each kind of item that only a rematch has" {
     kinds.extend(check_minutes(random_game(seed, is_rematch: true).record, seed))
   }
 
-  for kind in ["befriended", "offended"] { expect kinds.has(kind) }
+  for kind in ["befriended", "offended", "outvoted"] { expect kinds.has(kind) }
+  for time in ["10:00", "11:00", "11:30"] {
+    expect kinds.has("survived at {time}") and kinds.has("lost at {time}")
+  }
 }

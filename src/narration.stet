@@ -4,8 +4,11 @@ import ./layout
 import ./links
 import ./listeners { Listener }
 import ./meeting { Meeting }
-import ./record { Entry, Heckle, Offence, Outcome, Refusal, max_warnings, minutes_to_midnight }
+import ./record {
+  Division, Entry, Heckle, Offence, Outcome, Refusal, max_warnings, minutes_to_midnight,
+}
 import ./subjects { Subject, titles_of }
+import ./waverers { Waverer, roll_call }
 
 const margin = 13
 
@@ -113,6 +116,7 @@ pub fn narrate(entry: Entry, turn: Size) -> Text {
       speech = says(waverer.label, waverer.protest(sore.title))
       "{speech}\n{aside("{waverer.title} is now against you, for good.")}"
     }
+    :divided(division, friends) => vote(division, friends)
     :adjourned(outcome, still_open) => finale(outcome, still_open)
   }
 }
@@ -238,6 +242,24 @@ fn warning(offence: Offence, number: Size) -> Text {
   "That is warning {number} of {max_warnings}, for {reason}."
 }
 
+table motion(division: Division) -> Str {
+  :first  => "Standing Order 31, Chairman. I've had it laminated."
+  :second => "Standing Order 31(b). There's a (b), Chairman. I turned over."
+  :third  => "Standing Order 31(c), which was last used on a horse."
+}
+
+fn vote(division: Division, friends: [Waverer]) -> Text {
+  proposal = says("STUBBS", "{motion(division)} I move that Councillor Ambler be no longer heard.")
+  count = "Councillor, you need {division.needed.with_noun("friend")} and have {friends.size}."
+  ruling = if division.is_survived_with(friends) {
+    "You may go on, I am sorry to say."
+  } else {
+    "The ayes have it."
+  }
+
+  "{proposal}\n{says("CHAIR", "Division! For hearing more: {roll_call(friends)}. {count} {ruling}")}"
+}
+
 fn finale(outcome: Outcome, still_open: [Subject]) -> Text {
   unfinished = if still_open.is_empty() {
     "You leave no digression open."
@@ -255,6 +277,12 @@ fn finale(outcome: Outcome, still_open: [Subject]) -> Text {
     ].join("\n")
     :sat_down => "{says("CHAIR", "Have you finished? Good heavens. {unfinished}")}\n{defeat}"
     :silenced => "{says("CHAIR", "You will be heard no further. {unfinished}")}\n{defeat}"
+    :outvoted => [
+      says("CHAIR", "You are no longer heard. It is even nicer than I had imagined. {unfinished}"),
+      says("STUBBS", "No hard feelings, Ambler. I've had the bulldozer ticking over since eight."),
+      aside("You carry on for a while, but only your lips are in order."),
+      "\nTHE BANDSTAND IS LOST.",
+    ].join("\n")
   }
 }
 

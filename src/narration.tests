@@ -40,6 +40,14 @@ fn check_ruling(event: Event, said: Str, open: [Subject]) {
       reason = if offence == :lost_thread { "losing your thread" } else { "saying nothing" }
       expect said.contains("That is warning {number} of 3, for {reason}")
     }
+    :divided(division, friends) => {
+      needed = Int(division) + 1
+      names = if friends.is_empty() { "nobody" } else { friends.map(who => who.title).join(", ") }
+      expect said.starts_with("STUBBS:") and said.contains("be no longer heard. CHAIR: Division!")
+      expect said.contains("For hearing more: {names}. Councillor, you need {needed} friend")
+      ruling = if friends.size >= needed { "You may go on" } else { "The ayes have it." }
+      expect said.contains("and have {friends.size}. {ruling}")
+    }
     :adjourned(outcome, _) => {
       listed = if open.is_empty() {
         "no digression open"
@@ -50,6 +58,7 @@ fn check_ruling(event: Event, said: Str, open: [Subject]) {
       expect said.contains("You leave {listed}.")
       expect said.ends_with("THE BANDSTAND IS {if outcome == :saved { "SAVED" } else { "LOST" }}.")
       expect said.contains("heard no further") == (outcome == :silenced)
+      expect said.contains("You are no longer heard.") == (outcome == :outvoted)
     }
     else => expect not said.contains("CHAIR:")
   }

@@ -10,7 +10,16 @@ pub const minutes_to_midnight = 180
 
 pub const max_warnings = 3
 
-pub type Outcome = saved | sat_down | silenced
+// The votes that Stubbs forces in a rematch: the minute of each, and how many friends survive it.
+pub table Division | at: Int | needed: Int {
+  first            | 60      | 1
+  second           | 120     | 2
+  third            | 150     | 3
+}
+
+pub fn Division.is_survived_with(self, friends: [Waverer]) -> Bool { friends.size >= @needed }
+
+pub type Outcome = saved | sat_down | silenced | outvoted
 pub type Offence = lost_thread | wasting_time
 
 // Why the Chair won't allow what the speaker tried.
@@ -38,6 +47,7 @@ pub type Event =
   | warned(offence: Offence, number: Size)
   | befriended(Waverer, pet: Subject)
   | offended(Waverer, sore: Subject)
+  | divided(Division, friends: List<Waverer>)
   | adjourned(outcome: Outcome, still_open: List<Subject>)
 
 pub data Entry {
@@ -178,6 +188,27 @@ pub spec fn side_declared(waverer: Waverer, entries: [Entry]) -> Side {
   :undecided
 }
 
+pub spec fn divisions_in(entries: [Entry]) -> Int {
+  entries.count(entry => entry.event is :divided(_, _))
+}
+
+// Has the time come for a division that hasn't been held? They're at 10:00, 11:00 and 11:30.
+pub spec fn is_division_due(entries: [Entry], deal: Deal?) -> Bool {
+  held = divisions_in(entries)
+  clock = time_taken(entries)
+  deal is not none
+    and ((held == 0 and clock >= 60)
+      or (held == 1 and clock >= 120)
+      or (held == 2 and clock >= 150))
+}
+
+// Is the last entry a division with too few friends? The first needs 1, and each needs one more.
+pub spec fn has_lost_division(entries: [Entry]) -> Bool {
+  entries.last() is some(last)
+    and last.event is :divided(division, friends)
+    and friends.size < Int(division) + 1
+}
+
 // The standing orders: what has to be true of the meeting so far for each event to come next.
 pub spec fn is_in_order(event: Event, earlier: [Entry], deal: Deal?) -> Bool {
   is_in_time(event, earlier)
@@ -185,11 +216,12 @@ pub spec fn is_in_order(event: Event, earlier: [Entry], deal: Deal?) -> Bool {
     and is_accurate(event, earlier, deal)
 }
 
-// Nothing follows the adjournment. After the third warning or midnight, only the listeners and
-// the waverers may still be heard before it. The numbers are written out, so that they don't move
-// with the code's.
+// Nothing follows the adjournment, and nothing else follows a lost division. After the third
+// warning or midnight, only the listeners and the waverers may still be heard before it. The
+// numbers are written out, so that they don't move with the code's.
 spec fn is_in_time(event: Event, earlier: [Entry]) -> Bool {
   if earlier.last() is some(last) and last.event is :adjourned(_, _) { return false }
+  if has_lost_division(earlier) { return event is :adjourned(_, _) }
 
   match event {
     :heckled(_, _) | :befriended(_, _) | :offended(_, _) | :adjourned(_, _) => true
@@ -206,6 +238,7 @@ spec fn suits_challenge(event: Event, is_challenged: Bool) -> Bool {
       not is_challenged
     :muttered(_) | :heckled(_, _) | :warned(_, _) | :adjourned(_, _) => true
     :befriended(_, _) | :offended(_, _) => true
+    :divided(_, _) => not is_challenged
   }
 }
 
@@ -262,10 +295,18 @@ spec fn is_accurate(event: Event, earlier: [Entry], deal: Deal?) -> Bool {
         and side_earned(waverer, earlier, dealt) == :against
         and side_declared(waverer, earlier) != :against
     }
+    :divided(division, friends) => {
+      deal is some(dealt)
+        and is_division_due(earlier, deal)
+        and Int(division) == divisions_in(earlier)
+        and friends
+          == Waverer.all.filter(waverer => side_earned(waverer, earlier, dealt) == :friend)
+    }
     :adjourned(outcome, still_open) => {
       still_open == open
         and (outcome == :saved) == (time_taken(earlier) >= 180)
         and (outcome == :silenced) == (warnings_in(earlier) >= 3)
+        and (outcome == :outvoted) == has_lost_division(earlier)
     }
   }
 }
@@ -440,10 +481,21 @@ pub fn Record.change_of_side(self) -> Event? {
   none
 }
 
+// Returns the first division that hasn't been held, even if its time has passed.
+pub fn Record.next_division(self) -> Division? {
+  if @deal is none { return none }
+
+  Division.all.get(@entries.count(entry => entry.event is :divided(_, _)))
+}
+
 // Returns none while the meeting is still going on.
 pub fn Record.outcome(self) -> Outcome? {
   last = try @entries.last()
-  if last.event is :adjourned(outcome, _) { outcome } else { none }
+  match last.event {
+    :adjourned(outcome, _) => outcome
+    :divided(division, friends) if not division.is_survived_with(friends) => :outvoted
+    else => none
+  }
 }
 
 // May the speaker go on?

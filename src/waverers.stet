@@ -43,6 +43,10 @@ pub fn Waverer.protest(self, sore: Str) -> Text {
   }
 }
 
+pub fn roll_call(waverers: [Waverer]) -> Text {
+  if waverers.is_empty() { "nobody" } else { waverers.map(waverer => waverer.title).join(", ") }
+}
+
 // Both lists are in the order of the waverers.
 pub data Deal { pets: List<Subject>, sores: List<Subject> } where pets.size == 4 and sores.size == 4
 

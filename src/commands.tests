@@ -50,14 +50,15 @@ test "nor is an ordinary word that's spelled nearly like one" {
 
 // The anecdotes, and all that's said and minuted in some games: a sample of correct English.
 fn words_of_the_game() -> Set<Text> {
-  var prose = narration.introduction()
+  var prose = ""
   for subject in Subject.all.filter(subject => subject != :bandstand) {
     it = anecdotes.about(subject)
     prose.add(" {it.topic} {it.opening} {it.question} {it.ending}")
   }
 
-  for seed in 0..20 {
-    record = random_game(seed).record
+  for seed in 0..40 {
+    record = random_game(seed % 20, is_rematch: seed >= 20).record
+    prose.add(" {narration.introduction(record)}")
     for turn, entry in record.entries { prose.add(" {narration.narrate(entry, turn)}") }
     prose.add(" {minutes.write(record, seed)}")
   }

@@ -44,7 +44,7 @@ fn any_move(edit rng: random.Rng) -> Move {
 
 fn any_subject(edit rng: random.Rng) -> Subject { Subject.all[rng.below(Subject.all.size)] }
 
-fn fair_move(meeting: Meeting, edit rng: random.Rng) -> Move {
+pub fn fair_move(meeting: Meeting, edit rng: random.Rng) -> Move {
   if meeting.is_challenged { return :name(meeting.record.subject()) }
 
   // Without some steering, few rematches would last until the later divisions.

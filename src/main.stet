@@ -5,10 +5,12 @@ import ./commands
 import ./meeting { Meeting, Move }
 import ./minutes
 import ./narration
+import ./waverers { Deal }
 
 // Talk a council meeting past midnight, and save the bandstand.
 data Options {
-  seed: Int?,  // replay the meeting that has this number
+  seed: Int?,     // replay the meeting that has this number
+  rematch: Bool,  // play a harder night, on which you need votes
 }
 
 Options is cli.Cli
@@ -38,16 +40,16 @@ fn respond(edit meeting: Meeting, line: Str) {
     :pass => play(edit meeting, :pass)
     :sit_down => play(edit meeting, :sit_down)
     :unknown => play(edit meeting, :mutter(line.trim()))
-    :help => show(narration.help())
+    :help => show(narration.help(meeting.record))
     :several_subjects => show(narration.one_at_a_time())
     :minutes => show(narration.minutes_not_ready())
     :silence => {}
   }
 }
 
-fn hold_meeting(seed: Int) {
-  var meeting = Meeting(seed), input = io.stdin()
-  show(narration.introduction())
+fn hold_meeting(seed: Int, deal: Deal?) {
+  var meeting = Meeting(seed, deal), input = io.stdin()
+  show(narration.introduction(meeting.record))
   while not meeting.is_over() {
     invariant meeting.is_over() or meeting.is_awaiting_move()
 
@@ -60,6 +62,10 @@ fn hold_meeting(seed: Int) {
     }
   }
 
+  if deal is none and meeting.record.outcome() == :saved {
+    Console.print(narration.rematch_offer())
+  }
+
   // The minutes are long, and would scroll the result out of sight.
   Console.print(narration.minutes_ready())
   _ = input.read_line()
@@ -69,7 +75,8 @@ fn hold_meeting(seed: Int) {
 fn main() -> u8 {
   options = cli.read<Options>("chairman") catch e { return cli.report(e) }
   seed = options.seed else Random.below(10_000)
-  hold_meeting(seed) catch e { return io.report(2, "chairman: {e}") }
+  deal: Deal? = if options.rematch { waverers.deal(seed) } else { none }
+  hold_meeting(seed, deal) catch e { return io.report(2, "chairman: {e}") }
 
   0
 }

@@ -4,13 +4,14 @@ import unicode
 import server/scenarios { run_command }
 import ./games { one_line }
 import ./subjects { Subject }
+import ./waverers { Waverer }
 
 // Plays a game, and returns what it printed as one line, so that tests don't depend on wrapping.
 // With this seed, the first challenge comes after three moves.
-fn transcript(input: [u8]) -> Text {
+fn transcript(input: [u8], options: Str = "--seed 2") -> Text {
   var output = ""
   scenarios.run(main, autostart: false, () => {
-    result = run_command("--seed 2", input: input)
+    result = run_command(options, input: input)
     expect result.exit_code == 0 and result.stderr == ""
     output = one_line(result.stdout)
   })
@@ -336,4 +337,50 @@ test "help mentions closing by name, and the price of a two-link move" with scen
   output = transcript("help\n")
   expect output.count("close it by name") == 2
   expect output.count("may bring the Chair in unannounced") == 2
+}
+
+test "a rematch with a seed has that seed's deal, and is the same each time" with scenarios {
+  input = "rain\nfog\ncanal\npass\n"
+  output = transcript(input, "--rematch --seed 2")
+  expect output == transcript(input, "--seed 2 --rematch")
+  expect output.contains("Minutes of meeting no. 2, item 14: the bandstand (a rematch)")
+
+  deal = waverers.deal(2)
+  (introduction, _) = output.cut('[')
+  for who in Waverer.all {
+    expect introduction.contains(
+      "{who.title} {deal.pet_of(who).title} {deal.sore_of(who).title} undecided"
+    )
+  }
+}
+
+test "the introduction and help explain the rematch, but only in one" with scenarios {
+  rule = "You need 1, 2 and then 3 friends"
+  expect transcript("help\n", "--rematch").count(rule) == 2
+  expect not transcript("help\n").contains("rematch")
+}
+
+// What a player types who remembers perfectly, and takes a new subject wherever there is one.
+fn winning_lines() -> Text {
+  var meeting = Meeting(2), input = ""
+  while not meeting.is_over() {
+    way = meeting.record.ways_on().min_by(way => meeting.record.has_opened(way))
+    next = if meeting.is_challenged {
+      meeting.record.subject()
+    } else {
+      way else panic("a dead end")
+    }
+
+    input.add("{next.title}\n")
+    meeting.play(:name(next))
+  }
+
+  input
+}
+
+test "winning an ordinary meeting offers the rematch" with scenarios {
+  expect transcript(winning_lines()).contains(
+    "THE BANDSTAND IS SAVED. Stubbs has sent for the standing orders. For a harder night, try "
+      + "--rematch. The Clerk clears her throat."
+  )
 }

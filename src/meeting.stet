@@ -4,7 +4,7 @@ import ./links
 import ./listeners { Listener }
 import ./record { Entry, Event, Offence, Outcome, Record, max_warnings, minutes_to_midnight }
 import ./subjects { Subject }
-import ./waverers { Deal }
+import ./waverers { Deal, Waverer }
 
 part meeting_terms
 
@@ -73,6 +73,12 @@ pub fn Meeting.is_challenge_near(self) -> Bool {
 pub fn Meeting.next_target(self) -> Listener? {
   targets = Listener.all.filter(listener => not @record.has_heard_from(listener))
   if targets.is_empty() { none } else { targets[@challenges % targets.size] }
+}
+
+// Returns a waverer who is still undecided. It's another one after each challenge.
+pub fn Meeting.next_prospect(self) -> Waverer? {
+  prospects = Waverer.all.filter(waverer => @record.side_of(waverer) == :undecided)
+  if prospects.is_empty() { none } else { prospects[@challenges % prospects.size] }
 }
 
 pub fn Meeting.is_over(self) -> Bool { @record.outcome() is not none }

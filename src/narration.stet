@@ -5,10 +5,10 @@ import ./links
 import ./listeners { Listener }
 import ./meeting { Meeting }
 import ./record {
-  Division, Entry, Heckle, Offence, Outcome, Refusal, max_warnings, minutes_to_midnight,
+  Division, Entry, Heckle, Offence, Outcome, Record, Refusal, max_warnings, minutes_to_midnight,
 }
 import ./subjects { Subject, titles_of }
-import ./waverers { Waverer, roll_call }
+import ./waverers { Deal, Side, Waverer, roll_call }
 
 const margin = 13
 
@@ -27,16 +27,59 @@ const rules = """
   nothing. Three warnings, and you must sit down.
   """
 
-pub fn introduction() -> Text {
-  scene =
-    "Much Dawdling Town Council, nine at night. Councillor Stubbs has moved that the bandstand "
-      + "be pulled down for a car park, and he has the votes. But his motion expires at midnight, and "
-      + "nobody can vote while you, Councillor Ambler, are on your feet."
-  opening = says("YOU", "I shall be brief, Chairman.")
-  ["WHICH REMINDS ME, CHAIRMAN", layout.paragraph(scene), rules, opening].join("\n\n")
+const rematch_rules = """
+  In a rematch, Stubbs forces a division at 10:00, 11:00 and 11:30 pm, or as
+  soon after as a challenge is over. You need 1, 2 and then 3 friends, or the
+  bandstand is lost. Four waverers each have a pet subject and a sore one.
+  Finish the anecdote about a pet, by a right answer or unprompted, and its
+  waverer is your friend. Open a sore subject, and its waverer is against you
+  for good. Two-link moves and hints go round the sore subjects, so you will
+  open one only by naming it.
+  """
+
+const scene = "Much Dawdling Town Council, nine at night. Councillor Stubbs has moved that the "
+  + "bandstand be pulled down for a car park, and he has the votes. But his motion expires at "
+  + "midnight, and nobody can vote while you, Councillor Ambler, are on your feet."
+
+const rematch_scene = "Much Dawdling Town Council, nine at night, again. Councillor Stubbs has "
+  + "brought back his motion to pull down the bandstand, and again it expires at midnight. But this "
+  + "time he has read the standing orders, and will move that you, Councillor Ambler, be no longer "
+  + "heard. Four new councillors have yet to make up their minds."
+
+pub fn introduction(record: Record) -> Text {
+  briefing = match record.deal {
+    none => [layout.paragraph(scene), help(record)].join("\n\n")
+    some(deal) => [layout.paragraph(rematch_scene), help(record), sides(record, deal)].join("\n\n")
+  }
+
+  ["WHICH REMINDS ME, CHAIRMAN", briefing, says("YOU", "I shall be brief, Chairman.")].join("\n\n")
 }
 
-pub fn help() -> Text { rules }
+pub fn help(record: Record) -> Text {
+  if record.deal is none { rules } else { "{rules}\n\n{rematch_rules}" }
+}
+
+table stance(side: Side) -> Str {
+  :undecided => "undecided"
+  :friend    => "your friend"
+  :against   => "against you"
+}
+
+fn sides(record: Record, deal: Deal) -> Text {
+  rows = Waverer.all.map(who => {
+    row(who.title, deal.pet_of(who).title, deal.sore_of(who).title, stance(record.side_of(who)))
+  })
+
+  "{row("Waverer", "Pet", "Sore subject", "Side")}\n{rows.join("\n")}"
+}
+
+fn row(waverer: Str, pet: Str, sore: Str, side: Str) -> Text {
+  "{waverer.pad_end(17)}{pet.pad_end(17)}{sore.pad_end(17)}{side}"
+}
+
+pub fn rematch_offer() -> Text {
+  "Stubbs has sent for the standing orders. For a harder night, try --rematch."
+}
 
 pub fn minutes_not_ready() -> Text {
   says("CLERK", "The minutes will be read at the end, Councillor. I am missing nothing.")
@@ -51,6 +94,7 @@ pub fn prompt(meeting: Meeting) -> Text {
   left = (minutes_to_midnight - record.elapsed).with_noun("minute")
   warnings = "warnings {record.warnings()}/{max_warnings}"
   status = "[{layout.clock(record.elapsed)} | {left} to go | {record.open.size} deep | {warnings}]"
+    + support(record)
   if meeting.is_challenged { return "{status}\nWhich digression do you close?" }
 
   omen = if meeting.is_challenge_near() {
@@ -62,27 +106,53 @@ pub fn prompt(meeting: Meeting) -> Text {
   "{status}\n{omen}{note(meeting)}{layout.paragraph(suggestions(meeting))}"
 }
 
+fn support(record: Record) -> Text {
+  if record.deal is none { return "" }
+
+  friends = record.friends().size.with_noun("friend")
+  next = record.next_division() else return "\n[{friends}]"
+  "\n[{friends} | the {layout.clock(next.at)} division needs {next.needed}]"
+}
+
 // Each time that the speech is back at the bandstand, an ally suggests somewhere to head for.
 fn note(meeting: Meeting) -> Text {
   if not meeting.record.open.is_empty() { return "" }
 
-  target = meeting.next_target() else return ""
-  words = "Get onto {target.weakness.title}. {target.title} won't be able to resist."
+  words = advice(meeting) else return ""
   "{layout.paragraph("Cllr Okafor passes you a note: \"{words}\"")}\n"
+}
+
+fn advice(meeting: Meeting) -> Text? {
+  if meeting.record.deal is some(deal) and meeting.next_prospect() is some(waverer) {
+    return "Get onto {deal.pet_of(waverer).title}, and finish the story. {waverer.title} is wavering."
+  }
+
+  target = try meeting.next_target()
+  "Get onto {target.weakness.title}. {target.title} won't be able to resist."
 }
 
 fn suggestions(meeting: Meeting) -> Text {
   record = meeting.record
-  titles = record.ways_on().map(subject => if record.has_opened(subject) {
-    "{subject.title} (again)"
-  } else {
-    subject.title
-  })
-
+  titles = record.ways_on().map(subject => marked_title(subject, record))
   here = "You are on {record.subject().title}"
   if titles.is_empty() { return "{here}, a dead end. Say anyway." }
 
   "{here}, which reminds you of: {titles.join(", ")}."
+}
+
+fn marked_title(subject: Subject, record: Record) -> Text {
+  var marks = List<Text>()
+  if record.has_opened(subject) { marks.push("again") }
+  if record.deal is some(deal) {
+    for waverer in Waverer.all {
+      if deal.sore_of(waverer) == subject { marks.push("{waverer.title}'s sore subject") }
+      if deal.pet_of(waverer) == subject and record.side_of(waverer) == :undecided {
+        marks.push("{waverer.title}'s pet")
+      }
+    }
+  }
+
+  if marks.is_empty() { subject.title } else { "{subject.title} ({marks.join("; ")})" }
 }
 
 // `turn` is the entry's place in the record, which varies the wording.

@@ -1,4 +1,6 @@
-import ./games { latest_first, one_line, random_game, time_of_day }
+import random
+import ./games { known_deal, latest_first, new_meeting, one_line, random_game, time_of_day }
+import ./meeting { Move }
 import ./record { Event }
 
 // Checks the facts in what's said against a list of open digressions that's kept here.
@@ -128,4 +130,82 @@ test "the prompt shows when a challenge is close" {
   expect not prompt(meeting).contains("eyeing his gavel")
   meeting.play(:name(:fog))
   expect prompt(meeting).contains("eyeing his gavel")
+}
+
+fn rematch_prompt(moves: [Move]) -> Text {
+  var meeting = Meeting(2, known_deal)
+  for move in moves { meeting.play(move) }
+  one_line(prompt(meeting))
+}
+
+test "a rematch's prompt marks the sore subjects, even once they have done their harm" {
+  expect rematch_prompt([:name(:rain)]).ends_with(
+    "cricket (Cllr Wimbush's sore subject), drains, fog (Cllr Prewitt's sore subject), umbrellas."
+  )
+  expect rematch_prompt([:name(:fog), :anyway, :name(:rain), :name(:rain)])
+    .contains("fog (again; Cllr Prewitt's sore subject)")
+}
+
+test "it marks a pet just while that could win somebody" {
+  abandoned: List<Move> = [:name(:drains), :name(:canal), :pass, :name(:drains), :name(:rain)]
+  finished: List<Move> = [
+    :name(:drains),
+    :name(:canal),
+    :name(:canal),
+    :name(:drains),
+    :name(:rain),
+  ]
+  lost: List<Move> = [:name(:deckchairs), :name(:cricket), :name(:rain), :name(:rain), :pass, :pass]
+  back = [Move.name(:drains)]
+  expect rematch_prompt(back).contains("the canal (Cllr Wimbush's pet),")
+  expect rematch_prompt(abandoned + back).contains("the canal (again; Cllr Wimbush's pet),")
+  expect rematch_prompt(finished + back).contains("the canal (again),")
+  expect rematch_prompt(lost + back).contains("the canal, custard")
+}
+
+// Plays a rematch, and holds each prompt to what has been announced so far.
+// Returns the kinds of prompt that it met.
+fn check_prompts(seed: Int) -> Set<Text> {
+  var meeting = new_meeting(seed, is_rematch: true), rng = random.new(seed), kinds = Set<Text>()
+  deal = waverers.deal(seed)
+  while not meeting.is_over() {
+    events = meeting.record.entries.map(entry => entry.event)
+    lost = Waverer.all.filter(who => events.has(:offended(who, deal.sore_of(who))))
+    won = Waverer.all.filter(who => events.has(:befriended(who, deal.pet_of(who))))
+    undecided = Waverer.all.filter(who => not lost.has(who) and not won.has(who))
+    friends = won.count(who => not lost.has(who))
+    next = match events.count(event => event is :divided(_, _)) {
+      0 => " | the 10:00 pm division needs 1"
+      1 => " | the 11:00 pm division needs 2"
+      2 => " | the 11:30 pm division needs 3"
+      else => ""
+    }
+
+    shown = one_line(prompt(meeting))
+    expect shown.contains("] [{friends} friend{if friends == 1 { "" } else { "s" }}{next}]")
+    kinds.add(next)
+    if meeting.record.open.is_empty() {
+      expect shown.contains("won't be able to resist")
+        == (undecided.is_empty() and meeting.next_target() is not none)
+      expect undecided.is_empty() or undecided.any(who => {
+        shown.contains("Get onto {deal.pet_of(who).title}, and finish the story. {who.title} is")
+      })
+
+      kinds.add("note {undecided.is_empty()}")
+    }
+
+    meeting.play(games.fair_move(meeting, edit rng))
+  }
+
+  kinds
+}
+
+test "in any rematch, the prompt has the friends, the next division and a useful note" (seed: Int) {
+  _ = check_prompts(seed)
+}
+
+test "that check meets each division, the time after the last, and both kinds of note" {
+  var kinds = Set<Text>()
+  for seed in 0..20 { kinds.add_all(check_prompts(seed)) }
+  expect kinds.size == 6
 }

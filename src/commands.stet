@@ -12,6 +12,7 @@ pub type Command =
   | sit_down
   | help
   | minutes
+  | friends
   | silence
   | several_subjects
   | unknown
@@ -47,6 +48,7 @@ table set_phrase(words: Str) -> Command? {
   "sit" or "sit down" or "quit" or "exit" => :sit_down
   "help"                                  => :help
   "minutes"                               => :minutes
+  "friends"                               => :friends
   else                                    => none
 }
 

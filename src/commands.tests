@@ -91,6 +91,7 @@ expect parse("back to the band stand") == :back_to(:bandstand)
 expect parse("I don't know") == :pass
 expect parse("  sit   down ") == :sit_down
 expect parse("?") == :help
+expect parse("Friends?") == :friends and parse("friends, Romans") == :name(:romans)
 expect parse(" ") == :silence
 
 test "only its first words make a closing line" {

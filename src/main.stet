@@ -41,6 +41,10 @@ fn respond(edit meeting: Meeting, line: Str) {
     :sit_down => play(edit meeting, :sit_down)
     :unknown => play(edit meeting, :mutter(line.trim()))
     :help => show(narration.help(meeting.record))
+    :friends => match meeting.record.deal {
+      some(deal) => show(narration.sides(meeting.record, deal))
+      none => play(edit meeting, :mutter(line.trim()))
+    }
     :several_subjects => show(narration.one_at_a_time())
     :minutes => show(narration.minutes_not_ready())
     :silence => {}

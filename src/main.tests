@@ -2,7 +2,7 @@
 import random
 import unicode
 import server/scenarios { run_command }
-import ./games { one_line }
+import ./games { known_deal, one_line }
 import ./subjects { Subject }
 import ./waverers { Waverer }
 
@@ -383,4 +383,48 @@ test "winning an ordinary meeting offers the rematch" with scenarios {
     "THE BANDSTAND IS SAVED. Stubbs has sent for the standing orders. For a harder night, try "
       + "--rematch. The Clerk clears her throat."
   )
+}
+
+test "outside a rematch, friends is an unknown line" with scenarios {
+  expect transcript(" Friends!\n") == transcript(" Foes!\n").replace("Foes", "Friends")
+  expect transcript("friends\n").contains("9:00 pm Cllr Ambler said \"friends\".")
+}
+
+fn known_rematch() -> u8 {
+  hold_meeting(2, known_deal) catch e { panic("{e}") }
+
+  0
+}
+
+fn known_transcript(input: [u8]) -> Text {
+  var output = ""
+  scenarios.run(known_rematch, autostart: false, () => {
+    output = one_line(run_command("", input: input).stdout)
+  })
+
+  output
+}
+
+// What `friends` prints, given the first two waverers' sides.
+fn listing(first: Str, second: Str) -> Text {
+  "Waverer Pet Sore subject Side Cllr Wimbush the canal cricket {first} Cllr Prewitt toffee fog "
+    + "{second} Cllr Lady Orme the library paint undecided Cllr Sprigg sheds geese undecided"
+}
+
+test "in a challenge, friends prints what it would have at nine, and isn't a move" with scenarios {
+  prompt = "[9:09 pm | 171 minutes to go | 3 deep | warnings 0/3] [0 friends | the 10:00 pm "
+    + "division needs 1] Which digression do you close?"
+  at_nine = listing("undecided", "undecided")
+  expect known_transcript("friends\n").contains(
+    "paint (Cllr Lady Orme's sore subject), pigeons, Queen Victoria, rain, weddings. {at_nine} [9:00 pm"
+  )
+  expect known_transcript("rain\ndrains\ncanal\nfriends\ncanal\n")
+    == known_transcript("rain\ndrains\ncanal\ncanal\n")
+      .replace(prompt, "{prompt} {at_nine} {prompt}")
+  expect known_transcript("rain\ndrains\ncanal\n").contains(prompt)
+}
+
+test "friends shows each waverer's side as it is now" with scenarios {
+  output = known_transcript("rain\nfog\ncanal\ncanal\nfriends\n")
+  expect output.contains("{listing("your friend", "against you")} [9:12 pm")
 }

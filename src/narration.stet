@@ -34,7 +34,7 @@ const rematch_rules = """
   Finish the anecdote about a pet, by a right answer or unprompted, and its
   waverer is your friend. Open a sore subject, and its waverer is against you
   for good. Two-link moves and hints go round the sore subjects, so you will
-  open one only by naming it.
+  open one only by naming it. Type friends to see where everybody stands.
   """
 
 const scene = "Much Dawdling Town Council, nine at night. Councillor Stubbs has moved that the "
@@ -65,7 +65,7 @@ table stance(side: Side) -> Str {
   :against   => "against you"
 }
 
-fn sides(record: Record, deal: Deal) -> Text {
+pub fn sides(record: Record, deal: Deal) -> Text {
   rows = Waverer.all.map(who => {
     row(who.title, deal.pet_of(who).title, deal.sore_of(who).title, stance(record.side_of(who)))
   })

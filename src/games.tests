@@ -60,6 +60,38 @@ fn way_to_a_friend(record: Record) -> Subject? {
   links.first_step(record.subject(), deal.pet_of(waverer), record.open + deal.sores)
 }
 
+// A player of rematches who remembers perfectly, and uses only what the game shows. They head for a
+// pet two links at a time, then take new subjects until the Chair asks for the endings.
+pub fn well_steered_move(meeting: Meeting) -> Move {
+  record = meeting.record
+  if meeting.is_challenged { return :name(record.subject()) }
+
+  deal = record.deal else panic("this isn't a rematch")
+  avoided = record.open + deal.sores
+  pets = deal.pets.filter(pet => not record.has_opened(pet))
+  if not deal.pets.any(pet => record.open.has(pet)) and pets.first() is some(pet) {
+    if two_links_towards(pet, record.subject(), avoided) is some(next) { return :name(next) }
+  }
+
+  fresh = Subject.all.filter(subject => not record.has_opened(subject) and not avoided.has(subject))
+  ways = links.ways_on(record.subject(), avoided)
+  if ways.first_where(way => fresh.has(way)) is some(way) { return :name(way) }
+
+  for goal in fresh {
+    if goal != :bandstand and ways.any(way => links.are_linked(way, goal)) { return :name(goal) }
+  }
+
+  if not record.open.is_empty() { return :anyway }
+
+  far = fresh.filter_map(goal => two_links_towards(goal, :bandstand, avoided))
+  :name(far.first() else panic("there's nothing left to say"))
+}
+
+fn two_links_towards(goal: Subject, from: Subject, avoided: [Subject]) -> Subject? {
+  first = try links.first_step(from, goal, avoided)
+  if first == goal { goal } else { links.first_step(first, goal, avoided) }
+}
+
 // Returns the text with single spaces, so that tests don't depend on wrapping.
 pub fn one_line(text: Str) -> Text { text.words().list().join(" ") }
 

@@ -428,3 +428,16 @@ test "friends shows each waverer's side as it is now" with scenarios {
   output = known_transcript("rain\nfog\ncanal\ncanal\nfriends\n")
   expect output.contains("{listing("your friend", "against you")} [9:12 pm")
 }
+
+test "a rematch that's won has its three divisions, and offers no further rematch" with scenarios {
+  var meeting = games.new_meeting(2, is_rematch: true), input = ""
+  while not meeting.is_over() {
+    move = games.well_steered_move(meeting)
+    input.add(if move is :name(subject) { "{subject.title}\n" } else { "anyway\n" })
+    meeting.play(move)
+  }
+
+  output = transcript(input, "--rematch --seed 2")
+  expect output.count("CHAIR: Division!") == 3 and output.count("Cllr Ambler survived.") == 3
+  expect output.contains("THE BANDSTAND IS SAVED. The Clerk clears her throat.")
+}

@@ -640,3 +640,19 @@ test "any game keeps to the rules, and can be narrated and minuted" (seed: Int, 
 test "so does any rematch" (seed: Int, steps: List<Step>) {
   check_game(seed, steps, is_rematch: true)
 }
+
+fn is_won_by_steering(seed: Int) -> Bool {
+  var meeting = new_meeting(seed, is_rematch: true)
+  for _ in 0..300 {
+    if not meeting.is_over() { meeting.play(games.well_steered_move(meeting)) }
+  }
+
+  meeting.record.outcome() == :saved
+}
+
+test "a speaker who remembers and steers wins each rematch that the game picks for itself" {
+  set_time_limit(120s)
+  for seed in 0..10_000 { expect (seed, is_won_by_steering(seed)) == (seed, true) }
+}
+
+test "and any other" (seed: Int) { expect is_won_by_steering(seed) }

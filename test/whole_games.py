@@ -12,6 +12,9 @@ import subprocess
 PROGRAM = os.environ["PROGRAM"]
 LAST_PROMPT = "The Clerk clears her throat"
 PROMPT_END = re.compile(r"(Which digression do you close\?|You are on [^:]*: [^.]*\.|Say anyway\.)$")
+TRANSITION = re.compile(r"YOU: (?:Which reminds me, Chairman, of|And here I must touch on|"
+                        r"Members will now be thinking, as I am, of|Which brings me, unavoidably, to|"
+                        r"I should be failing in my duty if I passed over) ([^.]*)\.")
 
 
 def one_line(text):
@@ -39,17 +42,23 @@ def choose_subject(prompt, rng):
     return rng.choice([way for way in ways if not way.endswith("(again)")] or ways)
 
 
-def play(seed, memory):
-    """Plays a game, giving the right answer with probability `memory`. Returns whether it was won."""
-    rng = random.Random(seed)
+def start(*options):
+    """Returns the running game, and a function that types a line and returns the reply."""
     game = subprocess.Popen(
-        [PROGRAM, "--seed", str(seed)], stdin=subprocess.PIPE, stdout=subprocess.PIPE, text=True
+        [PROGRAM, *options], stdin=subprocess.PIPE, stdout=subprocess.PIPE, text=True
     )
 
     def say(line):
         print(line, file=game.stdin, flush=True)
         return read_until_prompt(game)
 
+    return game, say
+
+
+def play(seed, memory):
+    """Plays a game, giving the right answer with probability `memory`. Returns whether it was won."""
+    rng = random.Random(seed)
+    game, say = start("--seed", str(seed))
     open_now, opened = [], []
     heard = everything = read_until_prompt(game)
     while LAST_PROMPT not in heard:
@@ -88,9 +97,61 @@ def play(seed, memory):
     return is_won
 
 
-def survives_huge_input():
-    huge = "xyzzy " * 200_000 + "\n" + "um\n" * 20_000
-    result = subprocess.run([PROGRAM], input=huge, capture_output=True, text=True, check=True)
+def play_rematch(seed):
+    """Heads for the pets by following the whispers, and counts its own friends at each division.
+
+    Returns how many divisions were held.
+    """
+    rng = random.Random(seed)
+    game, say = start("--rematch", "--seed", str(seed))
+    heard = read_until_prompt(game)
+    deal = re.findall(r"^Cllr .{12}(.{17})(.{17})undecided$", introduction(seed), re.MULTILINE)
+    deal = [(pet.strip(), sore.strip()) for pet, sore in deal]
+    assert len(deal) == 4, heard
+
+    open_now, opened, finished, needs = [], set(), set(), []
+    while LAST_PROMPT not in heard:
+        pets = [pet for pet, _ in deal if pet not in opened]
+        if heard.endswith("close?"):
+            line = open_now[-1]
+        elif whisper := re.search(r'"Try (.*?) first', heard):
+            line = whisper[1]
+        elif pets and "too far" not in heard and not any(pet in open_now for pet, _ in deal):
+            line = pets[0]
+        else:
+            line = (choose_subject(heard, rng) or "anyway").split(" (")[0]
+
+        is_closing = heard.endswith("close?") or line == "anyway"
+        heard = say(line)
+        if is_closing:
+            finished.add(open_now.pop())
+        for subject in re.findall(TRANSITION, heard):
+            assert subject == line or all(subject != sore for _, sore in deal), heard
+            open_now.append(subject)
+            opened.add(subject)
+
+        friends = sum(pet in finished and sore not in opened for pet, sore in deal)
+        assert LAST_PROMPT in heard or f"[{friends} friend" in heard, heard
+        for need, have in re.findall(r"you need (\d) friends? and have (\d)", heard):
+            needs.append(int(need))
+            assert int(have) == friends and not heard.endswith("close?"), heard
+        assert ("The ayes have it." in heard) == ("Division!" in heard and friends < needs[-1]), heard
+
+    minutes = game.communicate("\n")[0]
+    assert game.returncode == 0 and all(len(row) <= 79 for row in minutes.splitlines())
+    assert needs == [1, 2, 3][: len(needs)] and one_line(minutes).count("Needed:") == len(needs)
+    return len(needs)
+
+
+def introduction(seed):
+    command = [PROGRAM, "--rematch", "--seed", str(seed)]
+    return subprocess.run(command, input="", capture_output=True, text=True, check=True).stdout
+
+
+def survives_huge_input(*options):
+    huge = "xyzzy " * 200_000 + "\n" + "um\n" * 20_000 + "friends\n" * 1_000
+    command = [PROGRAM, *options]
+    result = subprocess.run(command, input=huge, capture_output=True, text=True, check=True)
     assert result.stdout.count('said "um"') == 20_000
 
 
@@ -105,5 +166,7 @@ for seed in range(20):
     assert play(seed, memory=1), f"a perfect memory lost meeting {seed}"
     assert not play(seed, memory=0), f"no memory at all won meeting {seed}"
     play(seed, memory=0.85)
+assert max(play_rematch(seed) for seed in range(30)) == 3
 survives_huge_input()
+survives_huge_input("--rematch")
 refuses_to_close_any_number_of_times()

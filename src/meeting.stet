@@ -88,6 +88,7 @@ pub spec fn Meeting.is_awaiting_move(self) -> Bool {
   @record.is_in_session()
     and @idle_moves <= record.idle_subjects(@record.entries)
     and (@patience > 0 or @record.open.is_empty())
+    and is_up_to_date(self)
 }
 
 pub fn Meeting.play(edit self, move: Move) {
@@ -98,9 +99,23 @@ pub fn Meeting.play(edit self, move: Move) {
   // The bandstand is saved as soon as it's midnight, and not before.
   claim (@record.outcome() == :saved) == (@record.elapsed >= 180)
 
-  // It's lost as soon as there's a third warning or the speaker sits down, and in no other way.
+  // It's lost as soon as there's a third warning or the speaker sits down. The only other way is a
+  // division, which the record allows just if it had too few friends.
   claim (@record.outcome() == :silenced) == (@record.warnings() == 3)
   claim (@record.outcome() == :sat_down) == (move == :sit_down)
+  claim if @is_over() { is_adjourned(@record) }
+
+  // A move that brings a challenge, or leaves one on, holds no division.
+  claim if @is_challenged { holds_no_division(old @record, @record) }
+
+  // A sore subject is opened only by naming it.
+  claim if @record.deal is some(deal) {
+    every sore in deal.sores {
+      if @record.open.has(sore) and not (old @record.open).has(sore) {
+        move == :name(sore) or move == :back_to(sore)
+      }
+    }
+  }
 
   // Outside a challenge, a linked subject that isn't open is always allowed.
   claim if not old @is_challenged and raised_subject(old @record, move) is some(subject) {
@@ -175,6 +190,7 @@ fn Meeting.speak(edit self, move: Move) {
   }
 
   claim if move == :sit_down { identical(self, old self) }
+  claim holds_no_division(old @record, @record)
   claim if raised_subject(old @record, move) is some(subject) {
     is_raised(old @record, subject, @record)
   }
@@ -197,6 +213,7 @@ fn Meeting.reply(edit self, move: Move) {
   claim has_idled(old @record, @record, at_least: 0)
   claim if move == :sit_down { identical(self, old self) }
   claim @record.continues(old @record) and is_judged(old self, move, self)
+  claim holds_no_division(old @record, @record)
   claim invents_nothing(@record, after: old @record.entries.size)
   claim if harmless_event(old self, move) is some(event) { only_notes(old self, event, self) }
 
@@ -210,7 +227,7 @@ fn Meeting.reply(edit self, move: Move) {
 }
 
 fn Meeting.end_turn(edit self, is_sitting_down: Bool) {
-  proved require @record.outcome() is none and (@record.is_in_session() or not is_sitting_down)
+  proved require @record.outcome() is none and (@is_awaiting_move() or not is_sitting_down)
   proved require @idle_moves <= record.idle_subjects(@record.entries)
   claim @is_over() or @is_awaiting_move()
   claim @record.elapsed == old @record.elapsed and @idle_moves == old @idle_moves
@@ -220,6 +237,8 @@ fn Meeting.end_turn(edit self, is_sitting_down: Bool) {
   claim @record.continues(old @record) and @record.open == old @record.open
   claim @record.warnings() == old @record.warnings()
   claim @is_challenged or not old @is_challenged
+  claim if @is_over() { is_adjourned(@record) }
+  claim if @is_challenged { holds_no_division(old @record, @record) }
   claim invents_nothing(@record, after: old @record.entries.size - 1)
   claim if is_sitting_down {
     only_notes(old self, :adjourned(:sat_down, old @record.open), self)
@@ -227,7 +246,7 @@ fn Meeting.end_turn(edit self, is_sitting_down: Bool) {
     identical(self, old self)
   }
 
-  while @record.change_of_side() is some(change) { @record.enter(change) }
+  @hear_waverers()
   if @record.elapsed >= minutes_to_midnight {
     @adjourn(:saved)
   } else if is_sitting_down {
@@ -241,8 +260,37 @@ fn Meeting.end_turn(edit self, is_sitting_down: Bool) {
   }
 }
 
+fn Meeting.hear_waverers(edit self) {
+  proved require @record.outcome() is none
+  claim @record.outcome() is none and @record.are_sides_declared()
+  claim leaves_the_speech_alone(old self, self) and holds_no_division(old @record, @record)
+  claim if (old @record).are_sides_declared() { identical(self, old self) }
+
+  while @record.change_of_side() is some(change) {
+    invariant @record.outcome() is none
+    invariant leaves_the_speech_alone(old self, self) and holds_no_division(old @record, @record)
+    invariant if (old @record).are_sides_declared() { identical(self, old self) }
+
+    @record.enter(change)
+  }
+}
+
 fn Meeting.hold_divisions(edit self) {
+  proved require @record.is_in_session() and not @is_challenged and @record.are_sides_declared()
+  claim leaves_the_speech_alone(old self, self)
+  claim if @is_over() {
+    @record.outcome() == :outvoted and is_adjourned(@record)
+  } else {
+    is_up_to_date(self)
+  }
+
+  claim if is_up_to_date(old self) { identical(self, old self) }
+
   while @record.next_division() is some(division) and @record.elapsed >= division.at {
+    invariant @record.outcome() is none and @record.are_sides_declared()
+    invariant leaves_the_speech_alone(old self, self)
+    invariant if is_up_to_date(old self) { identical(self, old self) }
+
     @record.enter(:divided(division, @record.friends()))
     if @record.outcome() == :outvoted { return @adjourn(:outvoted) }
   }
@@ -263,6 +311,7 @@ fn Meeting.raise(edit self, subject: Subject) {
   claim @record.continues(old @record) and @record.warnings() == old @record.warnings()
   claim is_raised(old @record, subject, @record)
   claim invents_nothing(@record, after: old @record.entries.size)
+  claim holds_no_division(old @record, @record)
 
   from = @record.subject()
   if @record.is_on(subject) {
@@ -301,6 +350,7 @@ fn Meeting.digress(edit self, subject: Subject) {
   claim invents_nothing(@record, after: old @record.entries.size - 1)
   claim first_event(old @record, @record) == :digressed(old @record.subject(), subject)
   claim has_idled(old @record, @record, at_least: 1) and @idle_moves == old @idle_moves
+  claim holds_no_division(old @record, @record)
 
   heard_at = @record.first_heard_at(subject)
   @record.enter(:digressed(@record.subject(), subject))
@@ -323,6 +373,7 @@ fn Meeting.nag_about(edit self, subject: Subject) {
   claim @record.outcome() is none and @record.elapsed == old @record.elapsed
   claim invents_nothing(@record, after: old @record.entries.size - 1)
   claim has_idled(old @record, @record, at_least: 0)
+  claim holds_no_division(old @record, @record)
 
   if not @record.is_loose_end(subject) { return }
 
@@ -374,6 +425,7 @@ fn Meeting.answer(edit self, answer: Subject?) {
   claim @is_challenged == not @record.open.is_empty() and @record.continues(old @record)
   claim invents_nothing(@record, after: old @record.entries.size)
   claim has_idled(old @record, @record, at_least: 0)
+  claim holds_no_division(old @record, @record)
 
   due = @record.subject()
   left = @record.open.size - 1
@@ -402,7 +454,12 @@ fn Meeting.warn(edit self, offence: Offence) {
 }
 
 fn Meeting.adjourn(edit self, outcome: Outcome) {
-  proved require @record.outcome() is none
+  proved require if outcome == :outvoted {
+    record.has_lost_division(@record.entries)
+  } else {
+    @record.outcome() is none
+  }
+
   proved require (outcome == :saved) == (@record.elapsed >= 180)
   proved require (outcome == :silenced) == (@record.warnings() >= 3)
 

@@ -83,6 +83,34 @@ spec fn only_notes(before: Meeting, event: Event, after: Meeting) -> Bool {
     and after.record.elapsed == before.record.elapsed
     and after.record.warnings() == before.record.warnings()
     and identical(after, Meeting { ..before, record: after.record })
+    and (is_up_to_date(after) or not is_up_to_date(before))
+}
+
+// Has each change of side been announced, and each division held that no challenge is holding up?
+spec fn is_up_to_date(meeting: Meeting) -> Bool {
+  meeting.record.are_sides_declared()
+    and (meeting.is_challenged
+      or not record.is_division_due(meeting.record.entries, meeting.record.deal))
+}
+
+spec fn holds_no_division(before: Record, after: Record) -> Bool {
+  record.divisions_in(after.entries) == record.divisions_in(before.entries)
+}
+
+spec fn is_adjourned(record: Record) -> Bool {
+  record.entries.last()?.event is some(:adjourned(_, _))
+}
+
+// Whatever was entered took no time, and changed nothing about the digressions, the warnings, the
+// Chair's patience or three subjects in a row.
+spec fn leaves_the_speech_alone(before: Meeting, after: Meeting) -> Bool {
+  after.record.continues(before.record)
+    and invents_nothing(after.record, after: before.record.entries.size - 1)
+    and after.record.open == before.record.open
+    and after.record.elapsed == before.record.elapsed
+    and after.record.warnings() == before.record.warnings()
+    and record.idle_subjects(after.record.entries) == record.idle_subjects(before.record.entries)
+    and identical(after, Meeting { ..before, record: after.record })
 }
 
 // The first thing that a move led to.

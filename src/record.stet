@@ -175,17 +175,23 @@ pub spec fn side_earned(waverer: Waverer, entries: [Entry], deal: Deal) -> Side 
   :undecided
 }
 
-// The side that a waverer last spoke up for.
-pub spec fn side_declared(waverer: Waverer, entries: [Entry]) -> Side {
-  if any entry in entries { entry.event is :offended(who, _) and who == waverer } {
-    return :against
-  }
+spec fn friends_earned(entries: [Entry], deal: Deal) -> [Waverer] {
+  Waverer.all.filter(waverer => side_earned(waverer, entries, deal) == :friend)
+}
 
-  if any entry in entries { entry.event is :befriended(who, _) and who == waverer } {
-    return :friend
+// What a waverer has to speak up about, if they're on this side.
+spec fn declaration(waverer: Waverer, side: Side, deal: Deal) -> Event? {
+  match side {
+    :undecided => none
+    :friend => :befriended(waverer, deal.pets[Int(waverer)])
+    :against => :offended(waverer, deal.sores[Int(waverer)])
   }
+}
 
-  :undecided
+// Returns the change of side that a waverer has made and not yet spoken up about.
+spec fn undeclared(waverer: Waverer, entries: [Entry], deal: Deal) -> Event? {
+  change = try declaration(waverer, side_earned(waverer, entries, deal), deal)
+  if any entry in entries { entry.event == change } { none } else { change }
 }
 
 pub spec fn divisions_in(entries: [Entry]) -> Int {
@@ -283,24 +289,14 @@ spec fn is_accurate(event: Event, earlier: [Entry], deal: Deal?) -> Bool {
     }
     :warned(offence, number) =>
       has_offended(offence, earlier) and number == warnings_in(earlier) + 1
-    :befriended(waverer, pet) => {
-      deal is some(dealt)
-        and pet == dealt.pets[Int(waverer)]
-        and side_earned(waverer, earlier, dealt) == :friend
-        and side_declared(waverer, earlier) == :undecided
-    }
-    :offended(waverer, sore) => {
-      deal is some(dealt)
-        and sore == dealt.sores[Int(waverer)]
-        and side_earned(waverer, earlier, dealt) == :against
-        and side_declared(waverer, earlier) != :against
+    :befriended(waverer, _) | :offended(waverer, _) => {
+      deal is some(dealt) and undeclared(waverer, earlier, dealt) == event
     }
     :divided(division, friends) => {
       deal is some(dealt)
         and is_division_due(earlier, deal)
         and Int(division) == divisions_in(earlier)
-        and friends
-          == Waverer.all.filter(waverer => side_earned(waverer, earlier, dealt) == :friend)
+        and friends == friends_earned(earlier, dealt)
     }
     :adjourned(outcome, still_open) => {
       still_open == open
@@ -455,6 +451,9 @@ pub fn Record.outer_subject(self) -> Subject { @open.get(@open.size - 2) else :b
 pub fn Record.warnings(self) -> Size { @entries.count(entry => entry.event is :warned(_, _)) }
 
 pub fn Record.side_of(self, waverer: Waverer) -> Side {
+  claim result
+    == if @deal is some(deal) { side_earned(waverer, @entries, deal) } else { :undecided }
+
   deal = @deal else return :undecided
   if @has_heard(:opening(deal.sore_of(waverer))) { return :against }
 
@@ -462,11 +461,18 @@ pub fn Record.side_of(self, waverer: Waverer) -> Side {
 }
 
 pub fn Record.friends(self) -> List<Waverer> {
+  claim if @deal is some(deal) { result == friends_earned(@entries, deal) }
+
   Waverer.all.filter(waverer => @side_of(waverer) == :friend)
 }
 
 // Returns a change of side that a waverer has yet to speak up about.
 pub fn Record.change_of_side(self) -> Event? {
+  claim (result is none) == @are_sides_declared()
+  claim if result is some(event) {
+    event is :befriended(_, _) | :offended(_, _) and is_accurate(event, @entries, @deal)
+  }
+
   deal = try @deal
   for waverer in Waverer.all {
     change: Event = match @side_of(waverer) {
@@ -496,6 +502,12 @@ pub fn Record.outcome(self) -> Outcome? {
     :divided(division, friends) if not division.is_survived_with(friends) => :outvoted
     else => none
   }
+}
+
+// Has each waverer spoken up about the side that they're on?
+pub spec fn Record.are_sides_declared(self) -> Bool {
+  deal = @deal else return true
+  every waverer: Waverer { undeclared(waverer, @entries, deal) is none }
 }
 
 // May the speaker go on?
@@ -541,6 +553,13 @@ pub fn Record.enter(edit self, event: Event) {
     } else {
       idle_subjects(old @entries) + if raises_a_subject(event) { 1 } else { 0 }
     }
+
+  claim divisions_in(@entries)
+    == divisions_in(old @entries) + if event is :divided(_, _) { 1 } else { 0 }
+  claim if (old self).are_sides_declared()
+      and event is not :digressed(_, _) | :closed(_, _) | :recalled(_, _) {
+    @are_sides_declared()
+  }
 
   claim @warnings() == old @warnings() + if event is :warned(_, _) { 1 } else { 0 }
   claim if is_new(event, old @entries) { @elapsed > old @elapsed } else { @elapsed == old @elapsed }

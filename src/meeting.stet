@@ -266,13 +266,7 @@ fn Meeting.hear_waverers(edit self) {
   claim leaves_the_speech_alone(old self, self) and holds_no_division(old @record, @record)
   claim if (old @record).are_sides_declared() { identical(self, old self) }
 
-  while @record.change_of_side() is some(change) {
-    invariant @record.outcome() is none
-    invariant leaves_the_speech_alone(old self, self) and holds_no_division(old @record, @record)
-    invariant if (old @record).are_sides_declared() { identical(self, old self) }
-
-    @record.enter(change)
-  }
+  while @record.change_of_side() is some(change) { @record.enter(change) }
 }
 
 fn Meeting.hold_divisions(edit self) {

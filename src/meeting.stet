@@ -105,6 +105,9 @@ pub fn Meeting.play(edit self, move: Move) {
   claim (@record.outcome() == :sat_down) == (move == :sit_down)
   claim if @is_over() { is_adjourned(@record) }
 
+  // No change of side goes unannounced, even on the move that ends the meeting.
+  claim @record.are_sides_declared()
+
   // A move that brings a challenge, or leaves one on, holds no division.
   claim if @is_challenged { holds_no_division(old @record, @record) }
 
@@ -237,7 +240,7 @@ fn Meeting.end_turn(edit self, is_sitting_down: Bool) {
   claim @record.continues(old @record) and @record.open == old @record.open
   claim @record.warnings() == old @record.warnings()
   claim @is_challenged or not old @is_challenged
-  claim if @is_over() { is_adjourned(@record) }
+  claim @record.are_sides_declared() and (is_adjourned(@record) or not @is_over())
   claim if @is_challenged { holds_no_division(old @record, @record) }
   claim invents_nothing(@record, after: old @record.entries.size - 1)
   claim if is_sitting_down {
@@ -271,7 +274,7 @@ fn Meeting.hear_waverers(edit self) {
 
 fn Meeting.hold_divisions(edit self) {
   proved require @record.is_in_session() and not @is_challenged and @record.are_sides_declared()
-  claim leaves_the_speech_alone(old self, self)
+  claim leaves_the_speech_alone(old self, self) and @record.are_sides_declared()
   claim if @is_over() {
     @record.outcome() == :outvoted and is_adjourned(@record)
   } else {

@@ -494,7 +494,8 @@ pub fn Record.next_division(self) -> Division? {
   Division.all.get(@entries.count(entry => entry.event is :divided(_, _)))
 }
 
-// Returns none while the meeting is still going on.
+// Returns none while the meeting is still going on. A lost division settles it, ahead of the
+// adjournment.
 pub fn Record.outcome(self) -> Outcome? {
   last = try @entries.last()
   match last.event {

@@ -7,6 +7,7 @@ way back from memory whenever the Chair demands relevance. A meeting takes about
     stet build
     tmp/main             # a new meeting
     tmp/main --seed 2    # the meeting that the minutes call no. 2
+    tmp/main --rematch   # a harder night, with votes to win. It works with --seed too
 
 ## How to play
 
@@ -35,16 +36,37 @@ Win or lose, the Clerk then reads the minutes. For a short meeting, try:
 The 48 subjects are in src/subjects.stet, their links in src/links.stet and their anecdotes in
 src/anecdotes.txt.
 
+## The rematch
+
+With `--rematch`, Stubbs has read the standing orders, and will move that you be no longer heard. The
+rules above still apply, but you also need friends.
+
+- **The waverers.** Cllrs Wimbush, Prewitt, Lady Orme and Sprigg are undecided. The meeting's number
+  deals each a pet subject, three links from the bandstand, and a sore subject, one or two links from
+  it. The introduction gives the deal.
+- **Friends.** Finish the anecdote about a pet, by a right answer or unprompted, and its waverer is
+  your friend. Opening or abandoning it isn't enough, but you can go back. Open a sore subject, and
+  its waverer is against you for good, friend or not.
+- **Ways round.** Two-link moves and hints never go through a sore subject, so a subject may be too
+  far, or have no hint. You can still name a sore subject yourself.
+- **Divisions.** At 10:00, 11:00 and 11:30 pm you need 1, 2 and 3 friends, or the bandstand is lost.
+  A division is held at the end of the move that reaches its time, or after the last answer if a
+  challenge is on or that move brings one. Midnight, the third warning and sitting down come first.
+- **Keeping track.** The prompt shows your friends and the next division, and marks each sore subject
+  and each pet that could still win somebody. Cllr Okafor's note names such a pet. `friends` lists
+  each waverer's pet, sore subject and side. It isn't a move, and works in a challenge.
+
 ## What's proved, and what's tested
 
 The speech, the rulings and the minutes are all written from one record of events (src/record.stet).
 These are proved of that record, for every game:
 - **Digressions.** Each follows a link in the web from the subject that you were on. Outside a
   challenge, a subject that you try to digress to is always opened if it's one or two links away,
-  unless it or every way to it is already open or is the bandstand. Midnight can cut a two-link move
-  short. The subject in between is a new one if there is one.
+  unless it's already open or is the bandstand, or every way to it goes through one of those or a
+  sore subject. Midnight can cut a two-link move short. The subject in between is a new one if there
+  is one. A sore subject is opened only when you name it.
 - **Hints.** "Too far" is ruled only when there's no such way. The hint then starts a shortest way
-  there, and is missing only if there's no way at all.
+  there that goes round the sore subjects, and is missing only if there's no such way at all.
 - **Time.** An opening, an ending or a listener's speech earns the minutes given above on its first
   hearing and never again, and nothing else earns any.
 - **Rulings.** Every count, correction and list that the Chair gives matches the open digressions and
@@ -63,9 +85,17 @@ These are proved of that record, for every game:
   each time.
 - **Warnings.** One is given just for a wrong answer, a pass in a challenge, or a third subject in a
   row that earns nothing.
+- **Changes of side.** A waverer is against you just if you've ever opened their sore subject, and
+  otherwise a friend just if you've finished their pet. By the end of each move, each has spoken up
+  for the side that they're on. They do so once, truthfully, and it takes no time.
+- **Divisions.** They're held only in a rematch, in order and once each, and count just your friends.
+  None is held before its time, in a challenge, on a move that brings one, or after midnight, the
+  third warning or sitting down. Otherwise, none that's due is left unheld at the end of a move, unless
+  an earlier one was lost. Holding one changes nothing about the clock, your digressions, your
+  warnings, the Chair's patience or three subjects in a row.
 - **The end.** The bandstand is saved on the move that reaches midnight, and never before. It's lost
-  on the move that draws the third warning, or when you sit down, and in no other way. Nothing
-  follows the adjournment.
+  on the move that draws the third warning, when you sit down, or at a division where you have fewer
+  than its 1, 2 or 3 friends, and in no other way. Nothing follows the adjournment.
 - **Heckles.** Every repeat is heckled. A heckle about repetition follows a real repeat, and gives the
   time of the first hearing. A heckle about an anecdote is about one that was abandoned and hasn't
   been finished. A listener's speech comes just when their weakness is first opened.
@@ -81,10 +111,15 @@ The proofs start from a move that has been understood, and stop at the record. T
 - That closing by name prints just what `anyway` would have, for the rest of the game.
 - Turning the record into speech, prompts and minutes. In generated games, each item of the minutes
   is compared with a second clerk's, for its time, order, indent and wording, and the facts in each
-  ruling and heckle are checked. A script also plays 60 whole games on the built program.
+  ruling and heckle are checked. So are the friends and the next division in a rematch's prompt. A
+  script also plays 60 whole games and 30 rematches on the built program.
 - That an abandoned anecdote does get heckled, that the Chair uses both the shorter wait and the
   longer, and that the prompt shows when he's close.
 - The web and the anecdotes themselves: every subject can be reached and has an anecdote of its own,
   no pair is linked twice, and each link's sentence mentions both ends.
-- That a good memory wins, and that the program doesn't crash. Indexes and sums that the compiler
-  can't prove safe are checked at run time.
+- That a rematch's deal is within its limits, for meetings 0 to 999 and generated numbers. The proofs
+  hold for any deal.
+- That every rematch can be won. A player who remembers and steers wins meetings 0 to 9999, which are
+  all that the game picks for itself, and generated numbers too.
+- That a good memory wins an ordinary meeting, and that the program doesn't crash. Indexes and sums
+  that the compiler can't prove safe are checked at run time.

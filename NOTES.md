@@ -19,6 +19,8 @@ None.
    opened. It's never held early, twice or during a challenge, nor skipped when it's due.
 10. A sore subject is opened only when I name it.
 11. Every rematch can be won by a player who remembers perfectly and steers well.
+12. One line never draws more than one warning.
+13. A line that names several subjects never opens a digression.
 
 ## Other rules that a player would notice
 - The Chair first challenges after 3 or 4 digressions have been opened or closed, and waits one more
@@ -42,8 +44,17 @@ None.
   - If it names a subject that isn't open, he refuses a `close`. After `anyway` or `back to`, it's an
     attempt to digress there like any other, and not an attempt to close.
   - Both refusals are minuted as attempts to close, and change nothing else.
-- In a challenge, a closing line is an answer if it names a subject. If not, the Chair asks for the
-  name, at no cost.
+- In a challenge, a closing line is an answer if it names a subject, and a list if it names several.
+  If it names none, the Chair asks for the name, at no cost.
+- In a challenge, a line that names several subjects is a list of answers, in the order typed:
+  - A subject that's named twice counts once, where it first comes. Other words are skipped, and that
+    includes `pass`. They aren't minuted.
+  - Each answer is a move of its own, just as if it had its own line. So in a rematch, a waverer speaks
+    up straight after the answer that wins them.
+  - The Chair stops me at the first wrong answer. If there were names after it, I'm told after the
+    warning that they weren't heard, even if it's the third. They aren't minuted.
+  - Midnight stops a list too. The names after it aren't minuted, and nothing is said about them.
+  - A list that's longer than what's open is turned away whole, and I'm told only how many are open.
 - A subject that's still open can't be opened again, and nor can the bandstand.
 - A subject is a repeat whichever link leads to it. It can still be used as a way to somewhere new.
 - An abandoned anecdote's ending earns time once, since nobody has heard it. Its opening is a repeat.
@@ -57,8 +68,9 @@ None.
   "ducks", is never taken for a slip.
 - A slip is guessed at, and the guess is the move. The player isn't asked.
 - A subject's name may be typed as two words or with a hyphen, as in "band stand" or "by-pass".
-- A blank line, `help`, `minutes` and a line that names several subjects aren't moves, and aren't
-  minuted. The Clerk won't read the minutes early, since they would give away the answers.
+- A blank line, `help` and `minutes` aren't moves, and aren't minuted. Nor is a line that names several
+  subjects outside a challenge, or more than are open in one, even if it's a closing line. The Clerk
+  won't read the minutes early, since they would give away the answers.
 - Midnight wins at once, even in a challenge, with digressions open or halfway through a two-link move.
 - A listener may react to the move that decides the meeting: with a heckle after the third warning, or
   a heckle or a speech after midnight. A waverer may change sides after midnight too. The result

@@ -14,7 +14,7 @@ pub type Command =
   | minutes
   | friends
   | silence
-  | several_subjects
+  | several_subjects(List<Subject>)  // each once, in the order that they first come
   | unknown
 
 // Shorter words are too often one letter away from a keyword by chance.
@@ -32,7 +32,7 @@ pub fn parse(line: Str) -> Command {
     if subject_called(word) is some(subject) { named.push_unique(subject) }
   }
 
-  if named.size > 1 { return :several_subjects }
+  if named.size > 1 { return :several_subjects(named) }
 
   subject = named.first()
   match plain.words().list() {

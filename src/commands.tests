@@ -31,7 +31,35 @@ expect parse("Which reminds me, Chairman, of a goose.") == :name(:geese)
 expect parse("Aunt Maud's will") == :name(:aunt_maud)
 expect parse("the fête") == :name(:fete)
 expect parse("band stand") == :name(:bandstand)
-expect parse("geese, tubas") == :several_subjects
+expect parse("geese, tubas") == :several_subjects([:geese, :tubas])
+
+test "several subjects come in the order typed, once each, whatever else is in the line" {
+  line = each(
+    "canal, fog, rain",
+    "canal,fog,rain",
+    "The canal, then fog and rain, Chairman.",
+    "cannal, fog, canal, rain",
+    "canal, mist, fog, weather",
+    "canal, xyzzy, fog, pass, rain",
+  )
+  expect parse(line) == :several_subjects([:canal, :fog, :rain])
+}
+
+expect parse("canal, cannal, the canal") == :name(:canal)
+expect parse("brass band, band stand") == :several_subjects([:brass_band, :bandstand])
+
+// Since a name may be typed as two words, neighbours might run together.
+test "any two subjects can be named side by side" {
+  first = each(Subject.all)
+  for second in Subject.all.filter(subject => subject != first) {
+    for left in first.keywords.words().list() + [first.title] {
+      for right in second.keywords.words().list() + [second.title] {
+        line = "{left} {right}"
+        expect (line, parse(line)) == (line, :several_subjects([first, second]))
+      }
+    }
+  }
+}
 
 test "one slip in a long word is forgiven" {
   expect parse(each("pidgeons", "pigons", "pigeans", "piegons", "pigeonn")) == :name(:pigeons)
@@ -99,13 +127,14 @@ test "only its first words make a closing line" {
   expect parse("{words} rain") == :name(:rain) and parse("{words} that") == :unknown
 }
 
-test "a closing line that names several subjects isn't a move" {
-  expect parse("{each("close", "anyway", "back to")} fog, and then rain") == :several_subjects
+test "a closing line that names several subjects is like any other that does" {
+  expect parse("{each("close", "anyway", "back to")} fog, and then rain")
+    == :several_subjects([:fog, :rain])
 }
 
 test "a line that begins with close is never taken for a digression" (rest: Text) {
   subject = each("", "fog")
-  expect parse("close {rest} {subject}") is :close(_) | :anyway | :several_subjects
+  expect parse("close {rest} {subject}") is :close(_) | :anyway | :several_subjects(_)
 }
 
 test "any line can be parsed" (line: Text) { expect (parse(line) == :silence) == line.is_blank() }

@@ -45,7 +45,7 @@ fn respond(edit meeting: Meeting, line: Str) {
       some(deal) => show(narration.sides(meeting.record, deal))
       none => play(edit meeting, :mutter(line.trim()))
     }
-    :several_subjects => show(narration.one_at_a_time())
+    :several_subjects(_) => show(narration.one_at_a_time())
     :minutes => show(narration.minutes_not_ready())
     :silence => {}
   }

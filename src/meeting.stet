@@ -17,6 +17,13 @@ pub type Move =
   | mutter(Text)
   | sit_down
 
+// What the Chair does with a list of subjects.
+pub type Reception =
+  | heard        // to its end, or until midnight
+  | interrupted  // at a wrong answer that had more names after it
+  | too_long     // turned away, since fewer digressions are open
+  | not_asked    // turned away, since there's no challenge
+
 // The Chair first sits through at least this many moves. He tires, so it's one more each time.
 const first_patience = 3
 
@@ -174,6 +181,25 @@ pub fn Meeting.play(edit self, move: Move) {
   if @is_challenged { @reply(move) } else { @speak(move) }
   if @record.elapsed > started_at { @idle_moves = 0 }
   @end_turn(is_sitting_down: move == :sit_down)
+}
+
+// Plays each answer as a move of its own, as far as the first wrong one.
+pub fn Meeting.play_list(edit self, answers: [Subject]) -> Reception {
+  require not @is_over()
+  proved require @is_awaiting_move()
+  claim @is_over() or @is_awaiting_move()
+
+  if not @is_challenged { return :not_asked }
+  if answers.size > @record.open.size { return :too_long }
+
+  for index, answer in answers {
+    is_right = answer == @record.subject()
+    @play(:name(answer))
+    if not is_right and index < answers.size - 1 { return :interrupted }
+    if @is_over() { break }
+  }
+
+  :heard
 }
 
 fn Meeting.speak(edit self, move: Move) {

@@ -503,6 +503,66 @@ test "midnight comes before a division that's waiting, however few the friends" 
   expect meeting.divisions().all(((_, event)) => event is not :divided(:third, _))
 }
 
+// Plays a list, and returns what the Chair did with it and the events, apart from heckles.
+fn Meeting.hearing_of(edit self, answers: [Subject]) -> (Reception, List<Event>) {
+  seen = @record.entries.size
+  reception = @play_list(answers)
+  events = @record.entries[seen..].map(entry => entry.event)
+  (reception, events.filter(event => event is not :heckled(_, _)))
+}
+
+test "a list may be shorter than what's open, and the challenge then goes on" {
+  var meeting = meeting_after([:rain, :fog, :canal, :eels])
+  expect meeting.hearing_of([:eels, :canal])
+    == (:heard, [:recalled(:eels, 3), :recalled(:canal, 2)])
+  expect meeting.is_challenged
+  expect meeting.hearing_of([:fog, :rain]) == (:heard, [:recalled(:fog, 1), :recalled(:rain, 0)])
+  expect not meeting.is_challenged
+}
+
+test "leaving one out of a list costs one warning, and the rest isn't heard" {
+  var meeting = meeting_after([:rain, :fog, :canal, :eels])
+  expect meeting.hearing_of([:eels, :fog, :rain])
+    == (:interrupted, [:recalled(:eels, 3), :abandoned(:canal, :fog, 2), :warned(:lost_thread, 1)])
+}
+
+test "a wrong answer at the end of a list leaves nothing unheard" {
+  var meeting = meeting_after([:rain, :fog, :canal, :eels])
+  expect meeting.hearing_of([:eels, :fog])
+    == (:heard, [:recalled(:eels, 3), :abandoned(:canal, :fog, 2), :warned(:lost_thread, 1)])
+}
+
+test "a list is turned away outside a challenge, or if it's longer than what's open" {
+  var meeting = meeting_after([:rain, :fog])
+  expect meeting.hearing_of([:fog, :rain]) == (:not_asked, [])
+  expect meeting.hearing_of([:canal, :eels]) == (:not_asked, [])
+
+  meeting = meeting_after([:rain, :fog, :canal, :eels])
+  expect meeting.hearing_of([:eels, :canal, :fog, :rain, :pigeons]) == (:too_long, [])
+}
+
+test "midnight stops a list" {
+  var meeting = rematch_at_1011()
+  meeting.open_all(long_way + [Subject.aunt_maud, Subject.hats, Subject.moths])
+  expect meeting.standing().0 == "11:48 pm"
+  (reception, events) = meeting.hearing_of(meeting.record.open.reversed())
+  expect reception == :heard and events.count(event => event is :recalled(_, _)) == 4
+  expect events.last() == :adjourned(:saved, long_way[..8])
+  expect meeting.standing().0 == "12:00 am"
+}
+
+test "a waverer speaks up in the middle of a list, and a division waits for its end" {
+  var meeting = rematch_at_958(has_friend: false, patience: 1)
+  meeting.play(:name(:canal))
+  expect meeting.hearing_of([:canal, :drains, :rain]).1 == [
+    :recalled(:canal, 2),
+    :befriended(:wimbush, :canal),
+    :recalled(:drains, 1),
+    :recalled(:rain, 0),
+    :divided(:first, [:wimbush]),
+  ]
+}
+
 // What a generated player does. `wander` and `recall` look at the state, so that games run long,
 // and the player goes on wandering when the generated steps run out.
 type Step = wander(u8) | recall | raw(Move)

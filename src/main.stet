@@ -5,6 +5,7 @@ import ./commands
 import ./meeting { Meeting, Move }
 import ./minutes
 import ./narration
+import ./subjects { Subject }
 import ./waverers { Deal }
 
 // Talk a council meeting past midnight, and save the bandstand.
@@ -28,6 +29,26 @@ fn play(edit meeting: Meeting, move: Move) {
   }
 }
 
+fn play_list(edit meeting: Meeting, answers: [Subject]) {
+  proved require meeting.is_awaiting_move()
+  claim meeting.is_over() or meeting.is_awaiting_move()
+
+  seen = meeting.record.entries.size
+  reception = meeting.play_list(answers)
+  if reception == :not_asked { return show(narration.one_at_a_time()) }
+  if reception == :too_long {
+    return show(narration.too_many_answers(meeting.record.open.size))
+  }
+
+  for turn in seen..meeting.record.entries.size {
+    entry = meeting.record.entries[turn]
+    show(narration.narrate(entry, turn))
+
+    // This can't wait for the last entry, since a third warning brings the finale.
+    if reception == :interrupted and entry.event is :warned(_, _) { show(narration.rest_unheard()) }
+  }
+}
+
 fn respond(edit meeting: Meeting, line: Str) {
   proved require meeting.is_awaiting_move()
   claim meeting.is_over() or meeting.is_awaiting_move()
@@ -45,7 +66,7 @@ fn respond(edit meeting: Meeting, line: Str) {
       some(deal) => show(narration.sides(meeting.record, deal))
       none => play(edit meeting, :mutter(line.trim()))
     }
-    :several_subjects(_) => show(narration.one_at_a_time())
+    :several_subjects(named) => play_list(edit meeting, named)
     :minutes => show(narration.minutes_not_ready())
     :silence => {}
   }

@@ -107,7 +107,7 @@ test "the band stand isn't the brass band" with scenarios {
 // `follow` names the first way on, or in a challenge gives the right answer.
 type Line = follow | name(Subject) | anyway | pass | unknown | blank | help | minutes | several
 
-// Returns what the player types, and the move that it's meant as, if it's a move.
+// Returns what the player types, and the move that it's meant as, if it's a single move.
 fn spell(line: Line, meeting: Meeting) -> (Text, Move?) {
   match line {
     :follow => {
@@ -136,6 +136,7 @@ test "each move is played once, heard in order and minuted, and no other line is
     (typed, move) = spell(line, meeting)
     input.add("{typed}\n")
     if move is some(meant) { meeting.play(meant) }
+    if line == :several { _ = meeting.play_list([:geese, :tubas]) }
   }
 
   if not meeting.is_over() { meeting.play(:sit_down) }
@@ -440,4 +441,93 @@ test "a rematch that's won has its three divisions, and offers no further rematc
   output = transcript(input, "--rematch --seed 2")
   expect output.count("CHAIR: Division!") == 3 and output.count("Cllr Ambler survived.") == 3
   expect output.contains("THE BANDSTAND IS SAVED. The Clerk clears her throat.")
+}
+
+// These lines bring a challenge at 9:09 pm, with 3 open.
+const three_open = "rain\nfog\ncanal\n"
+
+const question = "Which digression do you close?"
+const unheard = "(The Chair stopped you there. The rest was not heard.)"
+
+fn minutes_in(output: Str) -> Text {
+  (_, some(minuted)) = output.cut_text("MUCH DAWDLING") else panic("there are no minutes")
+  minuted
+}
+
+test "a list of answers is heard as three lines would be, with one prompt at the end"
+    with scenarios {
+  output = transcript(three_open + "canal, fog, rain\n")
+  expect output.count("CHAIR: Correct.") == 3 and output.count(question) == 1
+  expect last_status(output) == "9:18 pm | 162 minutes to go | 0 deep | warnings 0/3"
+  expect minutes_in(output).contains(
+    "9:09 pm Cllr Ambler correctly disposed of the canal. (3 min) "
+      + "9:12 pm Cllr Ambler correctly disposed of fog. (3 min) "
+      + "9:15 pm Cllr Ambler correctly disposed of rain. (3 min)"
+  )
+  expect output
+    == transcript(three_open + "canal\nfog\nrain\n")
+      .replace("[9:12 pm | 168 minutes to go | 2 deep | warnings 0/3] {question} ", "")
+      .replace("[9:15 pm | 165 minutes to go | 1 deep | warnings 0/3] {question} ", "")
+}
+
+test "other words, slips and a second mention make no difference to a list" with scenarios {
+  line = each(
+    "The canal, then fog and rain, Chairman.",
+    "close canal fog rain",
+    "cannal, fog, canal, rain",
+  )
+  expect transcript("{three_open}{line}\n") == transcript(three_open + "canal, fog, rain\n")
+}
+
+test "a short list leaves the challenge on, and a list can finish one" with scenarios {
+  output = transcript(three_open + "canal, fog\n")
+  expect last_status(output) == "9:15 pm | 165 minutes to go | 1 deep | warnings 0/3"
+  expect output.count(question) == 2
+
+  finished = transcript(three_open + each("canal, fog\nrain\n", "canal\nfog, rain\n"))
+  expect last_status(finished) == "9:18 pm | 162 minutes to go | 0 deep | warnings 0/3"
+  expect finished.count(question) == 2
+}
+
+test "the Chair stops a list at the first wrong answer, and says if there was more" with scenarios {
+  input = three_open + "canal, rain, fog\n"
+  output = transcript(input)
+  expect output.contains("Not rain, no. You were on fog, and I rule that digression abandoned.")
+  expect output.contains("That is warning 1 of 3, for losing your thread. {unheard}")
+  expect last_status(output) == "9:12 pm | 168 minutes to go | 1 deep | warnings 1/3"
+  expect last_status(transcript(input + "rain\n"))
+    == "9:15 pm | 165 minutes to go | 0 deep | warnings 1/3"
+  expect transcript(three_open + "canal, xyzzy, rain\n") == output.replace(" {unheard}", "")
+}
+
+test "a list in the wrong order costs one warning, and only one answer is minuted" with scenarios {
+  input = three_open + "rain, fog, canal\n"
+  output = transcript(input)
+  expect output.contains("You were on the canal, and I rule that digression abandoned.")
+  expect last_status(output) == "9:09 pm | 171 minutes to go | 2 deep | warnings 1/3"
+  expect minutes_in(output) == minutes_in(transcript(three_open + "rain\n"))
+  expect last_status(transcript(input + "fog, rain\n"))
+    == "9:15 pm | 165 minutes to go | 0 deep | warnings 1/3"
+}
+
+test "after a third warning, the word about the rest comes before the finale" with scenarios {
+  output = transcript("bandstand\n".repeat(6) + three_open + "rain, fog\n")
+  expect output.contains("That is warning 3 of 3, for losing your thread. {unheard}")
+  expect output.contains("THE BANDSTAND IS LOST. The Clerk clears her throat.")
+}
+
+test "a list that's too long gets a reminder of how many are open, and no more" with scenarios {
+  prompt = "[9:09 pm | 171 minutes to go | 3 deep | warnings 0/3] {question}"
+  reminder = "(You have only 3 digressions open, Councillor. Try again.)"
+  output = transcript(three_open + "canal, fog, rain, pigeons\n")
+  expect output.contains(reminder)
+  expect output == transcript(three_open).replace(prompt, "{prompt} {reminder} {prompt}")
+  expect transcript(three_open + "canal, fog\nrain, fog\n").contains("only 1 digression open,")
+}
+
+test "outside a challenge, several subjects are still turned away" with scenarios {
+  output = transcript("rain, fog\n")
+  expect output.contains("(One subject at a time, Councillor.)")
+  expect last_status(output) == "9:00 pm | 180 minutes to go | 0 deep | warnings 0/3"
+  expect minutes_in(output) == minutes_in(transcript(""))
 }

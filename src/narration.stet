@@ -89,6 +89,14 @@ pub fn minutes_ready() -> Text { "The Clerk clears her throat. Press Enter for t
 
 pub fn one_at_a_time() -> Text { aside("One subject at a time, Councillor.") }
 
+pub fn too_many_answers(open_count: Size) -> Text {
+  aside("You have only {open_count.with_noun("digression")} open, Councillor. Try again.")
+}
+
+pub fn rest_unheard() -> Text {
+  aside("The Chair stopped you there. The rest was not heard.")
+}
+
 pub fn prompt(meeting: Meeting) -> Text {
   record = meeting.record
   left = (minutes_to_midnight - record.elapsed).with_noun("minute")

@@ -531,3 +531,115 @@ test "outside a challenge, several subjects are still turned away" with scenario
   expect last_status(output) == "9:00 pm | 180 minutes to go | 0 deep | warnings 0/3"
   expect minutes_in(output) == minutes_in(transcript(""))
 }
+
+// A plain version of the rules for lists, which plays only single moves.
+type ListModel { meeting: Meeting, printed: List<Text> = [] }
+
+// `if_warned` is said after any warning.
+fn ListModel.play(edit self, move: Move, if_warned: Str = "") {
+  seen = @meeting.record.entries.size
+  @meeting.play(move)
+  for turn, entry in @meeting.record.entries {
+    if turn < seen { continue }
+
+    @printed.push(narration.narrate(entry, turn))
+    if entry.event is :warned(_, _) { @printed.push(if_warned) }
+  }
+}
+
+// Returns the kind of list that it was.
+fn ListModel.hear(edit self, names: [Subject]) -> Text {
+  if not @meeting.is_challenged {
+    @printed.push("(One subject at a time, Councillor.)")
+    return "not asked"
+  }
+
+  due = @meeting.record.open.reversed()
+  if names.size > due.size {
+    count = if due.size == 1 { "1 digression" } else { "{due.size} digressions" }
+    @printed.push("(You have only {count} open, Councillor. Try again.)")
+    return "too long"
+  }
+
+  for at, name in names {
+    if @meeting.record.elapsed >= 180 { return "stopped by midnight" }
+
+    has_more = at + 1 < names.size
+    @play(:name(name), if_warned: if has_more { unheard } else { "" })
+    if name != due[at] {
+      return "wrong, more {has_more}, silenced {@meeting.is_over()}"
+    }
+  }
+
+  "right, whole {names.size == due.size}"
+}
+
+// Returns some of the right answers. Once in `care` lists, one is left out, and a stray one is put
+// in as often.
+fn draw_list(meeting: Meeting, care: Int, edit rng: random.Rng) -> List<Subject> {
+  var names = meeting.record.open.reversed()
+  if rng.below(2) == 0 { names.truncate(rng.below(names.size + 1)) }
+  if rng.below(care) == 0 and not names.is_empty() { _ = names.remove(rng.below(names.size)) }
+
+  stray = Subject.all[rng.below(Subject.all.size)]
+  if rng.below(care) == 0 and not names.has(stray) {
+    names.insert(rng.below(names.size + 1), stray)
+  }
+
+  names
+}
+
+const separators: List<Text> = [", ", ",", " ", " and then ", "; xyzzy, ", ", pass, "]
+
+fn spell_list(names: [Subject], edit rng: random.Rng) -> Text {
+  var line: Text = ["", "close ", "Anyway, ", "back to "][rng.below(4)]
+  for at, name in names {
+    line.add("{name.title}{separators[rng.below(separators.size)]}")
+    if rng.below(5) == 0 { line.add("{names[rng.below(at + 1)].title}, ") }
+  }
+
+  line
+}
+
+// Plays a game with lists, and holds all that's printed to the model's. Returns the kinds of list
+// that were tried.
+fn check_lists(seed: Int, is_rematch: Bool) -> Set<Text> {
+  var rng = random.new(seed), input = "", kinds = Set<Text>()
+  number = rng.below(10_000)
+  care = [2, 4, 20][rng.below(3)]
+  var model = ListModel { meeting: games.new_meeting(number, is_rematch) }
+  model.printed.push(narration.introduction(model.meeting.record))
+  while not model.meeting.is_over() {
+    model.printed.push(narration.prompt(model.meeting))
+    names = draw_list(model.meeting, care, edit rng)
+    if names.size > 1 and (model.meeting.is_challenged or rng.below(8) == 0) {
+      input.add("{spell_list(names, edit rng)}\n")
+      kinds.add(model.hear(names))
+    } else {
+      move = games.fair_move(model.meeting, edit rng)
+      input.add(if move is :name(subject) { "{subject.title}\n" } else { "anyway\n" })
+      model.play(move)
+    }
+  }
+
+  record = model.meeting.record
+  if not is_rematch and record.outcome() == :saved { model.printed.push(narration.rematch_offer()) }
+  model.printed.extend([narration.minutes_ready(), minutes.write(record, number)])
+  output = transcript(input, "--seed {number}{if is_rematch { " --rematch" } else { "" }}")
+  expect output == one_line(model.printed.join(" "))
+  kinds
+}
+
+test "a list comes to its answers one by one, anywhere in a game or a rematch" (
+  seed: Int,
+  is_rematch: Bool,
+) with scenarios {
+  _ = check_lists(seed, is_rematch)
+}
+
+test "that check meets all 9 kinds of list, in a game and in a rematch" with scenarios {
+  is_rematch = each(false, true)
+  var kinds = Set<Text>()
+  for seed in 0..40 { kinds.add_all(check_lists(seed, is_rematch)) }
+  expect kinds.size == 9
+}

@@ -2,7 +2,8 @@
 
 A game for the terminal. The motion to pull down the bandstand expires at midnight, and nobody can
 vote while you are speaking. It is nine o'clock. Digress, digress from the digression, and find your
-way back from memory whenever the Chair demands relevance. A meeting takes about fifty lines.
+way back from memory whenever the Chair demands relevance. A meeting takes about fifty lines, or
+about thirty if you answer him in lists.
 
     stet build
     tmp/main             # a new meeting
@@ -16,8 +17,9 @@ way back from memory whenever the Chair demands relevance. A meeting takes about
 | a subject, such as `pigeons` or `which reminds me of a goose` | digress to it. The prompt lists those that are one link away. One that's two links away opens the subject in between as well, and may bring the Chair in unannounced. For any other, a friend whispers which way to start |
 | `anyway` | finish your latest digression, and go back one |
 | `close fog`, `anyway, fog` or `back to rain` | do the same by name. Name the latest digression, or the subject that it goes back to. The Chair refuses one that's further back, or a `close` of one that isn't open, at no cost. After `anyway` or `back to`, a subject that isn't open is a new digression |
-| a subject, after the Chair calls ORDER | close that digression. Name them all, latest first, one to a line |
-| `pass` | admit that you've forgotten which is next |
+| a subject, after the Chair calls ORDER | close that digression. Name them all, latest first |
+| a list, such as `canal, fog, rain`, after he calls ORDER | give several answers in one breath, in the order typed. If it's shorter than what's open, the challenge goes on |
+| `pass`, on a line of its own | admit that you've forgotten which is next |
 | `help`, `sit down` | see the rules, or give up |
 
 - A digression earns 2 minutes, and 1 more for each that it's inside. Its ending earns 3 if the Chair
@@ -25,6 +27,12 @@ way back from memory whenever the Chair demands relevance. A meeting takes about
 - Each of four listeners has a subject that they can't resist, which is worth 7 minutes.
 - A wrong answer or a pass abandons that anecdote and draws a warning. You'll be heckled about it
   until you go back and finish it.
+- Each answer in a list counts as it would on its own line. The Chair stops you at the first wrong one
+  and doesn't hear the rest, so a line never costs more than one warning. A list that names more
+  subjects than are open is turned away at no cost, and so is any list outside a challenge.
+- A word in a list that the game doesn't know is skipped, so `canal, xyzzy, rain` offers rain as the
+  second answer. Commas make no difference, and a subject that's named twice counts once, where it
+  first comes.
 - Naming three subjects in a row that earn nothing also draws a warning. The third warning loses.
 - A slip of one letter is guessed at, and the guess is your move. So a rare word that's one letter
   from a subject may be taken for it: "costard" means custard.

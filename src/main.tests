@@ -532,6 +532,11 @@ test "outside a challenge, several subjects are still turned away" with scenario
   expect minutes_in(output) == minutes_in(transcript(""))
 }
 
+test "the introduction and help tell of lists, in a rematch too" with scenarios {
+  output = transcript("help\n", each("--seed 2", "--rematch"))
+  expect output.count("several on one line. He stops a list at its first wrong answer.") == 2
+}
+
 // A plain version of the rules for lists, which plays only single moves.
 type ListModel { meeting: Meeting, printed: List<Text> = [] }
 

@@ -22,9 +22,10 @@ const rules = """
   sit down    Give up. (Type help to see this again.)
 
   When the Chair demands relevance, name your open digressions from memory,
-  latest first, one to a line. Type pass if you forget. No scrolling back!
-  A wrong answer draws a warning, and so do three subjects in a row that earn
-  nothing. Three warnings, and you must sit down.
+  latest first, one to a line or several on one line. He stops a list at its
+  first wrong answer. If you forget, type pass on a line of its own.
+  No scrolling back! A wrong answer draws a warning, and so do three subjects
+  in a row that earn nothing. Three warnings, and you must sit down.
   """
 
 const rematch_rules = """

@@ -143,6 +143,32 @@ def play_rematch(seed):
     return len(needs)
 
 
+def play_in_lists(seed):
+    """Answers each challenge on one line, after a list that's too long, and wins."""
+    rng = random.Random(seed)
+    game, say = start("--seed", str(seed))
+    heard, open_now, answered = read_until_prompt(game), [], []
+    while LAST_PROMPT not in heard:
+        if heard.endswith("close?"):
+            due = open_now[::-1]
+            assert f"only {len(due)} digression" in say(", ".join(due + ["the bandstand"]))
+            heard = say(", ".join(due))
+            right = heard.count("CHAIR: Correct.")
+            assert right == len(due) or "THE BANDSTAND IS SAVED." in heard, heard
+            answered += due[:right]
+            del open_now[-right:]
+        elif way := choose_subject(heard, rng):
+            open_now.append(way.removesuffix(" (again)"))
+            heard = say(open_now[-1])
+        else:
+            open_now.pop()
+            heard = say("anyway")
+
+    minutes = one_line(game.communicate("\n")[0])
+    assert game.returncode == 0 and "THE BANDSTAND IS SAVED." in heard, heard
+    assert re.findall(r"correctly disposed of (.*?)[,.]", minutes) == answered, minutes
+
+
 def introduction(seed):
     command = [PROGRAM, "--rematch", "--seed", str(seed)]
     return subprocess.run(command, input="", capture_output=True, text=True, check=True).stdout
@@ -161,12 +187,23 @@ def refuses_to_close_any_number_of_times():
     assert result.stdout.count("9:00 pm  Cllr Ambler tried to close fog.") == 20_001
 
 
+def hears_a_huge_list():
+    too_long = "canal, fog, rain, pigeons\n" * 20_000
+    huge = "rain\nfog\ncanal\n" + too_long + "canal, xyzzy, fog, " * 70_000 + "rain\n"
+    command = [PROGRAM, "--seed", "2"]
+    result = subprocess.run(command, input=huge, capture_output=True, text=True, check=True)
+    assert result.stdout.count("You have only 3 digressions open") == 20_000
+    assert "[9:18 pm | 162 minutes to go | 0 deep | warnings 0/3]" in result.stdout
+
+
 signal.alarm(120)
 for seed in range(20):
     assert play(seed, memory=1), f"a perfect memory lost meeting {seed}"
     assert not play(seed, memory=0), f"no memory at all won meeting {seed}"
     play(seed, memory=0.85)
+    play_in_lists(seed)
 assert max(play_rematch(seed) for seed in range(30)) == 3
 survives_huge_input()
 survives_huge_input("--rematch")
 refuses_to_close_any_number_of_times()
+hears_a_huge_list()

@@ -2,7 +2,7 @@
 import cli
 import io
 import ./commands
-import ./meeting { Meeting, Move }
+import ./meeting { Meeting, Move, opens_nothing }
 import ./minutes
 import ./narration
 import ./subjects { Subject }
@@ -52,6 +52,14 @@ fn play_list(edit meeting: Meeting, answers: [Subject]) {
 fn respond(edit meeting: Meeting, line: Str) {
   proved require meeting.is_awaiting_move()
   claim meeting.is_over() or meeting.is_awaiting_move()
+
+  // One line never draws more than one warning.
+  claim meeting.record.warnings() <= old meeting.record.warnings() + 1
+
+  // A line that names several subjects never opens a digression.
+  claim if commands.parse(line) is :several_subjects(_) {
+    opens_nothing(old meeting.record, meeting.record)
+  }
 
   match commands.parse(line) {
     :name(subject) => play(edit meeting, :name(subject))

@@ -155,6 +155,9 @@ pub fn Meeting.play(edit self, move: Move) {
   // A close never opens a digression, in a challenge or outside one.
   claim if move is :close(_) { closes_latest_or_nothing(old @record, @record) }
 
+  // Nor does any move in a challenge.
+  claim if old @is_challenged { opens_nothing(old @record, @record) }
+
   // An unknown line is minuted, and so is a pass that's out of place or a refused attempt to
   // close. Nothing else happens: no time, no warning, and no step towards a challenge or out of
   // one.
@@ -189,10 +192,31 @@ pub fn Meeting.play_list(edit self, answers: [Subject]) -> Reception {
   proved require @is_awaiting_move()
   claim @is_over() or @is_awaiting_move()
 
+  // A list is turned away just if there's no challenge or it's too long, and that changes nothing.
+  claim (result == :not_asked) == not old @is_challenged
+  claim (result == :too_long) == (old @is_challenged and answers.size > old @record.open.size)
+  claim if result is :not_asked | :too_long { identical(self, old self) }
+
+  // Any other is heard in order, as far as its first wrong answer or midnight.
+  claim if result is :heard | :interrupted {
+    is_list_judged(old @record, answers, @record, is_interrupted: result == :interrupted)
+      and @is_challenged == not @record.open.is_empty()
+  }
+
+  // Whatever it names, a list draws one warning at most, and opens nothing.
+  claim @record.warnings() <= old @record.warnings() + 1
+  claim @record.continues(old @record) and opens_nothing(old @record, @record)
+
   if not @is_challenged { return :not_asked }
   if answers.size > @record.open.size { return :too_long }
 
   for index, answer in answers {
+    invariant @record.continues(old @record) and opens_nothing(old @record, @record)
+    invariant @record.open == (old @record.open)[..old @record.open.size - index]
+    invariant @is_awaiting_move() and @is_challenged == not @record.open.is_empty()
+    invariant @record.warnings() == old @record.warnings() + mistakes(old @record, answers, index)
+    invariant are_right(old @record, answers, min(index, answers.size - 1))
+
     is_right = answer == @record.subject()
     @play(:name(answer))
     if not is_right and index < answers.size - 1 { return :interrupted }
@@ -242,7 +266,7 @@ fn Meeting.reply(edit self, move: Move) {
   claim has_idled(old @record, @record, at_least: 0)
   claim if move == :sit_down { identical(self, old self) }
   claim @record.continues(old @record) and is_judged(old self, move, self)
-  claim holds_no_division(old @record, @record)
+  claim holds_no_division(old @record, @record) and opens_nothing(old @record, @record)
   claim invents_nothing(@record, after: old @record.entries.size)
   claim if harmless_event(old self, move) is some(event) { only_notes(old self, event, self) }
 
@@ -264,7 +288,7 @@ fn Meeting.end_turn(edit self, is_sitting_down: Bool) {
   claim (@record.outcome() == :silenced) == (@record.warnings() == 3)
   claim (@record.outcome() == :sat_down) == is_sitting_down
   claim @record.continues(old @record) and @record.open == old @record.open
-  claim @record.warnings() == old @record.warnings()
+  claim @record.warnings() == old @record.warnings() and opens_nothing(old @record, @record)
   claim @is_challenged or not old @is_challenged
   claim @record.are_sides_declared() and (is_adjourned(@record) or not @is_over())
   claim if @is_challenged { holds_no_division(old @record, @record) }
@@ -396,7 +420,7 @@ fn Meeting.nag_about(edit self, subject: Subject) {
   claim @record.outcome() is none and @record.elapsed == old @record.elapsed
   claim invents_nothing(@record, after: old @record.entries.size - 1)
   claim has_idled(old @record, @record, at_least: 0)
-  claim holds_no_division(old @record, @record)
+  claim holds_no_division(old @record, @record) and opens_nothing(old @record, @record)
 
   if not @record.is_loose_end(subject) { return }
 
@@ -448,7 +472,7 @@ fn Meeting.answer(edit self, answer: Subject?) {
   claim @is_challenged == not @record.open.is_empty() and @record.continues(old @record)
   claim invents_nothing(@record, after: old @record.entries.size)
   claim has_idled(old @record, @record, at_least: 0)
-  claim holds_no_division(old @record, @record)
+  claim holds_no_division(old @record, @record) and opens_nothing(old @record, @record)
 
   due = @record.subject()
   left = @record.open.size - 1

@@ -106,6 +106,7 @@ spec fn is_adjourned(record: Record) -> Bool {
 spec fn leaves_the_speech_alone(before: Meeting, after: Meeting) -> Bool {
   after.record.continues(before.record)
     and invents_nothing(after.record, after: before.record.entries.size - 1)
+    and opens_nothing(before.record, after.record)
     and after.record.open == before.record.open
     and after.record.elapsed == before.record.elapsed
     and after.record.warnings() == before.record.warnings()
@@ -195,6 +196,43 @@ spec fn is_fair(before: Record, answer: Subject?, after: Record) -> Bool {
     and after.open == before.open[..before.open.size - 1]
     and after.warnings() == before.warnings() + if is_right { 0 } else { 1 }
     and (is_right or after.entries.get(turn + 1)?.event is some(:warned(:lost_thread, _)))
+}
+
+// Is answer `i` of a list the right one, if those before it have each taken a digression off?
+spec fn is_right_at(before: Record, answers: [Subject], i: Int) -> Bool {
+  0 <= i < answers.size and answers[i] == before.open.get(before.open.size - 1 - i)
+}
+
+spec fn are_right(before: Record, answers: [Subject], count: Int) -> Bool {
+  every i in 0..count { is_right_at(before, answers, i) }
+}
+
+// It's 1 if the last answer that was heard is wrong.
+spec fn mistakes(before: Record, answers: [Subject], heard: Int) -> Int {
+  if heard > 0 and not is_right_at(before, answers, heard - 1) { 1 } else { 0 }
+}
+
+// Each answer that's heard takes the latest digression off. Only the last of them can be wrong, and
+// it costs a warning just if it is. Only that or midnight leaves any unheard.
+spec fn is_list_judged(
+  before: Record,
+  answers: [Subject],
+  after: Record,
+  is_interrupted: Bool,
+) -> Bool {
+  heard = before.open.size - after.open.size
+  0 <= heard <= answers.size
+    and after.open == before.open[..after.open.size]
+    and are_right(before, answers, heard - 1)
+    and after.warnings() == before.warnings() + mistakes(before, answers, heard)
+    and is_interrupted == (heard < answers.size and mistakes(before, answers, heard) == 1)
+    and (heard == answers.size or is_interrupted or after.elapsed >= 180)
+}
+
+pub spec fn opens_nothing(before: Record, after: Record) -> Bool {
+  every i in before.entries.size..after.entries.size {
+    after.entries[i].event is not :digressed(_, _)
+  }
 }
 
 // Has time been earned, or else this many more subjects come up in vain?

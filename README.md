@@ -80,19 +80,23 @@ These are proved of that record, for every game:
 - **Rulings.** Every count, correction and list that the Chair gives matches the open digressions and
   their order. An answer is accepted just when it names the latest. Any other, or a pass, abandons the
   latest and costs one warning. The challenge lasts until nothing is open.
+- **Lists.** A list is turned away just if there's no challenge or it's longer than what's open, and
+  that changes nothing. Otherwise each answer that's heard takes the latest digression off, in order,
+  and costs a warning just if it's wrong. The first wrong one is the last that's heard, and only that
+  or midnight stops a list early. A line that names several subjects never opens a digression.
 - **Closing.** Outside a challenge, `anyway` closes the latest digression, and so does a closing line
   that names it or the subject that it goes back to. Naming one that's further back is refused, and so
   is a `close` of one that isn't open. Each refusal is recorded and changes nothing else. No attempt to
   close there takes more than the latest digression or draws a warning, and a `close` never opens one.
   After `anyway` or `back to`, a subject that isn't open is an attempt to digress, under the rules for
-  those. In a challenge, a closing line that names a subject is judged as an answer.
+  those. In a challenge, a closing line that names one subject is judged as an answer.
 - **Other moves.** An unknown line, and a `pass` or an `anyway` that's out of place, are recorded and
   change nothing else.
 - **Challenges.** The first comes no sooner than 3 digressions have been opened or closed, and no
   later than the move that makes it 4, or the next that leaves one open. Both numbers rise by one
   each time.
 - **Warnings.** One is given just for a wrong answer, a pass in a challenge, or a third subject in a
-  row that earns nothing.
+  row that earns nothing. No line draws more than one, whatever is typed.
 - **Changes of side.** A waverer is against you just if you've ever opened their sore subject, and
   otherwise a friend just if you've finished their pet. By the end of each move, each has spoken up
   for the side that they're on. They do so once, truthfully, and it takes no time.
@@ -114,13 +118,15 @@ It's also proved that looking up a link's sentence gives the one that's written 
 
 The proofs start from a move that has been understood, and stop at the record. These are only tested:
 - Understanding what you type, and passing it on as the right move. That includes slips, names
-  typed as two words, which lines are closing lines, and that no other word of the game's own prose is
-  taken for a subject.
+  typed as two words, which lines are closing lines, which subjects a list names and in what order, and
+  that no other word of the game's own prose is taken for a subject.
+- That a list is spoken and minuted just as its answers would be on lines of their own, with one prompt
+  after it, and what you're told when it's stopped or turned away.
 - That closing by name prints just what `anyway` would have, for the rest of the game.
 - Turning the record into speech, prompts and minutes. In generated games, each item of the minutes
   is compared with a second clerk's, for its time, order, indent and wording, and the facts in each
   ruling and heckle are checked. So are the friends and the next division in a rematch's prompt. A
-  script also plays 60 whole games and 30 rematches on the built program.
+  script also plays 80 whole games and 30 rematches on the built program.
 - That an abandoned anecdote does get heckled, that the Chair uses both the shorter wait and the
   longer, and that the prompt shows when he's close.
 - The web and the anecdotes themselves: every subject can be reached and has an anecdote of its own,

@@ -67,23 +67,26 @@ rules above still apply, but you also need friends.
 ## What's proved, and what's tested
 
 The speech, the rulings and the minutes are all written from one record of events (src/record.stet).
-These are proved of that record, for every game:
+The proofs start from a move that has been understood, and stop at that record. So reading what you
+type and printing the result are only tested. These are proved, for every game:
 - **Digressions.** Each follows a link in the web from the subject that you were on. Outside a
-  challenge, a subject that you try to digress to is always opened if it's one or two links away,
-  unless it's already open or is the bandstand, or every way to it goes through one of those or a
-  sore subject. Midnight can cut a two-link move short. The subject in between is a new one if there
-  is one. A sore subject is opened only when you name it.
-- **Hints.** "Too far" is ruled only when there's no such way. The hint then starts a shortest way
-  there that goes round the sore subjects, and is missing only if there's no such way at all.
+  challenge, you can always digress to a subject that's one link away, unless it's open or is the
+  bandstand. A sore subject is opened only when you name it.
+- **Two-link moves.** You can also digress to such a subject from two links away, if there's one in
+  between that isn't open, sore or the bandstand. The one in between is new if it can be. Midnight
+  can cut the move short.
+- **Hints.** "Too far" is ruled only when neither kind of move gets there. The hint then starts a
+  shortest way that goes round the open subjects, the sore ones and the bandstand. It's missing only
+  if there's no such way.
 - **Time.** An opening, an ending or a listener's speech earns the minutes given above on its first
   hearing and never again, and nothing else earns any.
 - **Rulings.** Every count, correction and list that the Chair gives matches the open digressions and
-  their order. An answer is accepted just when it names the latest. Any other, or a pass, abandons the
+  their order. An answer that names the latest is accepted. Any other, or a pass, abandons the
   latest and costs one warning. The challenge lasts until nothing is open.
-- **Lists.** A list is turned away just if there's no challenge or it's longer than what's open, and
-  that changes nothing. Otherwise each answer that's heard takes the latest digression off, in order,
-  and costs a warning just if it's wrong. The first wrong one is the last that's heard, and only that
-  or midnight stops a list early. A line that names several subjects never opens a digression.
+- **Lists.** A list is turned away, changing nothing, if there's no challenge or it's longer than
+  what's open. Any other is heard in order, up to its end, its first wrong answer or midnight. Each
+  answer that's heard takes the latest digression off. A wrong one costs a warning, and a right one
+  doesn't. A line that names several subjects never opens a digression.
 - **Closing.** Outside a challenge, `anyway` closes the latest digression, and so does a closing line
   that names it or the subject that it goes back to. Naming one that's further back is refused, and so
   is a `close` of one that isn't open. Each refusal is recorded and changes nothing else. No attempt to
@@ -92,14 +95,13 @@ These are proved of that record, for every game:
   those. In a challenge, a closing line that names one subject is judged as an answer.
 - **Other moves.** An unknown line, and a `pass` or an `anyway` that's out of place, are recorded and
   change nothing else.
-- **Challenges.** The first comes no sooner than 3 digressions have been opened or closed, and no
-  later than the move that makes it 4, or the next that leaves one open. Both numbers rise by one
-  each time.
-- **Warnings.** One is given just for a wrong answer, a pass in a challenge, or a third subject in a
-  row that earns nothing. No line draws more than one, whatever is typed.
-- **Changes of side.** A waverer is against you just if you've ever opened their sore subject, and
-  otherwise a friend just if you've finished their pet. By the end of each move, each has spoken up
-  for the side that they're on. They do so once, truthfully, and it takes no time.
+- **Challenges.** The first comes after 3 or 4 digressions have been opened or closed. The Chair lets
+  a move finish, and waits until one is open. Both numbers rise by one each time.
+- **Warnings.** One is given for a wrong answer, a pass in a challenge, or a third subject in a row
+  that earns nothing, and for nothing else. No line draws more than one, whatever is typed.
+- **Changes of side.** A waverer is against you if you've ever opened their sore subject. Otherwise
+  they're a friend if you've finished their pet, and undecided if you haven't. They announce each
+  change once, truthfully, by the end of the move, and it takes no time.
 - **Divisions.** They're held only in a rematch, in order and once each, and count just your friends.
   None is held before its time, in a challenge, on a move that brings one, or after midnight, the
   third warning or sitting down. Otherwise, none that's due is left unheld at the end of a move, unless
@@ -110,18 +112,20 @@ These are proved of that record, for every game:
   than its 1, 2 or 3 friends, and in no other way. Nothing follows the adjournment.
 - **Heckles.** Every repeat is heckled. A heckle about repetition follows a real repeat, and gives the
   time of the first hearing. A heckle about an anecdote is about one that was abandoned and hasn't
-  been finished. A listener's speech comes just when their weakness is first opened.
-- **The record itself.** Every move is entered, with nothing else in your name, and no entry is ever
-  changed. Each entry's time is the sum of the minutes before it.
+  been finished. A listener makes a speech when their weakness is first opened, and only then.
+- **The record itself.** Every single move is entered, with nothing else in your name. For a list,
+  that's only tested. No entry is ever changed, and each one's time is the sum of the minutes before
+  it.
 
 It's also proved that looking up a link's sentence gives the one that's written for that link.
 
-The proofs start from a move that has been understood, and stop at the record. These are only tested:
+These are only tested:
 - Understanding what you type, and passing it on as the right move. That includes slips, names
   typed as two words, which lines are closing lines, which subjects a list names and in what order, and
   that no other word of the game's own prose is taken for a subject.
-- That a list is spoken and minuted just as its answers would be on lines of their own, with one prompt
-  after it, and what you're told when it's stopped or turned away.
+- That a list is recorded, spoken and minuted as the answers that were heard would be on lines of
+  their own, and adds no other move. So are the one prompt after it, and what you're told when it's
+  stopped or turned away.
 - That closing by name prints just what `anyway` would have, for the rest of the game.
 - Turning the record into speech, prompts and minutes. In generated games, each item of the minutes
   is compared with a second clerk's, for its time, order, indent and wording, and the facts in each

@@ -648,3 +648,26 @@ test "that check meets all 9 kinds of list, in a game and in a rematch" with sce
   for seed in 0..40 { kinds.add_all(check_lists(seed, is_rematch)) }
   expect kinds.size == 9
 }
+
+const up = "\u{1b}[A"
+const right = "\u{1b}[C"
+const left = "\u{1b}[D"
+
+test "an arrow key doesn't spoil a list" with scenarios {
+  line = each("canal, fog, {left}rain", "canal, {left}{right}fog, rain", "canal, fog, \u{1b}ODrain")
+  output = transcript("{three_open}{line}\n")
+  expect last_status(output) == "9:18 pm | 162 minutes to go | 0 deep | warnings 0/3"
+  expect output == transcript(three_open + "canal, fog, rain\n")
+}
+
+test "an arrow key doesn't split a word, and isn't minuted" with scenarios {
+  expect last_status(transcript("ra{left}in\n"))
+    == "9:02 pm | 178 minutes to go | 1 deep | warnings 0/3"
+  expect transcript("{up}\n") == transcript("\n")
+  expect transcript("xyz{left}zy\n").contains("Cllr Ambler said \"xyzzy\".")
+}
+
+test "any other control code is minuted as U+FFFD, with what follows it" with scenarios {
+  rest = each("[2J", "", "[", "O", "[@", "[E", "OP", "[d", "oD", "[1;5D", "D", "[[D")
+  expect transcript("\u{1b}{rest}\n").contains("Cllr Ambler said \"\u{fffd}{rest}\".")
+}

@@ -671,3 +671,53 @@ test "any other control code is minuted as U+FFFD, with what follows it" with sc
   rest = each("[2J", "", "[", "O", "[@", "[E", "OP", "[d", "oD", "[1;5D", "D", "[[D")
   expect transcript("\u{1b}{rest}\n").contains("Cllr Ambler said \"\u{fffd}{rest}\".")
 }
+
+// Lines of each kind, some with control codes or characters of several bytes.
+const assorted_lines: List<Text> = [
+  "rain",
+  "fog",
+  "the canal",
+  "canal, fog, rain",
+  "band stand",
+  "pidgeons",
+  "the fête",
+  "anyway",
+  "back to rain",
+  "pass",
+  "help",
+  "?",
+  "friends",
+  "minutes",
+  "sit down",
+  "",
+  " hear,\thear 鳩 ",
+  "[D",
+  "\u{1b}",
+  "\u{1b}[2J",
+  "fog\u{1b}OA",
+]
+
+// Returns the input with arrow keys pressed at random, even between the bytes of a character.
+fn with_arrow_keys(input: [u8], edit rng: random.Rng) -> List<u8> {
+  var pressed = List<u8>()
+  for byte in input {
+    while rng.below(4) == 0 {
+      pressed.extend([0x1b, "[O"[rng.below(2)], "ABCD"[rng.below(4)]])
+    }
+
+    pressed.push(byte)
+  }
+
+  pressed
+}
+
+test "arrow keys change nothing that's said or minuted, wherever they're pressed" (
+  seed: Int,
+  is_rematch: Bool,
+) with scenarios {
+  var rng = random.new(seed), input = three_open.repeat(rng.below(2))
+  for line in rng.sample(assorted_lines, 10) { input.add("{line}\n") }
+
+  options = if is_rematch { "--seed 2 --rematch" } else { "--seed 2" }
+  expect transcript(with_arrow_keys(input, edit rng), options) == transcript(input, options)
+}

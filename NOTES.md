@@ -21,6 +21,7 @@ None.
 11. Every rematch can be won by a player who remembers perfectly and steers well.
 12. One line never draws more than one warning.
 13. A line that names several subjects never opens a digression.
+14. An arrow key never changes what a line means, or how it's minuted.
 
 ## Other rules that a player would notice
 - The Chair first challenges after 3 or 4 digressions have been opened or closed, and waits one more
@@ -63,6 +64,8 @@ None.
 - A line that names no known subject, and isn't a closing line or a command, is minuted, but costs
   nothing, even in a challenge. A tab in it is minuted as a space, and any other control code as
   U+FFFD.
+- An arrow key is Escape, then `[` or `O`, then one of `A` to `D`. It's taken out of the line before
+  anything else, so one alone is a blank line. With Shift or Ctrl it's another code, and stays in.
 - One slip is forgiven in a word of five letters or more, if its first letter is right and it couldn't
   be a slip for another subject too. An ordinary word in src/lookalikes.stet, such as "point" or
   "ducks", is never taken for a slip.

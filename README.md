@@ -36,6 +36,7 @@ about thirty if you answer him in lists.
 - Naming three subjects in a row that earn nothing also draws a warning. The third warning loses.
 - A slip of one letter is guessed at, and the guess is your move. So a rare word that's one letter
   from a subject may be taken for it: "costard" means custard.
+- The four arrow keys are ignored, as if you had never pressed them. They don't move the cursor.
 
 Win or lose, the Clerk then reads the minutes. For a short meeting, try:
 
@@ -123,6 +124,7 @@ These are only tested:
 - Understanding what you type, and passing it on as the right move. That includes slips, names
   typed as two words, which lines are closing lines, which subjects a list names and in what order, and
   that no other word of the game's own prose is taken for a subject.
+- That an arrow key changes nothing that's said or minuted, wherever it's pressed.
 - That a list is recorded, spoken and minuted as the answers that were heard would be on lines of
   their own, and adds no other move. So are the one prompt after it, and what you're told when it's
   stopped or turned away.

@@ -20,6 +20,18 @@ pub type Command =
 // Shorter words are too often one letter away from a keyword by chance.
 const shortest_typo = 5
 
+// A terminal that reads whole lines leaves an arrow key's three bytes in the line. They're taken
+// off the end as they come, so that what's on either side is read as if it had never been apart.
+pub fn without_arrow_keys(typed: [u8]) -> List<u8> {
+  var kept = List<u8>()
+  for byte in typed {
+    kept.push(byte)
+    if kept.last_items(3) is [0x1b, '[' | 'O', 'A'..='D'] { kept.truncate(kept.size - 3) }
+  }
+
+  kept
+}
+
 pub fn parse(line: Str) -> Command {
   if line.is_blank() { return :silence }
   if line.trim() == "?" { return :help }

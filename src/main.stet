@@ -90,7 +90,7 @@ fn hold_meeting(seed: Int, deal: Deal?) {
     line = input.read_line()
     Console.print("")
     match line {
-      some(typed) => respond(edit meeting, typed.utf8_lossy())
+      some(typed) => respond(edit meeting, commands.without_arrow_keys(typed).utf8_lossy())
       none => play(edit meeting, :sit_down)
     }
   }

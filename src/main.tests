@@ -721,3 +721,12 @@ test "arrow keys change nothing that's said or minuted, wherever they're pressed
   options = if is_rematch { "--seed 2 --rematch" } else { "--seed 2" }
   expect transcript(with_arrow_keys(input, edit rng), options) == transcript(input, options)
 }
+
+test "a stray letter after a plural is forgiven, in a list or alone" with scenarios {
+  expect last_status(transcript("rain\ndrains\ncanal\ncanal, drainsd, rain\n"))
+    == "9:18 pm | 162 minutes to go | 0 deep | warnings 0/3"
+  expect last_status(transcript("pigeonsd\n"))
+    == "9:02 pm | 178 minutes to go | 1 deep | warnings 0/3"
+  expect last_status(transcript("hatsd\n")) == "9:05 pm | 175 minutes to go | 2 deep | warnings 0/3"
+  expect transcript("hatsd\n") == transcript("hats\n")
+}

@@ -173,6 +173,29 @@ test "any one slip that leaves five letters is forgiven, unless it could be some
   }
 }
 
+// The ties and the ordinary words that are one slip from a keyword with its final s.
+const unclear_plurals = """
+  beses bpasss buass byasss ghoses moions motons pants tebas tueas
+  banes basess bends cares clacks cloaks czars desks fates hates heats hones honess james loins
+  masts maths moans motes pains pantings parings parsings perkings pints reins roses seeds tease
+  tubes waddings weedings
+  """
+
+test "so is any one slip in a name that has its final s" {
+  subject = each(Subject.all)
+  for keyword in subject.keywords.words() {
+    for slip in slips_of("{keyword}s").filter(slip => slip.char_count() >= 5) {
+      is_unclear = unclear_plurals.words().has(slip)
+      expect (slip, parse(slip)) == (slip, if is_unclear { :unknown } else { :name(subject) })
+    }
+  }
+}
+
+test "a plural is forgiven no second slip, wrong first letter or ordinary word" {
+  expect parse(each("drainsdd", "drainsds", "pidgeonsd", "trainsd", "ducks", "months", "trains"))
+    == :unknown
+}
+
 expect parse("pigeøns") == :name(:pigeons)
 expect parse("costard") == :name(:custard)
 expect parse("jamø") == :unknown

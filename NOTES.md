@@ -67,8 +67,9 @@ None.
 - An arrow key is Escape, then `[` or `O`, then one of `A` to `D`. It's taken out of the line before
   anything else, so one alone is a blank line. With Shift or Ctrl it's another code, and stays in.
 - One slip is forgiven in a word of five letters or more, if its first letter is right and it couldn't
-  be a slip for another subject too. An ordinary word in src/lookalikes.stet, such as "point" or
-  "ducks", is never taken for a slip.
+  be a slip for another subject too. It's counted from any of the subject's names, with a final s or
+  without, so "drainsd" and "canalsd" are both forgiven. An ordinary word in src/lookalikes.stet, such
+  as "point", "ducks" or "tease", is never taken for a slip.
 - A slip is guessed at, and the guess is the move. The player isn't asked.
 - A subject's name may be typed as two words or with a hyphen, as in "band stand" or "by-pass".
 - A blank line, `help` and `minutes` aren't moves, and aren't minuted. Nor is a line that names several

@@ -110,8 +110,8 @@ fn subject_called(word: Str) -> Subject? {
   if subject_spelled(word) is some(subject) { return subject }
   if word.char_count() < shortest_typo or lookalikes.has(word) { return none }
 
-  spellings = [word.char_list(), word.trim_suffix("s").char_list()]
-  near = subjects_where(keyword => spellings.any(typed => is_typo(typed, keyword)))
+  typed = word.char_list()
+  near = subjects_where(keyword => is_typo(typed, keyword) or is_typo(typed, "{keyword}s"))
   if near is [subject] { subject } else { none }
 }
 

@@ -14,7 +14,7 @@ const listed = """
   moan mood moor moot moron math month mote mouth myth
   pain panting pint plaint point pointing print printing pinto queer
   raid rail rein ruin loin loon robe role romeo romp rope rose rowan stance
-  seed shied shred sled snub stub teal team tear teat tube tuna
+  seed shied shred sled snub stub teal team tear tease teat tube tuna
   weeding wedging welding wending wadding
   """
 

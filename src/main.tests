@@ -730,3 +730,22 @@ test "a stray letter after a plural is forgiven, in a list or alone" with scenar
   expect last_status(transcript("hatsd\n")) == "9:05 pm | 175 minutes to go | 2 deep | warnings 0/3"
   expect transcript("hatsd\n") == transcript("hats\n")
 }
+
+test "a lettered list is four right answers" with scenarios {
+  line = each(
+    "a) geese b) canal c) fog d) rain",
+    "a. geese b. canal c. fog d. rain",
+    "a - geese b - canal c - fog d - rain",
+  )
+  four_open = "rain\nfog\ngeese\n"
+  expect last_status(transcript(four_open)) == "9:14 pm | 166 minutes to go | 4 deep | warnings 0/3"
+  expect last_status(transcript("{four_open}{line}\n"))
+    == "9:26 pm | 154 minutes to go | 0 deep | warnings 0/3"
+}
+
+test "a name can still be split by a space or a hyphen" with scenarios {
+  (split, whole) = each(("d rain", "drains"), ("d-rain", "drains"), ("by-pass", "bypass"))
+  output = transcript("{split}\n")
+  expect last_status(output) == "9:05 pm | 175 minutes to go | 2 deep | warnings 0/3"
+  expect output == transcript("{whole}\n")
+}

@@ -27,6 +27,76 @@ test "a keyword that's split in two still names its own subject, anywhere in a l
   }
 }
 
+// Returns the subjects that a line names, if it isn't a closing line.
+fn named_by(line: Str) -> List<Subject> {
+  match parse(line) {
+    :name(subject) => [subject]
+    :several_subjects(named) => named
+    else => []
+  }
+}
+
+const joining_gaps: List<Text> = [
+  " ",
+  "   ",
+  "\t",
+  " \u{a0}",
+  "-",
+  "\u{2010}",
+  "\u{2011}",
+  "\u{ad}",
+]
+
+const parting_gaps: List<Text> = [
+  ",",
+  ") ",
+  ". ",
+  "/",
+  " - ",
+  "- ",
+  " -",
+  "--",
+  "–",
+  "' ",
+  " ’",
+  "4",
+  " 4 ",
+  "\u{1}",
+]
+
+test "two words make one name across white space or a single hyphen, and across nothing else" {
+  subject = each(Subject.all)
+  for keyword in subject.keywords.words() {
+    for at in 1..keyword.size {
+      (first, second) = (keyword[..at], keyword[at..])
+      for gap in joining_gaps {
+        line = "{first}{gap}{second}"
+        expect (line, named_by(line)) == (line, [subject])
+      }
+
+      var apart = named_by(first)
+      for named in named_by(second) { apart.push_unique(named) }
+      for gap in parting_gaps {
+        line = "{first}{gap}{second}"
+        expect (line, named_by(line)) == (line, apart)
+      }
+    }
+  }
+}
+
+test "no letter that marks an item of a list changes which subject it names" {
+  (before, after) = each(("", ") "), ("", ". "), ("", " - "), ("(", ")"), ("'", "' "))
+  for subject in Subject.all {
+    for letter in "abcdefghijklmnopqrstuvwxyz".chars {
+      for name in subject.keywords.words().list() + [subject.title] {
+        mark = "{before}{letter}{after}"
+        line = "{mark}{name} {mark}"
+        expect (line, parse(line)) == (line, :name(subject))
+      }
+    }
+  }
+}
+
 expect parse("Which reminds me, Chairman, of a goose.") == :name(:geese)
 expect parse("Aunt Maud's will") == :name(:aunt_maud)
 expect parse("the fête") == :name(:fete)

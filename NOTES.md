@@ -71,7 +71,9 @@ None.
   without, so "drainsd" and "canalsd" are both forgiven. An ordinary word in src/lookalikes.stet, such
   as "point", "ducks" or "tease", is never taken for a slip.
 - A slip is guessed at, and the guess is the move. The player isn't asked.
-- A subject's name may be typed as two words or with a hyphen, as in "band stand" or "by-pass".
+- Two words are joined into one name only if all that's between them is white space or a single
+  hyphen, as in "band stand", "d rain" or "by-pass". So "d) rain" and "d - rain" are rain. Unicode's
+  hyphens count, but its dashes don't. An apostrophe between two letters doesn't split a word.
 - A blank line, `help` and `minutes` aren't moves, and aren't minuted. Nor is a line that names several
   subjects outside a challenge, or more than are open in one, even if it's a closing line. The Clerk
   won't read the minutes early, since they would give away the answers.

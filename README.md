@@ -31,8 +31,10 @@ about thirty if you answer him in lists.
   and doesn't hear the rest, so a line never costs more than one warning. A list that names more
   subjects than are open is turned away at no cost, and so is any list outside a challenge.
 - A word in a list that the game doesn't know is skipped, so `canal, xyzzy, rain` offers rain as the
-  second answer. Commas make no difference, and a subject that's named twice counts once, where it
-  first comes.
+  second answer. You needn't use commas, and you can letter the items, as in `a) canal b) fog`. A
+  subject that's named twice counts once, where it first comes.
+- A name can be split in two by white space or a single hyphen, and by nothing else. So `d rain` is
+  drains, but `d) rain` is rain.
 - Naming three subjects in a row that earn nothing also draws a warning. The third warning loses.
 - A slip of one letter is guessed at, and the guess is your move. So a rare word that's one letter
   from a subject may be taken for it: "costard" means custard.

@@ -36,18 +36,19 @@ pub fn parse(line: Str) -> Command {
   if line.is_blank() { return :silence }
   if line.trim() == "?" { return :help }
 
-  plain = plain_words(line)
-  if set_phrase(plain) is some(command) { return command }
+  words = words_in(line)
+  plain = words.map(word => word.text)
+  if set_phrase(plain.join(" ")) is some(command) { return command }
 
   var named = List<Subject>()
-  for word in rejoin_keywords(plain) {
+  for word in rejoin_keywords(words) {
     if subject_called(word) is some(subject) { named.push_unique(subject) }
   }
 
   if named.size > 1 { return :several_subjects(named) }
 
   subject = named.first()
-  match plain.words().list() {
+  match plain {
     ["close", ..] => subject.map(it => Command.close(it)) else :anyway
     ["anyway", ..] | ["back", "to", ..] => subject.map(it => Command.back_to(it)) else :anyway
     else => subject.map(it => Command.name(it)) else :unknown
@@ -64,40 +65,53 @@ table set_phrase(words: Str) -> Command? {
   else                                    => none
 }
 
-// Returns the line's words in lower case, with one space between them and no accents or
-// punctuation.
-fn plain_words(line: Str) -> Text {
-  var plain = ""
+type Word {
+  text: Text,      // in lower case, with no accents or apostrophes
+  can_join: Bool,  // could it be the rest of a name that the word before it began?
+}
+
+fn words_in(line: Str) -> List<Word> {
+  var words = List<Word>(), gap = ""
 
   // Without its apostrophe, "she'd" would be a shed.
   lower = unicode.lower(line).replace("’", "'").replace("she'd", "she would")
   decomposed = unicode.nfd(lower)
   for letter in decomposed.chars {
     if unicode.is_letter(letter) {
-      plain.push_char(letter)
-    } else if not is_dropped(letter) {
-      plain.push(' ')
-    }
-  }
+      // An apostrophe doesn't split the word that it's in.
+      if words.is_empty() or not gap.bytes.all(byte => byte == '\'') {
+        words.push(Word { text: "", can_join: gap.is_blank() or is_hyphen(gap) })
+      }
 
-  plain.words().list().join(" ")
-}
-
-// Accents and apostrophes are left out without splitting the word that they're in.
-fn is_dropped(letter: Char) -> Bool { letter is '\u{300}'..='\u{36f}' | '\'' }
-
-// Returns the words, with a keyword that was typed as two, such as "band stand", put back together.
-fn rejoin_keywords(plain: Str) -> List<Text> {
-  var words = List<Text>()
-  for word in plain.words() {
-    if words.last() is some(first_half) and subject_spelled("{first_half}{word}") is not none {
-      words[words.size - 1].add(word)
-    } else {
-      words.push(word)
+      words[words.size - 1].text.push_char(letter)
+      gap.clear()
+    } else if not is_accent(letter) {
+      gap.push_char(letter)
     }
   }
 
   words
+}
+
+fn is_accent(letter: Char) -> Bool { letter is '\u{300}'..='\u{36f}' }
+
+// Pasted text may have Unicode's own hyphen, its non-breaking one or its soft one.
+fn is_hyphen(gap: Str) -> Bool { gap is "-" | "\u{2010}" | "\u{2011}" | "\u{ad}" }
+
+// Returns the words, with a keyword that was typed as two, such as "band stand", put back together.
+fn rejoin_keywords(words: [Word]) -> List<Text> {
+  var joined = List<Text>()
+  for word in words {
+    if word.can_join
+        and joined.last() is some(first_half)
+        and subject_spelled("{first_half}{word.text}") is not none {
+      joined[joined.size - 1].add(word.text)
+    } else {
+      joined.push(word.text)
+    }
+  }
+
+  joined
 }
 
 fn subject_spelled(word: Str) -> Subject? {

@@ -749,3 +749,29 @@ test "a name can still be split by a space or a hyphen" with scenarios {
   expect last_status(output) == "9:05 pm | 175 minutes to go | 2 deep | warnings 0/3"
   expect output == transcript("{whole}\n")
 }
+
+test "an anecdote's title is one answer, though its words name two subjects" with scenarios {
+  opened = "deckchairs\ncricket\nknees\n"
+  expect last_status(transcript(opened + "The knee that foretells the weather!\n"))
+    == "9:12 pm | 168 minutes to go | 2 deep | warnings 0/3"
+
+  output = transcript(opened + "knees, weather\n")
+  expect output.contains("Not rain, no.")
+  expect last_status(output) == "9:12 pm | 168 minutes to go | 1 deep | warnings 1/3"
+}
+
+test "a title takes its place in a list" with scenarios {
+  line = each(
+    "knees, the last ball against Upper Dawdling, rain",
+    "the knee that foretells the weather, cricket, rain",
+  )
+  expect last_status(transcript("rain\ncricket\nknees\n{line}\n"))
+    == "9:18 pm | 162 minutes to go | 0 deep | warnings 0/3"
+}
+
+test "a whole title opens its subject, and part of one doesn't" with scenarios {
+  output = transcript("the man on level three\n")
+  expect last_status(output) == "9:02 pm | 178 minutes to go | 1 deep | warnings 0/3"
+  expect output == transcript("car parks\n")
+  expect transcript("the man on level\n").contains("You know nothing about that,")
+}

@@ -22,6 +22,7 @@ None.
 12. One line never draws more than one warning.
 13. A line that names several subjects never opens a digression.
 14. An arrow key never changes what a line means, or how it's minuted.
+15. A whole title does just what its subject's name would.
 
 ## Other rules that a player would notice
 - The Chair first challenges after 3 or 4 digressions have been opened or closed, and waits one more
@@ -74,6 +75,10 @@ None.
 - Two words are joined into one name only if all that's between them is white space or a single
   hyphen, as in "band stand", "d rain" or "by-pass". So "d) rain" and "d - rain" are rain. Unicode's
   hyphens count, but its dashes don't. An apostrophe between two letters doesn't split a word.
+- An anecdote's title is what follows "I was telling you about". Typed whole, in any case or
+  punctuation, it names its own subject and no other, at its place in any line, even if I haven't heard
+  it yet. Its first "the" or "a" is part of it, and so is the 9 in "a long wait for the number 9". Part
+  of a title, or one with a slip, is read word by word.
 - A blank line, `help` and `minutes` aren't moves, and aren't minuted. Nor is a line that names several
   subjects outside a challenge, or more than are open in one, even if it's a closing line. The Clerk
   won't read the minutes early, since they would give away the answers.

@@ -33,6 +33,9 @@ about thirty if you answer him in lists.
 - A word in a list that the game doesn't know is skipped, so `canal, xyzzy, rain` offers rain as the
   second answer. You needn't use commas, and you can letter the items, as in `a) canal b) fog`. A
   subject that's named twice counts once, where it first comes.
+- An anecdote's title, which follows "I was telling you about", does just what its subject's name
+  would, so `the man on level three` is car parks. Part of a title, or one with a slip, is read word
+  by word.
 - A name can be split in two by white space or a single hyphen, and by nothing else. So `d rain` is
   drains, but `d) rain` is rain.
 - Naming three subjects in a row that earn nothing also draws a warning. The third warning loses.
@@ -124,8 +127,8 @@ It's also proved that looking up a link's sentence gives the one that's written 
 
 These are only tested:
 - Understanding what you type, and passing it on as the right move. That includes slips, names
-  typed as two words, which lines are closing lines, which subjects a list names and in what order, and
-  that no other word of the game's own prose is taken for a subject.
+  typed as two words, whole titles, which lines are closing lines, which subjects a list names and in
+  what order, and that no other word of the game's own prose is taken for a subject.
 - That an arrow key changes nothing that's said or minuted, wherever it's pressed.
 - That a list is recorded, spoken and minuted as the answers that were heard would be on lines of
   their own, and adds no other move. So are the one prompt after it, and what you're told when it's

@@ -3,7 +3,7 @@
 import ./subjects { Subject }
 
 pub data Anecdote {
-  topic: Text,     // what the clerk calls it
+  topic: Text,     // its title, which the speaker and the clerk use, and the player may type
   opening: Text,   // told when the digression is opened, and stops just short of the point
   question: Text,  // what a listener shouts if it's never finished
   ending: Text,    // told when the digression is closed

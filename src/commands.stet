@@ -1,5 +1,6 @@
 // Works out what the player meant by a line.
 import unicode
+import ./anecdotes
 import ./lookalikes
 import ./subjects { Subject }
 
@@ -37,14 +38,10 @@ pub fn parse(line: Str) -> Command {
   if line.trim() == "?" { return :help }
 
   words = words_in(line)
-  plain = words.map(word => word.text)
+  plain = words.filter(word => not word.is_number).map(word => word.text)
   if set_phrase(plain.join(" ")) is some(command) { return command }
 
-  var named = List<Subject>()
-  for word in rejoin_keywords(words) {
-    if subject_called(word) is some(subject) { named.push_unique(subject) }
-  }
-
+  named = subjects_named(words)
   if named.size > 1 { return :several_subjects(named) }
 
   subject = named.first()
@@ -65,7 +62,9 @@ table set_phrase(words: Str) -> Command? {
   else                                    => none
 }
 
+// A run of letters, or of digits. Numbers are kept because a title may have one.
 type Word {
+  is_number: Bool,
   text: Text,      // in lower case, with no accents or apostrophes
   can_join: Bool,  // could it be the rest of a name that the word before it began?
 }
@@ -77,10 +76,11 @@ fn words_in(line: Str) -> List<Word> {
   lower = unicode.lower(line).replace("’", "'").replace("she'd", "she would")
   decomposed = unicode.nfd(lower)
   for letter in decomposed.chars {
-    if unicode.is_letter(letter) {
+    is_number = letter.is_digit()
+    if is_number or unicode.is_letter(letter) {
       // An apostrophe doesn't split the word that it's in.
-      if words.is_empty() or not gap.bytes.all(byte => byte == '\'') {
-        words.push(Word { text: "", can_join: gap.is_blank() or is_hyphen(gap) })
+      if words.last()?.is_number != is_number or not gap.bytes.all(byte => byte == '\'') {
+        words.push(Word { is_number, text: "", can_join: gap.is_blank() or is_hyphen(gap) })
       }
 
       words[words.size - 1].text.push_char(letter)
@@ -97,6 +97,50 @@ fn is_accent(letter: Char) -> Bool { letter is '\u{300}'..='\u{36f}' }
 
 // Pasted text may have Unicode's own hyphen, its non-breaking one or its soft one.
 fn is_hyphen(gap: Str) -> Bool { gap is "-" | "\u{2010}" | "\u{2011}" | "\u{ad}" }
+
+// Returns each subject once, in the order that they first come. A whole title is read as one name,
+// and what's before it and after it is read word by word.
+fn subjects_named(words: [Word]) -> List<Subject> {
+  var named = Set<Subject>(), rest = words
+  while first_title(rest) is some((at, title)) {
+    named.extend(read_word_by_word(rest[..at]))
+    named.add(title.subject)
+    rest = rest[at + title.words.size..]
+  }
+
+  named.extend(read_word_by_word(rest))
+  named.keys()
+}
+
+fn read_word_by_word(words: [Word]) -> List<Subject> {
+  rejoin_keywords(words).filter_map(word => subject_called(word))
+}
+
+// What the speaker calls an anecdote, after "I was telling you about".
+type Title { subject: Subject, words: List<Word> }
+
+const titles: List<Title> = Subject.all
+  .filter(subject => subject != :bandstand)
+  .map(subject => Title { subject, words: words_in(anecdotes.about(subject).topic) })
+
+// Returns the first title that's whole, and the index of its first word.
+fn first_title(words: [Word]) -> (Int, Title)? {
+  for at in 0..words.size {
+    for title in titles {
+      if title.begins(words[at..]) { return (at, title) }
+    }
+  }
+
+  none
+}
+
+fn Title.begins(self, words: [Word]) -> Bool {
+  for at, word in @words {
+    if at == words.size or words[at].text != word.text { return false }
+  }
+
+  true
+}
 
 // Returns the words, with a keyword that was typed as two, such as "band stand", put back together.
 fn rejoin_keywords(words: [Word]) -> List<Text> {

@@ -775,3 +775,19 @@ test "a whole title opens its subject, and part of one doesn't" with scenarios {
   expect output == transcript("car parks\n")
   expect transcript("the man on level\n").contains("You know nothing about that,")
 }
+
+test "Cllr Okafor's note moves on, though waverers took sides in the challenge" with scenarios {
+  input = "fete\nvicar\nweddings\nweddings, vicar, fete\n"
+    + "fete\nvicar\nbees\ntrousers\ntrousers, bees, vicar, fete\nhelp\n\n"
+  output = transcript(input, "--rematch --seed 51")
+  notes = output.split_text("passes you a note: \"").list()[1..].map(rest => "{rest.cut('"').0}")
+  sprigg = "Get onto the canal, and finish the story. Cllr Sprigg is wavering."
+  expect notes == [
+    "Get onto bees, and finish the story. Cllr Wimbush is wavering.",
+    "Get onto hedgehogs, and finish the story. Cllr Prewitt is wavering.",
+    sprigg,
+    sprigg,
+    sprigg,
+  ]
+  expect output.count("[9:33 pm") == 3
+}

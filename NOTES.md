@@ -1,7 +1,9 @@
 # Notes
 
 ## Open questions about the spec
-None.
+- Should Cllr Okafor's note about a listener also move on after each challenge? Only the note about a
+  waverer has that rule. If I've set off some other listener since the last note, the next may name the
+  same one again, though its advice is still true.
 
 ## Rules that must always hold
 1. I can only digress through a real link from the subject that I'm on.
@@ -23,6 +25,7 @@ None.
 13. A line that names several subjects never opens a digression.
 14. An arrow key never changes what a line means, or how it's minuted.
 15. A whole title does just what its subject's name would.
+16. Cllr Okafor's note never names a waverer who has taken a side.
 
 ## Other rules that a player would notice
 - The Chair first challenges after 3 or 4 digressions have been opened or closed, and waits one more
@@ -103,6 +106,8 @@ None.
 - Surviving a division takes no time, and changes nothing about my digressions, my warnings, the
   Chair's patience or three subjects in a row.
 - The prompt marks only subjects that it offers, and a pet only while its waverer is undecided.
-- Cllr Okafor's note moves on to another undecided waverer after each challenge.
+- Cllr Okafor's first note after a challenge names a different waverer from the note before it,
+  whenever another is undecided. If only one is undecided, it names that one. Between challenges, the
+  note can change only when a waverer takes a side.
 - `friends`, alone on a line, isn't a move and isn't minuted. It never shows what's open. Outside a
   rematch, it's an unknown line.

@@ -67,8 +67,9 @@ rules above still apply, but you also need friends.
   A division is held at the end of the move that reaches its time, or after the last answer if a
   challenge is on or that move brings one. Midnight, the third warning and sitting down come first.
 - **Keeping track.** The prompt shows your friends and the next division, and marks each sore subject
-  and each pet that could still win somebody. Cllr Okafor's note names such a pet. `friends` lists
-  each waverer's pet, sore subject and side. It isn't a move, and works in a challenge.
+  and each pet that could still win somebody. Cllr Okafor's note names such a pet, and after a
+  challenge it names another if there is one. `friends` lists each waverer's pet, sore subject and
+  side. It isn't a move, and works in a challenge.
 
 ## What's proved, and what's tested
 
@@ -108,6 +109,8 @@ type and printing the result are only tested. These are proved, for every game:
 - **Changes of side.** A waverer is against you if you've ever opened their sore subject. Otherwise
   they're a friend if you've finished their pet, and undecided if you haven't. They announce each
   change once, truthfully, by the end of the move, and it takes no time.
+- **Cllr Okafor's note.** The waverer who is chosen for it is undecided, and one is chosen whenever any
+  is. That it moves on after a challenge is only tested.
 - **Divisions.** They're held only in a rematch, in order and once each, and count just your friends.
   None is held before its time, in a challenge, on a move that brings one, or after midnight, the
   third warning or sitting down. Otherwise, none that's due is left unheld at the end of a move, unless

@@ -30,9 +30,8 @@ about thirty if you answer him in lists.
 - Each answer in a list counts as it would on its own line. The Chair stops you at the first wrong one
   and doesn't hear the rest, so a line never costs more than one warning. A list that names more
   subjects than are open is turned away at no cost, and so is any list outside a challenge.
-- A word in a list that the game doesn't know is skipped, so `canal, xyzzy, rain` offers rain as the
-  second answer. You needn't use commas, and you can letter the items, as in `a) canal b) fog`. A
-  subject that's named twice counts once, where it first comes.
+- A list needn't have commas, and you can letter its items, as in `a) canal b) fog`. A subject that's
+  named twice counts once, where it first comes.
 - An anecdote's title, which follows "I was telling you about", does just what its subject's name
   would, so `the man on level three` is car parks. Part of a title, or one with a slip, is read word
   by word.
@@ -42,6 +41,15 @@ about thirty if you answer him in lists.
 - A slip of one letter is guessed at, and the guess is your move. So a rare word that's one letter
   from a subject may be taken for it: "costard" means custard.
 - The four arrow keys are ignored, as if you had never pressed them. They don't move the cursor.
+
+There are limits to what's understood:
+- In a challenge, name the digression that you're closing, even after `back to`. There, `back to fog`
+  offers fog.
+- A word that isn't understood is skipped in a list, even if it's a slip such as `fgo` or `cana;`. So
+  `canal, fgo, rain` offers rain as the second answer. "Not" is skipped too, so `not rain, canal`
+  offers rain first.
+- No slip is forgiven in `close`, or in a name that's split in two: `band stnad` is the brass band.
+  Nor is a dropped space, as in `redlion`.
 
 Win or lose, the Clerk then reads the minutes. For a short meeting, try:
 

@@ -343,3 +343,11 @@ test "the number in a title is part of it" {
 
 expect parse("1canal2fog") == :several_subjects([:canal, :fog])
 expect parse("1. close fog") == :close(:fog) and parse("2. pass") == :pass
+
+// The limits that README.md gives.
+expect parse("canal, fgo, rain") == :several_subjects([:canal, :rain])
+expect parse("cana;, fog, rain") == :several_subjects([:fog, :rain])
+expect parse("not rain, canal") == :several_subjects([:rain, :canal])
+expect parse("clsoe fog") == :name(:fog)
+expect parse("band stnad") == :name(:brass_band)
+expect parse("redlion") == :unknown

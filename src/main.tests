@@ -791,3 +791,9 @@ test "Cllr Okafor's note moves on, though waverers took sides in the challenge" 
   ]
   expect output.count("[9:33 pm") == 3
 }
+
+test "in a challenge, back to offers the subject that it names, as help says" with scenarios {
+  output = transcript(three_open + "help\nback to fog\n", each("--seed 2", "--seed 2 --rematch"))
+  expect output.count("Always name the one that you are closing, even after back to.") == 2
+  expect output.contains("Not fog, no. You were on the canal,")
+}

@@ -24,6 +24,7 @@ const rules = """
   When the Chair demands relevance, name your open digressions from memory,
   latest first, one to a line or several on one line. He stops a list at its
   first wrong answer. If you forget, type pass on a line of its own.
+  Always name the one that you are closing, even after back to.
   No scrolling back! A wrong answer draws a warning, and so do three subjects
   in a row that earn nothing. Three warnings, and you must sit down.
   """

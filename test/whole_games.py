@@ -196,6 +196,15 @@ def hears_a_huge_list():
     assert "[9:18 pm | 162 minutes to go | 0 deep | warnings 0/3]" in result.stdout
 
 
+def hears_a_huge_list_of_titles_and_arrow_keys():
+    items = "a) the draining of the ca\x1b[Dnal b) the procession in the great fog\x1bOA "
+    huge = "rain\nfog\ncanal\n" + "\x1b[A" * 500_000 + "\n" + items * 30_000 + "d) rainsd\n"
+    command = [PROGRAM, "--seed", "2"]
+    result = subprocess.run(command, input=huge, capture_output=True, text=True, check=True)
+    assert "[9:18 pm | 162 minutes to go | 0 deep | warnings 0/3]" in result.stdout
+    assert "Cllr Ambler said" not in result.stdout
+
+
 signal.alarm(120)
 for seed in range(20):
     assert play(seed, memory=1), f"a perfect memory lost meeting {seed}"
@@ -207,3 +216,4 @@ survives_huge_input()
 survives_huge_input("--rematch")
 refuses_to_close_any_number_of_times()
 hears_a_huge_list()
+hears_a_huge_list_of_titles_and_arrow_keys()

@@ -228,10 +228,19 @@ pub fn Meeting.play_list(edit self, answers: [Subject]) -> Reception {
     invariant @record.warnings() == old @record.warnings() + mistakes(old @record, answers, index)
     invariant are_right(old @record, answers, min(index, answers.size - 1))
 
+    spec before = @record
     is_right = answer == @record.subject()
     @play(:name(answer))
     if not is_right and index < answers.size - 1 { return :interrupted }
-    if @is_over() { break }
+    if @is_over() {
+      // No division is held in a challenge, so only midnight cuts a right list short.
+      prove if index < answers.size - 1 { @record.elapsed >= 180 } by {
+        prove @is_challenged and holds_no_division(before, @record)
+        prove @record.outcome() != :outvoted
+      }
+
+      break
+    }
   }
 
   :heard

@@ -1,10 +1,5 @@
 # Notes
 
-## Open questions about the spec
-- Should Cllr Okafor's note about a listener also move on after each challenge? Only the note about a
-  waverer has that rule. If I've set off some other listener since the last note, the next may name the
-  same one again, though its advice is still true.
-
 ## Rules that must always hold
 1. I can only digress through a real link from the subject that I'm on.
 2. Nothing that the meeting has already heard earns me any time.
@@ -89,6 +84,7 @@
 - A listener may react to the move that decides the meeting: with a heckle after the third warning, or
   a heckle or a speech after midnight. A waverer may change sides after midnight too. The result
   stands, though a speech puts off the adjournment.
+- Cllr Okafor's note about a listener may name the same one twice running.
 - The end of the input counts as sitting down. The exit code is 0 whether you win or lose.
 
 ### In a rematch

@@ -60,6 +60,15 @@ fn way_to_a_friend(record: Record) -> Subject? {
   links.first_step(record.subject(), deal.pet_of(waverer), record.open + deal.sores)
 }
 
+// A player with a perfect memory, who takes a new subject wherever there is one.
+pub fn good_move(meeting: Meeting) -> Move {
+  record = meeting.record
+  if meeting.is_challenged { return :name(record.subject()) }
+
+  way = record.ways_on().min_by(way => record.has_opened(way)) else return :anyway
+  :name(way)
+}
+
 // A player of rematches who remembers perfectly, and uses only what the game shows. They head for a
 // pet two links at a time, then take new subjects until the Chair asks for the endings.
 pub fn well_steered_move(meeting: Meeting) -> Move {

@@ -2,21 +2,41 @@
 import random
 import unicode
 import server/scenarios { run_command }
-import ./games { known_deal, one_line }
+import ./games { known_deal, one_line, time_of_day }
 import ./subjects { Subject }
 import ./waverers { Waverer }
 
 // Plays a game, and returns what it printed as one line, so that tests don't depend on wrapping.
-// With this seed, the first challenge comes after three moves.
-fn transcript(input: [u8], options: Str = "--seed 2") -> Text {
+fn transcript(
+  input: [u8],
+  options: Str = "--seed 2",
+  program: concurrent fn() -> u8 = main,
+) -> Text {
   var output = ""
-  scenarios.run(main, autostart: false, () => {
+  scenarios.run(program, autostart: false, () => {
     result = run_command(options, input: input)
     expect result.exit_code == 0 and result.stderr == ""
     output = one_line(result.stdout)
   })
 
   output
+}
+
+// In meeting 2, these lines bring a challenge at 9:09 pm.
+const three_open = "rain\nfog\ncanal\n"
+
+const question = "Which digression do you close?"
+
+// What a prompt's status line should say at this time, such as "9:03 pm".
+fn status(time: Str, deep: Int, warnings: Int = 0) -> Text {
+  elapsed = List.filled_by(180, minute => time_of_day(minute)).find(time) else panic("no {time}")
+  "{time} | {180 - elapsed} minutes to go | {deep} deep | warnings {warnings}/3"
+}
+
+// The status line of the last prompt.
+fn last_status(output: Str) -> Text {
+  (_, some(prompt)) = output.cut_last('[') else panic("there was no prompt")
+  prompt.cut(']').0
 }
 
 test "a digression is spun out of its link and its anecdote" with scenarios {
@@ -29,7 +49,7 @@ test "a digression is spun out of its link and its anecdote" with scenarios {
   expect output.contains(
     "about the pigeon that came home late. The message said \"Disregard previous pigeon\"."
   )
-  expect output.contains("[9:03 pm | 177 minutes to go | 0 deep")
+  expect last_status(output) == status("9:03 pm", deep: 0)
 }
 
 test "a subject that's out of reach gets a ruling and a whisper" with scenarios {
@@ -51,11 +71,11 @@ test "a repeat is marked in advance, and the clock stands still for it" with sce
   output = transcript("pigeons\nanyway\npigeons\n")
   expect output.contains("pigeons (again)")
   expect output.contains("pigeons at 9:00 pm")
-  expect output.contains("[9:03 pm | 177 minutes to go | 1 deep")
+  expect last_status(output) == status("9:03 pm", deep: 1)
 }
 
 test "the Chair counts the digressions, and rules on each answer" with scenarios {
-  output = transcript("rain\nfog\ncanal\ncanal\nrain\nrain\n")
+  output = transcript(three_open + "canal\nrain\nrain\n")
   expect output.contains("You have 3 digressions open.")
   expect output.contains("CHAIR: Correct. That leaves 2.")
   expect output.contains(
@@ -66,7 +86,7 @@ test "the Chair counts the digressions, and rules on each answer" with scenarios
 }
 
 test "nothing gives away the answers to a challenge" with scenarios {
-  output = transcript("rain\nfog\ncanal\nhelp\nminutes\nanyway\ncanal\nsit down\n")
+  output = transcript(three_open + "help\nminutes\nanyway\ncanal\nsit down\n")
   (_, some(challenge)) = output.cut_text("ORDER!") else panic("there was no challenge")
   (questions, _) = challenge.cut_text("Have you finished?")
   words = unicode.split_where(questions, letter => not unicode.is_letter(letter))
@@ -91,7 +111,7 @@ test "bytes that aren't text are just an unknown subject" with scenarios {
 }
 
 test "an ordinary word isn't taken for an answer, wrong or right" with scenarios {
-  output = transcript("rain\nfog\ncanal\nWhat was my point?\ncanal\nfrogs\n")
+  output = transcript(three_open + "What was my point?\ncanal\nfrogs\n")
   expect output.contains("Cllr Ambler said \"What was my point?\".")
   expect output.contains("Cllr Ambler said \"frogs\".")
   expect output.count("CHAIR: Correct.") == 1 and not output.contains("That is warning")
@@ -157,12 +177,6 @@ test "a line that isn't a move gets its own reply" with scenarios {
   expect transcript("help\n").count("Type help to see this again.") == 2
 }
 
-// The status line of the last prompt.
-fn last_status(output: Str) -> Text {
-  (_, some(prompt)) = output.cut_last('[') else panic("there was no prompt")
-  prompt.cut(']').0
-}
-
 test "a digression can be closed by its name, or by what it goes back to" with scenarios {
   line = each(
     "close rain",
@@ -172,13 +186,13 @@ test "a digression can be closed by its name, or by what it goes back to" with s
     "anyway, back to the bandstand",
   )
   output = transcript("rain\n{line}\n")
-  expect last_status(output) == "9:03 pm | 177 minutes to go | 0 deep | warnings 0/3"
+  expect last_status(output) == status("9:03 pm", deep: 0)
   expect output == transcript("rain\nanyway\n")
 }
 
 test "closing by name tries the Chair's patience, as anyway does" with scenarios {
   output = transcript("rain\nfog\nanyway, back to rain\n")
-  expect last_status(output) == "9:06 pm | 174 minutes to go | 1 deep | warnings 0/3"
+  expect last_status(output) == status("9:06 pm", deep: 1)
   expect output.contains("9:05 pm Unprompted, Cllr Ambler disposed of fog. (1 min)")
   expect output.contains("9:06 pm The Chair demanded relevance, with 1 digression open.")
 }
@@ -191,15 +205,14 @@ test "closing the wrong thing is refused and minuted, and costs nothing" with sc
     "9:05 pm Cllr Ambler tried to close a digression out of turn, naming the bandstand."
   ) == 3
   expect output.contains("9:05 pm Cllr Ambler tried to close the canal. It was not open.")
-  expect last_status(output) == "9:05 pm | 175 minutes to go | 2 deep | warnings 0/3"
+  expect last_status(output) == status("9:05 pm", deep: 2)
   expect not output.contains("ORDER!")
 }
 
 test "anyway can lead on to a new subject, but close can't" with scenarios {
   expect last_status(transcript("rain\nanyway, that reminds me of fog\n"))
-    == "9:05 pm | 175 minutes to go | 2 deep | warnings 0/3"
-  expect last_status(transcript("rain\nclose fog\n"))
-    == "9:02 pm | 178 minutes to go | 1 deep | warnings 0/3"
+    == status("9:05 pm", deep: 2)
+  expect last_status(transcript("rain\nclose fog\n")) == status("9:02 pm", deep: 1)
 }
 
 test "a refused close neither counts towards a warning nor starts the count again" with scenarios {
@@ -208,23 +221,23 @@ test "a refused close neither counts towards a warning nor starts the count agai
 }
 
 test "in a challenge, a closing line is an answer just if it names a subject" with scenarios {
-  var input = "rain\nfog\ncanal\nanyway, Chairman\n"
+  var input = three_open + "anyway, Chairman\n"
   expect transcript(input).contains("Name the digression.")
-  expect last_status(transcript(input)) == "9:09 pm | 171 minutes to go | 3 deep | warnings 0/3"
+  expect last_status(transcript(input)) == status("9:09 pm", deep: 3)
 
   input.add("close the canal\n")
   expect transcript(input).contains("CHAIR: Correct.")
-  expect last_status(transcript(input)) == "9:12 pm | 168 minutes to go | 2 deep | warnings 0/3"
+  expect last_status(transcript(input)) == status("9:12 pm", deep: 2)
 
   input.add("close rain\n")
   expect transcript(input).contains("You were on fog, and I rule that digression abandoned.")
-  expect last_status(transcript(input)) == "9:12 pm | 168 minutes to go | 1 deep | warnings 1/3"
+  expect last_status(transcript(input)) == status("9:12 pm", deep: 1, warnings: 1)
 }
 
 test "there's nothing to close at the bandstand, and no warning for trying" with scenarios {
   output = transcript("back to the bandstand\n".repeat(3))
   expect output.count("CHAIR: There is nothing to close.") == 3
-  expect last_status(output) == "9:00 pm | 180 minutes to go | 0 deep | warnings 0/3"
+  expect last_status(output) == status("9:00 pm", deep: 0)
   expect output == transcript("anyway\n".repeat(3))
 }
 
@@ -341,7 +354,7 @@ test "help mentions closing by name, and the price of a two-link move" with scen
 }
 
 test "a rematch with a seed has that seed's deal, and is the same each time" with scenarios {
-  input = "rain\nfog\ncanal\npass\n"
+  input = three_open + "pass\n"
   output = transcript(input, "--rematch --seed 2")
   expect output == transcript(input, "--seed 2 --rematch")
   expect output.contains("Minutes of meeting no. 2, item 14: the bandstand (a rematch)")
@@ -361,26 +374,25 @@ test "the introduction and help explain the rematch, but only in one" with scena
   expect not transcript("help\n").contains("rematch")
 }
 
-// What a player types who remembers perfectly, and takes a new subject wherever there is one.
-fn winning_lines() -> Text {
-  var meeting = Meeting(2), input = ""
-  while not meeting.is_over() {
-    way = meeting.record.ways_on().min_by(way => meeting.record.has_opened(way))
-    next = if meeting.is_challenged {
-      meeting.record.subject()
-    } else {
-      way else panic("a dead end")
-    }
+// What's typed for a move that's either a subject or anyway.
+fn line_for(move: Move) -> Text {
+  if move is :name(subject) { "{subject.title}\n" } else { "anyway\n" }
+}
 
-    input.add("{next.title}\n")
-    meeting.play(:name(next))
+// All that this player would type, from here to the end of the meeting.
+fn lines_to_end(take meeting: Meeting, player: fn(Meeting) -> Move) -> Text {
+  var input = ""
+  while not meeting.is_over() {
+    move = player(meeting)
+    input.add(line_for(move))
+    meeting.play(move)
   }
 
   input
 }
 
 test "winning an ordinary meeting offers the rematch" with scenarios {
-  expect transcript(winning_lines()).contains(
+  expect transcript(lines_to_end(Meeting(2), games.good_move)).contains(
     "THE BANDSTAND IS SAVED. Stubbs has sent for the standing orders. For a harder night, try "
       + "--rematch. The Clerk clears her throat."
   )
@@ -391,19 +403,11 @@ test "outside a rematch, friends is an unknown line" with scenarios {
   expect transcript("friends\n").contains("9:00 pm Cllr Ambler said \"friends\".")
 }
 
+// Stands in for main, since no meeting number is known to give this deal.
 fn known_rematch() -> u8 {
   hold_meeting(2, known_deal) catch e { panic("{e}") }
 
   0
-}
-
-fn known_transcript(input: [u8]) -> Text {
-  var output = ""
-  scenarios.run(known_rematch, autostart: false, () => {
-    output = one_line(run_command("", input: input).stdout)
-  })
-
-  output
 }
 
 // What `friends` prints, given the first two waverers' sides.
@@ -413,40 +417,29 @@ fn listing(first: Str, second: Str) -> Text {
 }
 
 test "in a challenge, friends prints what it would have at nine, and isn't a move" with scenarios {
-  prompt = "[9:09 pm | 171 minutes to go | 3 deep | warnings 0/3] [0 friends | the 10:00 pm "
-    + "division needs 1] Which digression do you close?"
+  prompt = "[{status("9:09 pm", deep: 3)}] [0 friends | the 10:00 pm division needs 1] {question}"
   at_nine = listing("undecided", "undecided")
-  expect known_transcript("friends\n").contains(
+  expect transcript("friends\n", program: known_rematch).contains(
     "paint (Cllr Lady Orme's sore subject), pigeons, Queen Victoria, rain, weddings. {at_nine} [9:00 pm"
   )
-  expect known_transcript("rain\ndrains\ncanal\nfriends\ncanal\n")
-    == known_transcript("rain\ndrains\ncanal\ncanal\n")
+  expect transcript("rain\ndrains\ncanal\nfriends\ncanal\n", program: known_rematch)
+    == transcript("rain\ndrains\ncanal\ncanal\n", program: known_rematch)
       .replace(prompt, "{prompt} {at_nine} {prompt}")
-  expect known_transcript("rain\ndrains\ncanal\n").contains(prompt)
+  expect transcript("rain\ndrains\ncanal\n", program: known_rematch).contains(prompt)
 }
 
 test "friends shows each waverer's side as it is now" with scenarios {
-  output = known_transcript("rain\nfog\ncanal\ncanal\nfriends\n")
+  output = transcript(three_open + "canal\nfriends\n", program: known_rematch)
   expect output.contains("{listing("your friend", "against you")} [9:12 pm")
 }
 
 test "a rematch that's won has its three divisions, and offers no further rematch" with scenarios {
-  var meeting = games.new_meeting(2, is_rematch: true), input = ""
-  while not meeting.is_over() {
-    move = games.well_steered_move(meeting)
-    input.add(if move is :name(subject) { "{subject.title}\n" } else { "anyway\n" })
-    meeting.play(move)
-  }
-
+  input = lines_to_end(games.new_meeting(2, is_rematch: true), games.well_steered_move)
   output = transcript(input, "--rematch --seed 2")
   expect output.count("CHAIR: Division!") == 3 and output.count("Cllr Ambler survived.") == 3
   expect output.contains("THE BANDSTAND IS SAVED. The Clerk clears her throat.")
 }
 
-// These lines bring a challenge at 9:09 pm, with 3 open.
-const three_open = "rain\nfog\ncanal\n"
-
-const question = "Which digression do you close?"
 const unheard = "(The Chair stopped you there. The rest was not heard.)"
 
 fn minutes_in(output: Str) -> Text {
@@ -458,7 +451,7 @@ test "a list of answers is heard as three lines would be, with one prompt at the
     with scenarios {
   output = transcript(three_open + "canal, fog, rain\n")
   expect output.count("CHAIR: Correct.") == 3 and output.count(question) == 1
-  expect last_status(output) == "9:18 pm | 162 minutes to go | 0 deep | warnings 0/3"
+  expect last_status(output) == status("9:18 pm", deep: 0)
   expect minutes_in(output).contains(
     "9:09 pm Cllr Ambler correctly disposed of the canal. (3 min) "
       + "9:12 pm Cllr Ambler correctly disposed of fog. (3 min) "
@@ -466,8 +459,8 @@ test "a list of answers is heard as three lines would be, with one prompt at the
   )
   expect output
     == transcript(three_open + "canal\nfog\nrain\n")
-      .replace("[9:12 pm | 168 minutes to go | 2 deep | warnings 0/3] {question} ", "")
-      .replace("[9:15 pm | 165 minutes to go | 1 deep | warnings 0/3] {question} ", "")
+      .replace("[{status("9:12 pm", deep: 2)}] {question} ", "")
+      .replace("[{status("9:15 pm", deep: 1)}] {question} ", "")
 }
 
 test "other words, slips and a second mention make no difference to a list" with scenarios {
@@ -481,11 +474,11 @@ test "other words, slips and a second mention make no difference to a list" with
 
 test "a short list leaves the challenge on, and a list can finish one" with scenarios {
   output = transcript(three_open + "canal, fog\n")
-  expect last_status(output) == "9:15 pm | 165 minutes to go | 1 deep | warnings 0/3"
+  expect last_status(output) == status("9:15 pm", deep: 1)
   expect output.count(question) == 2
 
   finished = transcript(three_open + each("canal, fog\nrain\n", "canal\nfog, rain\n"))
-  expect last_status(finished) == "9:18 pm | 162 minutes to go | 0 deep | warnings 0/3"
+  expect last_status(finished) == status("9:18 pm", deep: 0)
   expect finished.count(question) == 2
 }
 
@@ -494,9 +487,8 @@ test "the Chair stops a list at the first wrong answer, and says if there was mo
   output = transcript(input)
   expect output.contains("Not rain, no. You were on fog, and I rule that digression abandoned.")
   expect output.contains("That is warning 1 of 3, for losing your thread. {unheard}")
-  expect last_status(output) == "9:12 pm | 168 minutes to go | 1 deep | warnings 1/3"
-  expect last_status(transcript(input + "rain\n"))
-    == "9:15 pm | 165 minutes to go | 0 deep | warnings 1/3"
+  expect last_status(output) == status("9:12 pm", deep: 1, warnings: 1)
+  expect last_status(transcript(input + "rain\n")) == status("9:15 pm", deep: 0, warnings: 1)
   expect transcript(three_open + "canal, xyzzy, rain\n") == output.replace(" {unheard}", "")
 }
 
@@ -504,10 +496,9 @@ test "a list in the wrong order costs one warning, and only one answer is minute
   input = three_open + "rain, fog, canal\n"
   output = transcript(input)
   expect output.contains("You were on the canal, and I rule that digression abandoned.")
-  expect last_status(output) == "9:09 pm | 171 minutes to go | 2 deep | warnings 1/3"
+  expect last_status(output) == status("9:09 pm", deep: 2, warnings: 1)
   expect minutes_in(output) == minutes_in(transcript(three_open + "rain\n"))
-  expect last_status(transcript(input + "fog, rain\n"))
-    == "9:15 pm | 165 minutes to go | 0 deep | warnings 1/3"
+  expect last_status(transcript(input + "fog, rain\n")) == status("9:15 pm", deep: 0, warnings: 1)
 }
 
 test "after a third warning, the word about the rest comes before the finale" with scenarios {
@@ -517,7 +508,7 @@ test "after a third warning, the word about the rest comes before the finale" wi
 }
 
 test "a list that's too long gets a reminder of how many are open, and no more" with scenarios {
-  prompt = "[9:09 pm | 171 minutes to go | 3 deep | warnings 0/3] {question}"
+  prompt = "[{status("9:09 pm", deep: 3)}] {question}"
   reminder = "(You have only 3 digressions open, Councillor. Try again.)"
   output = transcript(three_open + "canal, fog, rain, pigeons\n")
   expect output.contains(reminder)
@@ -528,7 +519,7 @@ test "a list that's too long gets a reminder of how many are open, and no more" 
 test "outside a challenge, several subjects are still turned away" with scenarios {
   output = transcript("rain, fog\n")
   expect output.contains("(One subject at a time, Councillor.)")
-  expect last_status(output) == "9:00 pm | 180 minutes to go | 0 deep | warnings 0/3"
+  expect last_status(output) == status("9:00 pm", deep: 0)
   expect minutes_in(output) == minutes_in(transcript(""))
 }
 
@@ -622,7 +613,7 @@ fn check_lists(seed: Int, is_rematch: Bool) -> Set<Text> {
       kinds.add(model.hear(names))
     } else {
       move = games.fair_move(model.meeting, edit rng)
-      input.add(if move is :name(subject) { "{subject.title}\n" } else { "anyway\n" })
+      input.add(line_for(move))
       model.play(move)
     }
   }
@@ -656,13 +647,12 @@ const left = "\u{1b}[D"
 test "an arrow key doesn't spoil a list" with scenarios {
   line = each("canal, fog, {left}rain", "canal, {left}{right}fog, rain", "canal, fog, \u{1b}ODrain")
   output = transcript("{three_open}{line}\n")
-  expect last_status(output) == "9:18 pm | 162 minutes to go | 0 deep | warnings 0/3"
+  expect last_status(output) == status("9:18 pm", deep: 0)
   expect output == transcript(three_open + "canal, fog, rain\n")
 }
 
 test "an arrow key doesn't split a word, and isn't minuted" with scenarios {
-  expect last_status(transcript("ra{left}in\n"))
-    == "9:02 pm | 178 minutes to go | 1 deep | warnings 0/3"
+  expect last_status(transcript("ra{left}in\n")) == status("9:02 pm", deep: 1)
   expect transcript("{up}\n") == transcript("\n")
   expect transcript("xyz{left}zy\n").contains("Cllr Ambler said \"xyzzy\".")
 }
@@ -724,10 +714,9 @@ test "arrow keys change nothing that's said or minuted, wherever they're pressed
 
 test "a stray letter after a plural is forgiven, in a list or alone" with scenarios {
   expect last_status(transcript("rain\ndrains\ncanal\ncanal, drainsd, rain\n"))
-    == "9:18 pm | 162 minutes to go | 0 deep | warnings 0/3"
-  expect last_status(transcript("pigeonsd\n"))
-    == "9:02 pm | 178 minutes to go | 1 deep | warnings 0/3"
-  expect last_status(transcript("hatsd\n")) == "9:05 pm | 175 minutes to go | 2 deep | warnings 0/3"
+    == status("9:18 pm", deep: 0)
+  expect last_status(transcript("pigeonsd\n")) == status("9:02 pm", deep: 1)
+  expect last_status(transcript("hatsd\n")) == status("9:05 pm", deep: 2)
   expect transcript("hatsd\n") == transcript("hats\n")
 }
 
@@ -738,26 +727,25 @@ test "a lettered list is four right answers" with scenarios {
     "a - geese b - canal c - fog d - rain",
   )
   four_open = "rain\nfog\ngeese\n"
-  expect last_status(transcript(four_open)) == "9:14 pm | 166 minutes to go | 4 deep | warnings 0/3"
-  expect last_status(transcript("{four_open}{line}\n"))
-    == "9:26 pm | 154 minutes to go | 0 deep | warnings 0/3"
+  expect last_status(transcript(four_open)) == status("9:14 pm", deep: 4)
+  expect last_status(transcript("{four_open}{line}\n")) == status("9:26 pm", deep: 0)
 }
 
 test "a name can still be split by a space or a hyphen" with scenarios {
   (split, whole) = each(("d rain", "drains"), ("d-rain", "drains"), ("by-pass", "bypass"))
   output = transcript("{split}\n")
-  expect last_status(output) == "9:05 pm | 175 minutes to go | 2 deep | warnings 0/3"
+  expect last_status(output) == status("9:05 pm", deep: 2)
   expect output == transcript("{whole}\n")
 }
 
 test "an anecdote's title is one answer, though its words name two subjects" with scenarios {
   opened = "deckchairs\ncricket\nknees\n"
   expect last_status(transcript(opened + "The knee that foretells the weather!\n"))
-    == "9:12 pm | 168 minutes to go | 2 deep | warnings 0/3"
+    == status("9:12 pm", deep: 2)
 
   output = transcript(opened + "knees, weather\n")
   expect output.contains("Not rain, no.")
-  expect last_status(output) == "9:12 pm | 168 minutes to go | 1 deep | warnings 1/3"
+  expect last_status(output) == status("9:12 pm", deep: 1, warnings: 1)
 }
 
 test "a title takes its place in a list" with scenarios {
@@ -765,13 +753,12 @@ test "a title takes its place in a list" with scenarios {
     "knees, the last ball against Upper Dawdling, rain",
     "the knee that foretells the weather, cricket, rain",
   )
-  expect last_status(transcript("rain\ncricket\nknees\n{line}\n"))
-    == "9:18 pm | 162 minutes to go | 0 deep | warnings 0/3"
+  expect last_status(transcript("rain\ncricket\nknees\n{line}\n")) == status("9:18 pm", deep: 0)
 }
 
 test "a whole title opens its subject, and part of one doesn't" with scenarios {
   output = transcript("the man on level three\n")
-  expect last_status(output) == "9:02 pm | 178 minutes to go | 1 deep | warnings 0/3"
+  expect last_status(output) == status("9:02 pm", deep: 1)
   expect output == transcript("car parks\n")
   expect transcript("the man on level\n").contains("You know nothing about that,")
 }

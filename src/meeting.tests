@@ -1,4 +1,4 @@
-import ./games { known_deal, new_meeting, one_line }
+import ./games { good_move, known_deal, new_meeting, one_line }
 import ./minutes
 import ./narration
 import ./record { Entry, Event, Heckle }
@@ -155,13 +155,13 @@ fn waits_in_meeting(seed: Int) -> List<Int> {
     while not meeting.is_challenged {
       was_near = meeting.is_challenge_near()
       is_closing = meeting.record.open.size == 3
-      meeting.play(if is_closing { :anyway } else { meeting.good_move() })
+      meeting.play(if is_closing { :anyway } else { good_move(meeting) })
       moves += 1
     }
 
     expect was_near
     waits.push(moves)
-    while meeting.is_challenged { meeting.play(meeting.good_move()) }
+    while meeting.is_challenged { meeting.play(good_move(meeting)) }
   }
 
   waits
@@ -247,18 +247,10 @@ test "no weakness can be reached in one move" {
     is [:refused(:unlinked(_, _, some(_)))]
 }
 
-// A player with a perfect memory, who takes a new subject wherever there is one.
-fn Meeting.good_move(self) -> Move {
-  if @is_challenged { return :name(@record.subject()) }
-
-  way = @record.ways_on().min_by(way => @record.has_opened(way)) else return :anyway
-  :name(way)
-}
-
 test "a good speaker lasts until midnight" (seed: Int) {
   var meeting = Meeting(seed)
   for _ in 0..100 {
-    if not meeting.is_over() { meeting.play(meeting.good_move()) }
+    if not meeting.is_over() { meeting.play(good_move(meeting)) }
   }
 
   expect meeting.record.outcome() == :saved

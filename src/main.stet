@@ -105,7 +105,7 @@ fn hold_meeting(seed: Int, deal: Deal?) {
   Console.print("\n{minutes.write(meeting.record, seed)}")
 }
 
-fn main() -> u8 {
+pub fn main() -> u8 {
   options = cli.read<Options>("chairman") catch e { return cli.report(e) }
   seed = options.seed else Random.below(10_000)
   deal: Deal? = if options.rematch { waverers.deal(seed) } else { none }

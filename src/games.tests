@@ -101,6 +101,23 @@ fn two_links_towards(goal: Subject, from: Subject, avoided: [Subject]) -> Subjec
   if first == goal { goal } else { links.first_step(first, goal, avoided) }
 }
 
+// What's typed for a move that's either a subject or anyway.
+pub fn line_for(move: Move) -> Text {
+  if move is :name(subject) { "{subject.title}\n" } else { "anyway\n" }
+}
+
+// All that this player would type, from here to the end of the meeting.
+pub fn lines_to_end(take meeting: Meeting, player: fn(Meeting) -> Move) -> Text {
+  var input = ""
+  while not meeting.is_over() {
+    move = player(meeting)
+    input.add(line_for(move))
+    meeting.play(move)
+  }
+
+  input
+}
+
 // Returns the text with single spaces, so that tests don't depend on wrapping.
 pub fn one_line(text: Str) -> Text { text.words().list().join(" ") }
 

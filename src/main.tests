@@ -1,9 +1,9 @@
-// These tests run the real main on a simulated machine.
+// These tests run the real main on a simulated machine. The helpers at the top are shared with the
+// other files that do so, such as lists.tests.
 import unicode
 import server/scenarios { run_command }
-import ./games { known_deal, lines_to_end, one_line, time_of_day }
+import ./games { known_deal, one_line, time_of_day }
 import ./subjects { Subject }
-import ./waverers { Waverer }
 
 // Plays a game, and returns what it printed as one line, so that tests don't depend on wrapping.
 pub fn transcript(
@@ -19,6 +19,13 @@ pub fn transcript(
   })
 
   output
+}
+
+// Stands in for main, since no meeting number is known to give this deal.
+pub fn known_rematch() -> u8 {
+  hold_meeting(2, known_deal) catch e { panic("{e}") }
+
+  0
 }
 
 // In meeting 2, these lines bring a challenge at 9:09 pm.
@@ -164,93 +171,13 @@ test "help mentions closing by name, and the price of a two-link move" with scen
   expect output.count("may bring the Chair in unannounced") == 2
 }
 
-test "a rematch with a seed has that seed's deal, and is the same each time" with scenarios {
-  input = three_open + "pass\n"
-  output = transcript(input, "--rematch --seed 2")
-  expect output == transcript(input, "--seed 2 --rematch")
-  expect output.contains("Minutes of meeting no. 2, item 14: the bandstand (a rematch)")
-
-  deal = waverers.deal(2)
-  (introduction, _) = output.cut('[')
-  for who in Waverer.all {
-    expect introduction.contains(
-      "{who.title} {deal.pet_of(who).title} {deal.sore_of(who).title} undecided"
-    )
-  }
+test "the introduction and help tell of lists, in a rematch too" with scenarios {
+  output = transcript("help\n", each("--seed 2", "--rematch"))
+  expect output.count("several on one line. He stops a list at its first wrong answer.") == 2
 }
 
 test "the introduction and help explain the rematch, but only in one" with scenarios {
   rule = "You need 1, 2 and then 3 friends"
   expect transcript("help\n", "--rematch").count(rule) == 2
   expect not transcript("help\n").contains("rematch")
-}
-
-test "winning an ordinary meeting offers the rematch" with scenarios {
-  expect transcript(lines_to_end(Meeting(2), games.good_move)).contains(
-    "THE BANDSTAND IS SAVED. Stubbs has sent for the standing orders. For a harder night, try "
-      + "--rematch. The Clerk clears her throat."
-  )
-}
-
-test "outside a rematch, friends is an unknown line" with scenarios {
-  expect transcript(" Friends!\n") == transcript(" Foes!\n").replace("Foes", "Friends")
-  expect transcript("friends\n").contains("9:00 pm Cllr Ambler said \"friends\".")
-}
-
-// Stands in for main, since no meeting number is known to give this deal.
-fn known_rematch() -> u8 {
-  hold_meeting(2, known_deal) catch e { panic("{e}") }
-
-  0
-}
-
-// What `friends` prints, given the first two waverers' sides.
-fn listing(first: Str, second: Str) -> Text {
-  "Waverer Pet Sore subject Side Cllr Wimbush the canal cricket {first} Cllr Prewitt toffee fog "
-    + "{second} Cllr Lady Orme the library paint undecided Cllr Sprigg sheds geese undecided"
-}
-
-test "in a challenge, friends prints what it would have at nine, and isn't a move" with scenarios {
-  prompt = "[{status("9:09 pm", deep: 3)}] [0 friends | the 10:00 pm division needs 1] {question}"
-  at_nine = listing("undecided", "undecided")
-  expect transcript("friends\n", program: known_rematch).contains(
-    "paint (Cllr Lady Orme's sore subject), pigeons, Queen Victoria, rain, weddings. {at_nine} [9:00 pm"
-  )
-  expect transcript("rain\ndrains\ncanal\nfriends\ncanal\n", program: known_rematch)
-    == transcript("rain\ndrains\ncanal\ncanal\n", program: known_rematch)
-      .replace(prompt, "{prompt} {at_nine} {prompt}")
-  expect transcript("rain\ndrains\ncanal\n", program: known_rematch).contains(prompt)
-}
-
-test "friends shows each waverer's side as it is now" with scenarios {
-  output = transcript(three_open + "canal\nfriends\n", program: known_rematch)
-  expect output.contains("{listing("your friend", "against you")} [9:12 pm")
-}
-
-test "a rematch that's won has its three divisions, and offers no further rematch" with scenarios {
-  input = lines_to_end(games.new_meeting(2, is_rematch: true), games.well_steered_move)
-  output = transcript(input, "--rematch --seed 2")
-  expect output.count("CHAIR: Division!") == 3 and output.count("Cllr Ambler survived.") == 3
-  expect output.contains("THE BANDSTAND IS SAVED. The Clerk clears her throat.")
-}
-
-test "the introduction and help tell of lists, in a rematch too" with scenarios {
-  output = transcript("help\n", each("--seed 2", "--rematch"))
-  expect output.count("several on one line. He stops a list at its first wrong answer.") == 2
-}
-
-test "Cllr Okafor's note moves on, though waverers took sides in the challenge" with scenarios {
-  input = "fete\nvicar\nweddings\nweddings, vicar, fete\n"
-    + "fete\nvicar\nbees\ntrousers\ntrousers, bees, vicar, fete\nhelp\n\n"
-  output = transcript(input, "--rematch --seed 51")
-  notes = output.split_text("passes you a note: \"").list()[1..].map(rest => "{rest.cut('"').0}")
-  sprigg = "Get onto the canal, and finish the story. Cllr Sprigg is wavering."
-  expect notes == [
-    "Get onto bees, and finish the story. Cllr Wimbush is wavering.",
-    "Get onto hedgehogs, and finish the story. Cllr Prewitt is wavering.",
-    sprigg,
-    sprigg,
-    sprigg,
-  ]
-  expect output.count("[9:33 pm") == 3
 }

@@ -1,9 +1,15 @@
 // These tests run the real main on a simulated machine. The helpers at the top are shared with the
 // other files that do so, such as lists.tests.
 import unicode
-import server/scenarios { run_command }
+import server/scenarios { CommandResult, run_command }
 import ./games { known_deal, one_line, time_of_day }
 import ./subjects { Subject }
+
+fn run(options: Str, input: [u8] = [], program: concurrent fn() -> u8 = main) -> CommandResult {
+  var result = CommandResult {}
+  scenarios.run(program, autostart: false, () => { result = run_command(options, input) })
+  result
+}
 
 // Plays a game, and returns what it printed as one line, so that tests don't depend on wrapping.
 pub fn transcript(
@@ -11,14 +17,9 @@ pub fn transcript(
   options: Str = "--seed 2",
   program: concurrent fn() -> u8 = main,
 ) -> Text {
-  var output = ""
-  scenarios.run(program, autostart: false, () => {
-    result = run_command(options, input: input)
-    expect result.exit_code == 0 and result.stderr == ""
-    output = one_line(result.stdout)
-  })
-
-  output
+  result = run(options, input, program)
+  expect result.exit_code == 0 and result.stderr == ""
+  one_line(result.stdout)
 }
 
 // Stands in for main, since no meeting number is known to give this deal.
@@ -106,10 +107,51 @@ test "at the end, the Chair lists what's still open" with scenarios {
   expect output.contains("THE BANDSTAND IS LOST.")
 }
 
+test "midnight cuts a two-link move short" with scenarios {
+  input = "Belgium\numbrellas\numbrellas, buses, Belgium, the brass band\n"
+    + "ladders\nmoths\nmoths, the library, ladders, paint\n"
+    + "knees\nrain\nferrets\nferrets, drains, rain, cricket, knees, deckchairs\n"
+    + "hats\nsheds\ngeese\ngeese, tubas, sheds, hedgehogs, hats, pigeons\n"
+    + "tea\nsubmarines\n"
+  expect last_status(transcript(input)) == status("11:57 pm", deep: 4)
+
+  output = transcript(input + "eels\n")
+  expect output.contains(
+    "11:57 pm Cllr Ambler passed from submarines to the canal, and began on the draining of the "
+      + "canal. (6 min) 12:03 am The motion was found to have expired at midnight."
+  )
+  expect output.contains(
+    "You leave open, latest first: the canal, submarines, marrows, tea, Queen Victoria."
+  )
+  expect output.contains("THE BANDSTAND IS SAVED.")
+}
+
 test "the end of the input is the end of the speech" with scenarios {
   output = transcript("")
   expect output.contains("THE BANDSTAND IS LOST.")
   expect output.ends_with("E. Tibbs (Miss), Clerk")
+}
+
+test "a line may end with CR LF, and the last needs no ending" with scenarios {
+  input = "rain\r\nxyzzy\r\nfog"
+  expect run("--seed 2", input) == run("--seed 2", "rain\nxyzzy\nfog\n")
+  expect last_status(transcript(input)) == status("9:05 pm", deep: 2)
+}
+
+test "\"But I digress\" does what anyway does" with scenarios {
+  output = transcript("rain\nBut I digress.\n")
+  expect last_status(output) == status("9:03 pm", deep: 0)
+  expect output == transcript("rain\nanyway\n")
+}
+
+test "sit, quit and exit do what sit down does" with scenarios {
+  expect transcript("rain\n{each("sit", "quit", "exit")}\n") == transcript("rain\nsit down\n")
+}
+
+test "\"I forget\" and \"No idea\" do what pass does" with scenarios {
+  output = transcript("{three_open}{each("I forget", "No idea!")}\n")
+  expect last_status(output) == status("9:09 pm", deep: 2, warnings: 1)
+  expect output == transcript(three_open + "pass\n")
 }
 
 // `follow` names the first way on, or in a challenge gives the right answer.
@@ -180,4 +222,24 @@ test "the introduction and help explain the rematch, but only in one" with scena
   rule = "You need 1, 2 and then 3 friends"
   expect transcript("help\n", "--rematch").count(rule) == 2
   expect not transcript("help\n").contains("rematch")
+}
+
+test "the number in the minutes replays a meeting or a rematch that had no seed" with scenarios {
+  options = each("", "--rematch")
+  input = three_open + "pass\n"
+  first = run(options, input)
+  (_, some(rest)) = first.stdout.cut_text("meeting no. ") else panic("there are no minutes")
+  expect run("{options} --seed {rest.cut(',').0}", input) == first
+}
+
+test "a bad option is named on standard error, and the exit code is 2" with scenarios {
+  (options, name) = each(("--seed x", "--seed"), ("--bogus", "--bogus"))
+  result = run(options)
+  expect result.exit_code == 2 and result.stdout == "" and result.stderr.contains(name)
+}
+
+test "--help names the options, and starts no meeting" with scenarios {
+  output = transcript("", "--help")
+  expect output.contains("--seed") and output.contains("--rematch")
+  expect not output.contains("WHICH REMINDS ME") and not output.contains("9:00 pm")
 }

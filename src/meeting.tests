@@ -63,6 +63,15 @@ test "a subject that's still open can't be opened again" {
   expect meeting.events_of(:name(subject)) == [:refused(:already_on(subject))]
 }
 
+test "in any meeting, the prompt says to go back from a dead end" (seed: Int) {
+  path: List<Subject> = [:rain, :cricket, :knees, :ladders, :library, :dentist, :deckchairs]
+  var meeting = Meeting(seed)
+  meeting.patience = 100
+  for subject in path { meeting.play(:name(subject)) }
+  expect meeting.record.open == path
+  expect narration.prompt(meeting).ends_with("You are on deckchairs, a dead end. Say anyway.")
+}
+
 test "sitting down loses the bandstand" {
   var meeting = meeting_after([:rain, :fog])
   expect meeting.events_of(:sit_down) == [:adjourned(:sat_down, [:rain, :fog])]

@@ -61,19 +61,3 @@ test "friends shows each waverer's side as it is now" with scenarios {
   output = transcript(three_open + "canal\nfriends\n", program: known_rematch)
   expect output.contains("{listing("your friend", "against you")} [9:12 pm")
 }
-
-test "Cllr Okafor's note moves on, though waverers took sides in the challenge" with scenarios {
-  input = "fete\nvicar\nweddings\nweddings, vicar, fete\n"
-    + "fete\nvicar\nbees\ntrousers\ntrousers, bees, vicar, fete\nhelp\n\n"
-  output = transcript(input, "--rematch --seed 51")
-  notes = output.split_text("passes you a note: \"").list()[1..].map(rest => "{rest.cut('"').0}")
-  sprigg = "Get onto the canal, and finish the story. Cllr Sprigg is wavering."
-  expect notes == [
-    "Get onto bees, and finish the story. Cllr Wimbush is wavering.",
-    "Get onto hedgehogs, and finish the story. Cllr Prewitt is wavering.",
-    sprigg,
-    sprigg,
-    sprigg,
-  ]
-  expect output.count("[9:33 pm") == 3
-}

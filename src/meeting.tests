@@ -4,29 +4,51 @@ import ./narration
 import ./record { Entry, Event, Heckle }
 import ./waverers { Side, Waverer }
 
-// Plays a move, and returns the events that it led to, apart from heckles.
-fn Meeting.events_of(edit self, move: Move) -> List<Event> {
+// The Chair's patience is fixed, so that he first challenges after that many digressions.
+fn meeting_after(subjects: [Subject], patience: Int = 4, deal: Deal? = none) -> Meeting {
+  var meeting = Meeting(0, deal)
+  meeting.patience = patience
+  meeting.name_all(subjects)
+  meeting
+}
+
+fn Meeting.play_all(edit self, moves: [Move]) {
+  for move in moves { @play(move) }
+}
+
+fn Meeting.name_all(edit self, subjects: [Subject]) {
+  for subject in subjects { @play(:name(subject)) }
+}
+
+// What a move or a list led to. Heckles are kept apart, since some of them come by chance.
+data Aftermath { events: List<Event> = [], heckles: List<Heckle> = [] }
+
+fn Meeting.aftermath_of(edit self, act: fn(edit Meeting)) -> Aftermath {
   seen = @record.entries.size
-  @play(move)
-  @record.entries[seen..].map(entry => entry.event).filter(event => event is not :heckled(_, _))
+  act(edit self)
+
+  var aftermath = Aftermath {}
+  for entry in @record.entries[seen..] {
+    match entry.event {
+      :heckled(_, heckle) => aftermath.heckles.push(heckle)
+      else => aftermath.events.push(entry.event)
+    }
+  }
+
+  aftermath
+}
+
+fn Meeting.events_of(edit self, move: Move) -> List<Event> {
+  @aftermath_of(meeting => meeting.play(move)).events
 }
 
 fn Meeting.heckles_at(edit self, move: Move) -> List<Heckle> {
-  seen = @record.entries.size
-  @play(move)
-  @record.entries[seen..].filter_map(entry => if entry.event is :heckled(_, heckle) {
-    heckle
-  } else {
-    none
-  })
+  @aftermath_of(meeting => meeting.play(move)).heckles
 }
 
-// The Chair's patience is fixed, so that he challenges after the fourth move.
-fn meeting_after(subjects: [Subject]) -> Meeting {
-  var meeting = Meeting(0)
-  meeting.patience = 4
-  for subject in subjects { meeting.play(:name(subject)) }
-  meeting
+// Plays a list, expects the Chair to receive it in this way, and returns the events.
+fn Meeting.events_of_list(edit self, answers: [Subject], reception: Reception) -> List<Event> {
+  @aftermath_of(meeting => { expect meeting.play_list(answers) == reception }).events
 }
 
 test "a linked subject opens a digression, and anyway closes it" {
@@ -67,7 +89,7 @@ test "in any meeting, the prompt says to go back from a dead end" (seed: Int) {
   path: List<Subject> = [:rain, :cricket, :knees, :ladders, :library, :dentist, :deckchairs]
   var meeting = Meeting(seed)
   meeting.patience = 100
-  for subject in path { meeting.play(:name(subject)) }
+  meeting.name_all(path)
   expect meeting.record.open == path
   expect narration.prompt(meeting).ends_with("You are on deckchairs, a dead end. Say anyway.")
 }
@@ -127,10 +149,9 @@ test "earning time starts that count again" {
 }
 
 test "a two-link move counts once towards a warning" {
-  var meeting = meeting_after([])
-  meeting.patience = 100
-  for move in [Move.name(:geese), Move.anyway, Move.anyway] { meeting.play(move) }
-  for move in [Move.name(:geese), Move.name(:geese)] { meeting.play(move) }
+  var meeting = meeting_after([], patience: 100)
+  meeting.play_all([:name(:geese), :anyway, :anyway])
+  meeting.play_all([:name(:geese), :name(:geese)])
   expect meeting.record.warnings() == 0
   expect meeting.events_of(:name(:geese)).last() == :warned(:wasting_time, 1)
 }
@@ -203,9 +224,8 @@ test "a repeat is heckled, with the time that it was first heard" {
 }
 
 test "a second repeat is heckled with the first hearing's time, and not the latest's" {
-  var meeting = meeting_after([:rain, :fog])
-  meeting.patience = 100
-  for move in [Move.anyway, Move.name(:fog), Move.anyway] { meeting.play(move) }
+  var meeting = meeting_after([:rain, :fog], patience: 100)
+  meeting.play_all([:anyway, :name(:fog), :anyway])
   expect meeting.record.elapsed == 6
   expect meeting.heckles_at(:name(:fog)) == [:repetition(:fog, 2)]
 }
@@ -213,7 +233,7 @@ test "a second repeat is heckled with the first hearing's time, and not the late
 test "an abandoned anecdote is heckled until it's finished" {
   var meeting = meeting_after([:paint, :car_parks, :romans, :drains])
   expect meeting.heckles_at(:pass) == [:loose_end(:drains)]
-  for subject in [Subject.romans, Subject.car_parks, Subject.paint] { meeting.play(:name(subject)) }
+  meeting.name_all([:romans, :car_parks, :paint])
 
   meeting.patience = 100
   stroll: List<Subject> = [:fete, :jam, :bees, :vicar, :umbrellas, :toffee, :tea, :cricket, :rain]
@@ -234,8 +254,7 @@ test "nobody asks for an ending that they have heard" {
 }
 
 test "a listener's weakness earns time, but only once" {
-  var meeting = meeting_after([:rain, :fog])
-  meeting.patience = 100
+  var meeting = meeting_after([:rain, :fog], patience: 100)
   expect meeting.events_of(:name(:submarines))
     == [:digressed(:fog, :submarines), :intervened(:major)]
   expect meeting.record.elapsed == 2 + 3 + 4 + 7
@@ -265,20 +284,12 @@ test "a good speaker lasts until midnight" (seed: Int) {
   expect meeting.record.outcome() == :saved
 }
 
-// The Chair first waits for 3 digressions, unless he's given more patience.
-fn rematch_after(subjects: [Subject], patience: Int = 3) -> Meeting {
-  var meeting = Meeting(0, known_deal)
-  meeting.patience = patience
-  for subject in subjects { meeting.play(:name(subject)) }
-  meeting
-}
-
 fn Meeting.standing(self) -> (Text, List<Waverer>) {
   (games.time_of_day(@record.elapsed), @record.friends())
 }
 
 test "a right answer that finishes a pet makes a friend, and opening it doesn't" {
-  var meeting = rematch_after([:rain, :drains, :canal])
+  var meeting = meeting_after([:rain, :drains, :canal], patience: 3, deal: known_deal)
   expect meeting.is_challenged and meeting.standing() == ("9:09 pm", [])
   expect meeting.events_of(:name(:canal)) == [:recalled(:canal, 2), :befriended(:wimbush, :canal)]
   expect meeting.standing() == ("9:12 pm", [:wimbush])
@@ -286,33 +297,34 @@ test "a right answer that finishes a pet makes a friend, and opening it doesn't"
 }
 
 test "abandoning a pet makes no friend, but going back to finish it does" {
-  var meeting = rematch_after([:rain, :drains, :canal])
-  for move in [Move.pass, Move.name(:drains), Move.name(:rain)] { meeting.play(move) }
+  var meeting = meeting_after([:rain, :drains, :canal], patience: 3, deal: known_deal)
+  meeting.play_all([:pass, :name(:drains), :name(:rain)])
   expect meeting.standing() == ("9:15 pm", []) and meeting.record.warnings() == 1
 
   meeting.patience = each(4, 5)
-  for subject in [Subject.drains, Subject.canal] { meeting.play(:name(subject)) }
+  meeting.name_all([:drains, :canal])
   expect meeting.standing() == ("9:15 pm", [])
   expect meeting.events_of(:anyway) is [:closed(:canal, _), :befriended(:wimbush, :canal), ..]
   expect meeting.standing() == ("9:16 pm", [:wimbush])
 }
 
 test "a sore subject earns its time, and turns its waverer against the speaker" {
-  var meeting = rematch_after([:rain])
+  var meeting = meeting_after([:rain], patience: 3, deal: known_deal)
   expect meeting.events_of(:name(:fog)) == [:digressed(:rain, :fog), :offended(:prewitt, :fog)]
   expect meeting.record.elapsed == 2 + 3 and meeting.record.side_of(:prewitt) == :against
 }
 
 test "a waverer who is against the speaker can't be won over" {
-  var meeting = rematch_after([:rain, :fog], patience: 100)
-  for move in [Move.anyway, Move.name(:umbrellas), Move.name(:toffee)] { meeting.play(move) }
+  var meeting = meeting_after([:rain, :fog], patience: 100, deal: known_deal)
+  meeting.play_all([:anyway, :name(:umbrellas), :name(:toffee)])
   before = meeting.record.elapsed
   expect meeting.events_of(:anyway) == [:closed(:toffee, :umbrellas)]
   expect meeting.record.elapsed == before + 1 and meeting.record.friends() == []
 }
 
 test "a friend is lost to their sore subject, and a repeat of it is no change of side" {
-  var meeting = rematch_after([:rain, :drains, :canal, :canal, :drains])
+  var meeting =
+    meeting_after([:rain, :drains, :canal, :canal, :drains], patience: 3, deal: known_deal)
   meeting.play(:name(:rain))
   meeting.patience = 100
   meeting.play(:name(:deckchairs))
@@ -327,33 +339,31 @@ test "a friend is lost to their sore subject, and a repeat of it is no change of
 }
 
 test "a two-link move goes round a sore subject, even by a repeat" {
-  var meeting = rematch_after([:rain], patience: 100)
-  if each(false, true) {
-    for move in [Move.name(:drains), Move.anyway] { meeting.play(move) }
-  }
+  var meeting = meeting_after([:rain], patience: 100, deal: known_deal)
+  if each(false, true) { meeting.play_all([:name(:drains), :anyway]) }
 
   expect meeting.events_of(:name(:canal))
     == [:digressed(:rain, :drains), :digressed(:drains, :canal)]
 }
 
 test "a subject is too far if the only short way is sore, even once its waverer is lost" {
-  var meeting = rematch_after([:rain], patience: 100)
+  var meeting = meeting_after([:rain], patience: 100, deal: known_deal)
   expect meeting.events_of(:name(:submarines)) == [:refused(:unlinked(:rain, :submarines, :drains))]
   expect meeting.standing() == ("9:02 pm", [])
 
-  for move in [Move.name(:fog), Move.anyway] { meeting.play(move) }
+  meeting.play_all([:name(:fog), :anyway])
   expect meeting.events_of(:name(:submarines)) == [:refused(:unlinked(:rain, :submarines, :drains))]
 }
 
 test "there's no hint if every way is through a sore subject" {
   path: List<Subject> = [:weddings, :vicar, :umbrellas, :toffee, :custard, :drains, :rain]
-  var meeting = rematch_after(path, patience: 100)
+  var meeting = meeting_after(path, patience: 100, deal: known_deal)
   expect meeting.record.ways_on() == [:cricket, :fog]
   expect meeting.events_of(:name(:knees)) == [:refused(:unlinked(:rain, :knees, none))]
 }
 
 test "a sore subject can be named from two links away, and a two-link move can start from it" {
-  var meeting = rematch_after([:fog], patience: 100)
+  var meeting = meeting_after([:fog], patience: 100, deal: known_deal)
   expect meeting.record.open == [:rain, :fog]
   meeting.play(:name(:eels))
   expect meeting.record.open == [:rain, :fog, :canal, :eels]
@@ -362,7 +372,7 @@ test "a sore subject can be named from two links away, and a two-link move can s
 // Opens these subjects in turn, and has the Chair challenge after the last.
 fn Meeting.open_all(edit self, path: [Subject]) {
   @patience = path.size
-  for subject in path { @play(:name(subject)) }
+  @name_all(path)
 }
 
 fn Meeting.recall_all(edit self) {
@@ -372,13 +382,13 @@ fn Meeting.recall_all(edit self) {
 // Opens these subjects in turn, and closes them unchallenged.
 fn Meeting.tell_all(edit self, path: [Subject]) {
   @patience = 100
-  for subject in path { @play(:name(subject)) }
+  @name_all(path)
   for _ in path { @play(:anyway) }
 }
 
 // It's 9:53 pm and nothing is open. The only friend, if there is one, was won with toffee.
 fn rematch_at_953(has_friend: Bool) -> Meeting {
-  var meeting = rematch_after([])
+  var meeting = meeting_after([], deal: known_deal)
   first: List<Subject> = if has_friend {
     [:brass_band, :tubas, :dentist, :toffee, :tea]
   } else {
@@ -394,7 +404,7 @@ fn rematch_at_953(has_friend: Bool) -> Meeting {
 fn rematch_at_958(has_friend: Bool, patience: Int) -> Meeting {
   var meeting = rematch_at_953(has_friend)
   meeting.patience = patience + 2
-  for subject in [Subject.rain, Subject.drains] { meeting.play(:name(subject)) }
+  meeting.name_all([:rain, :drains])
   expect meeting.standing().0 == "9:58 pm" and meeting.divisions() == []
   meeting
 }
@@ -440,9 +450,7 @@ test "a friend who is lost by the move that brings a division isn't counted in i
 test "a division waits for the last answer of a challenge" {
   var meeting = rematch_at_958(has_friend: false, patience: 1)
   expect meeting.events_of(:name(:canal)) == [:digressed(:drains, :canal), :challenged(3)]
-  for move in [Move.name(:canal), Move.mutter("um"), Move.anyway, Move.name(:drains)] {
-    meeting.play(move)
-  }
+  meeting.play_all([:name(:canal), :mutter("um"), :anyway, :name(:drains)])
 
   expect meeting.divisions() == []
   meeting.play(:name(:rain))
@@ -453,7 +461,7 @@ test "a division waits for the last answer of a challenge" {
 test "the third warning comes before a division that's waiting" {
   var meeting = rematch_at_958(has_friend: false, patience: 1)
   for _ in 0..6 { meeting.play(:name(:bandstand)) }
-  for subject in [Subject.canal, Subject.canal, Subject.drains] { meeting.play(:name(subject)) }
+  meeting.name_all([:canal, :canal, :drains])
   expect meeting.events_of(:pass)
     == [:abandoned(:rain, none, 0), :warned(:lost_thread, 3), :adjourned(:silenced, [])]
   expect meeting.divisions() == []
@@ -504,50 +512,42 @@ test "midnight comes before a division that's waiting, however few the friends" 
   expect meeting.divisions().all(((_, event)) => event is not :divided(:third, _))
 }
 
-// Plays a list, and returns what the Chair did with it and the events, apart from heckles.
-fn Meeting.hearing_of(edit self, answers: [Subject]) -> (Reception, List<Event>) {
-  seen = @record.entries.size
-  reception = @play_list(answers)
-  events = @record.entries[seen..].map(entry => entry.event)
-  (reception, events.filter(event => event is not :heckled(_, _)))
-}
-
 test "a list may be shorter than what's open, and the challenge then goes on" {
   var meeting = meeting_after([:rain, :fog, :canal, :eels])
-  expect meeting.hearing_of([:eels, :canal])
-    == (:heard, [:recalled(:eels, 3), :recalled(:canal, 2)])
+  expect meeting.events_of_list([:eels, :canal], :heard)
+    == [:recalled(:eels, 3), :recalled(:canal, 2)]
   expect meeting.is_challenged
-  expect meeting.hearing_of([:fog, :rain]) == (:heard, [:recalled(:fog, 1), :recalled(:rain, 0)])
+  expect meeting.events_of_list([:fog, :rain], :heard) == [:recalled(:fog, 1), :recalled(:rain, 0)]
   expect not meeting.is_challenged
 }
 
 test "leaving one out of a list costs one warning, and the rest isn't heard" {
   var meeting = meeting_after([:rain, :fog, :canal, :eels])
-  expect meeting.hearing_of([:eels, :fog, :rain])
-    == (:interrupted, [:recalled(:eels, 3), :abandoned(:canal, :fog, 2), :warned(:lost_thread, 1)])
+  expect meeting.events_of_list([:eels, :fog, :rain], :interrupted)
+    == [:recalled(:eels, 3), :abandoned(:canal, :fog, 2), :warned(:lost_thread, 1)]
 }
 
 test "a wrong answer at the end of a list leaves nothing unheard" {
   var meeting = meeting_after([:rain, :fog, :canal, :eels])
-  expect meeting.hearing_of([:eels, :fog])
-    == (:heard, [:recalled(:eels, 3), :abandoned(:canal, :fog, 2), :warned(:lost_thread, 1)])
+  expect meeting.events_of_list([:eels, :fog], :heard)
+    == [:recalled(:eels, 3), :abandoned(:canal, :fog, 2), :warned(:lost_thread, 1)]
 }
 
 test "a list is turned away outside a challenge, or if it's longer than what's open" {
   var meeting = meeting_after([:rain, :fog])
-  expect meeting.hearing_of([:fog, :rain]) == (:not_asked, [])
-  expect meeting.hearing_of([:canal, :eels]) == (:not_asked, [])
+  expect meeting.events_of_list([:fog, :rain], :not_asked) == []
+  expect meeting.events_of_list([:canal, :eels], :not_asked) == []
 
   meeting = meeting_after([:rain, :fog, :canal, :eels])
-  expect meeting.hearing_of([:eels, :canal, :fog, :rain, :pigeons]) == (:too_long, [])
+  expect meeting.events_of_list([:eels, :canal, :fog, :rain, :pigeons], :too_long) == []
 }
 
 test "midnight stops a list" {
   var meeting = rematch_at_1011()
   meeting.open_all(long_way + [Subject.aunt_maud, Subject.hats, Subject.moths])
   expect meeting.standing().0 == "11:48 pm"
-  (reception, events) = meeting.hearing_of(meeting.record.open.reversed())
-  expect reception == :heard and events.count(event => event is :recalled(_, _)) == 4
+  events = meeting.events_of_list(meeting.record.open.reversed(), :heard)
+  expect events.count(event => event is :recalled(_, _)) == 4
   expect events.last() == :adjourned(:saved, long_way[..8])
   expect meeting.standing().0 == "12:00 am"
 }
@@ -555,7 +555,7 @@ test "midnight stops a list" {
 test "a waverer speaks up in the middle of a list, and a division waits for its end" {
   var meeting = rematch_at_958(has_friend: false, patience: 1)
   meeting.play(:name(:canal))
-  expect meeting.hearing_of([:canal, :drains, :rain]).1 == [
+  expect meeting.events_of_list([:canal, :drains, :rain], :heard) == [
     :recalled(:canal, 2),
     :befriended(:wimbush, :canal),
     :recalled(:drains, 1),

@@ -51,6 +51,8 @@ fn Meeting.events_of_list(edit self, answers: [Subject], reception: Reception) -
   @aftermath_of(meeting => { expect meeting.play_list(answers) == reception }).events
 }
 
+// Digressing.
+
 test "a linked subject opens a digression, and anyway closes it" {
   var meeting = meeting_after([])
   expect meeting.events_of(:name(:rain)) == [:digressed(:bandstand, :rain)]
@@ -100,6 +102,8 @@ test "sitting down loses the bandstand" {
   expect meeting.is_over()
 }
 
+// Answering a challenge.
+
 test "a challenge is met by closing every digression, latest first" {
   var meeting = meeting_after([:rain, :fog, :canal])
   expect meeting.is_challenge_near()
@@ -138,6 +142,40 @@ test "each wrong answer draws a warning, and the third ends the speech" {
     == [:abandoned(:fog, none, 1), :warned(:lost_thread, 3), :adjourned(:silenced, [:rain])]
 }
 
+// Answering with a list.
+
+test "a list may be shorter than what's open, and the challenge then goes on" {
+  var meeting = meeting_after([:rain, :fog, :canal, :eels])
+  expect meeting.events_of_list([:eels, :canal], :heard)
+    == [:recalled(:eels, 3), :recalled(:canal, 2)]
+  expect meeting.is_challenged
+  expect meeting.events_of_list([:fog, :rain], :heard) == [:recalled(:fog, 1), :recalled(:rain, 0)]
+  expect not meeting.is_challenged
+}
+
+test "leaving one out of a list costs one warning, and the rest isn't heard" {
+  var meeting = meeting_after([:rain, :fog, :canal, :eels])
+  expect meeting.events_of_list([:eels, :fog, :rain], :interrupted)
+    == [:recalled(:eels, 3), :abandoned(:canal, :fog, 2), :warned(:lost_thread, 1)]
+}
+
+test "a wrong answer at the end of a list leaves nothing unheard" {
+  var meeting = meeting_after([:rain, :fog, :canal, :eels])
+  expect meeting.events_of_list([:eels, :fog], :heard)
+    == [:recalled(:eels, 3), :abandoned(:canal, :fog, 2), :warned(:lost_thread, 1)]
+}
+
+test "a list is turned away outside a challenge, or if it's longer than what's open" {
+  var meeting = meeting_after([:rain, :fog])
+  expect meeting.events_of_list([:fog, :rain], :not_asked) == []
+  expect meeting.events_of_list([:canal, :eels], :not_asked) == []
+
+  meeting = meeting_after([:rain, :fog, :canal, :eels])
+  expect meeting.events_of_list([:eels, :canal, :fog, :rain, :pigeons], :too_long) == []
+}
+
+// Wasting time.
+
 test "three subjects in a row that earn nothing draw a warning" {
   var meeting = meeting_after([:bandstand, :bandstand])
   expect meeting.events_of(:name(:bandstand))
@@ -175,6 +213,8 @@ test "going round in circles can't keep the meeting alive" (seed: Int) {
   expect meeting.record.outcome() == :silenced
   expect meeting.record.elapsed == 3
 }
+
+// The Chair's patience.
 
 // Counts the one-link moves before each of the first five challenges. The prompt has to have shown
 // that each was coming.
@@ -216,6 +256,8 @@ test "the Chair holds his challenge until a digression is open" {
   expect meeting.events_of(:anyway) == [:closed(:rain, :bandstand)]
   expect meeting.events_of(:name(:paint)) == [:digressed(:bandstand, :paint), :challenged(1)]
 }
+
+// The listeners.
 
 test "a repeat is heckled, with the time that it was first heard" {
   var meeting = meeting_after([:rain, :fog])
@@ -275,14 +317,7 @@ test "no weakness can be reached in one move" {
     is [:refused(:unlinked(_, _, some(_)))]
 }
 
-test "a good speaker lasts until midnight" (seed: Int) {
-  var meeting = Meeting(seed)
-  for _ in 0..100 {
-    if not meeting.is_over() { meeting.play(good_move(meeting)) }
-  }
-
-  expect meeting.record.outcome() == :saved
-}
+// Friends and sore subjects, in a rematch.
 
 fn Meeting.standing(self) -> (Text, List<Waverer>) {
   (games.time_of_day(@record.elapsed), @record.friends())
@@ -368,6 +403,8 @@ test "a sore subject can be named from two links away, and a two-link move can s
   meeting.play(:name(:eels))
   expect meeting.record.open == [:rain, :fog, :canal, :eels]
 }
+
+// Divisions and midnight.
 
 // Opens these subjects in turn, and has the Chair challenge after the last.
 fn Meeting.open_all(edit self, path: [Subject]) {
@@ -512,36 +549,6 @@ test "midnight comes before a division that's waiting, however few the friends" 
   expect meeting.divisions().all(((_, event)) => event is not :divided(:third, _))
 }
 
-test "a list may be shorter than what's open, and the challenge then goes on" {
-  var meeting = meeting_after([:rain, :fog, :canal, :eels])
-  expect meeting.events_of_list([:eels, :canal], :heard)
-    == [:recalled(:eels, 3), :recalled(:canal, 2)]
-  expect meeting.is_challenged
-  expect meeting.events_of_list([:fog, :rain], :heard) == [:recalled(:fog, 1), :recalled(:rain, 0)]
-  expect not meeting.is_challenged
-}
-
-test "leaving one out of a list costs one warning, and the rest isn't heard" {
-  var meeting = meeting_after([:rain, :fog, :canal, :eels])
-  expect meeting.events_of_list([:eels, :fog, :rain], :interrupted)
-    == [:recalled(:eels, 3), :abandoned(:canal, :fog, 2), :warned(:lost_thread, 1)]
-}
-
-test "a wrong answer at the end of a list leaves nothing unheard" {
-  var meeting = meeting_after([:rain, :fog, :canal, :eels])
-  expect meeting.events_of_list([:eels, :fog], :heard)
-    == [:recalled(:eels, 3), :abandoned(:canal, :fog, 2), :warned(:lost_thread, 1)]
-}
-
-test "a list is turned away outside a challenge, or if it's longer than what's open" {
-  var meeting = meeting_after([:rain, :fog])
-  expect meeting.events_of_list([:fog, :rain], :not_asked) == []
-  expect meeting.events_of_list([:canal, :eels], :not_asked) == []
-
-  meeting = meeting_after([:rain, :fog, :canal, :eels])
-  expect meeting.events_of_list([:eels, :canal, :fog, :rain, :pigeons], :too_long) == []
-}
-
 test "midnight stops a list" {
   var meeting = rematch_at_1011()
   meeting.open_all(long_way + [Subject.aunt_maud, Subject.hats, Subject.moths])
@@ -563,6 +570,8 @@ test "a waverer speaks up in the middle of a list, and a division waits for its 
     :divided(:first, [:wimbush]),
   ]
 }
+
+// Whole games.
 
 // What a generated player does. `wander` and `recall` look at the state, so that games run long,
 // and the player goes on wandering when the generated steps run out.
@@ -700,6 +709,15 @@ test "any game keeps to the rules, and can be narrated and minuted" (seed: Int, 
 
 test "so does any rematch" (seed: Int, steps: List<Step>) {
   check_game(seed, steps, is_rematch: true)
+}
+
+test "a good speaker lasts until midnight" (seed: Int) {
+  var meeting = Meeting(seed)
+  for _ in 0..100 {
+    if not meeting.is_over() { meeting.play(good_move(meeting)) }
+  }
+
+  expect meeting.record.outcome() == :saved
 }
 
 fn is_won_by_steering(seed: Int) -> Bool {

@@ -171,7 +171,8 @@ test "a closing line comes to the right plain line or refusal, anywhere in a gam
   _ = check_closing_lines(seed)
 }
 
-test "that check meets all 9 kinds of closing line" with scenarios {
+test "all 9 kinds of closing line are met, and come to the right plain line or refusal"
+    with scenarios {
   var kinds = Set<Text>()
   for seed in 0..10 { kinds.add_all(check_closing_lines(seed)) }
   expect kinds.size == 9

@@ -135,12 +135,12 @@ test "one slip in a long word is forgiven" {
   expect parse(each("pidgeons", "pigons", "pigeans", "piegons", "pigeonn")) == :name(:pigeons)
 }
 
-test "other words aren't mistaken for subjects" {
+test "a word that's neither a keyword nor a slip isn't mistaken for a subject" {
   expect parse(each("coffee", "trains", "cats", "ham", "pidgins", "s", "sssss", "42", "鳩"))
     == :unknown
 }
 
-test "nor is an ordinary word that's spelled nearly like one" {
+test "an ordinary word that's spelled nearly like a subject isn't mistaken for it" {
   expect parse(each("On a point of order", "last month", "ducks", "banks", "she'd", "She’d"))
     == :unknown
   expect parse("which brings me to my point about pigeons") == :name(:pigeons)

@@ -84,7 +84,7 @@ test "a list that's too long gets a reminder of how many are open, and no more" 
   expect transcript(three_open + "canal, fog\nrain, fog\n").contains("only 1 digression open,")
 }
 
-test "outside a challenge, several subjects are still turned away" with scenarios {
+test "outside a challenge, several subjects are turned away" with scenarios {
   output = transcript("rain, fog\n")
   expect output.contains("(One subject at a time, Councillor.)")
   expect last_status(output) == status("9:00 pm", deep: 0)
@@ -207,7 +207,7 @@ test "a list comes to its answers one by one, anywhere in a game or a rematch" (
   _ = check_lists(seed, is_rematch)
 }
 
-test "that check meets all 9 kinds of list, in a game and in a rematch" with scenarios {
+test "all 9 kinds of list are met and match the model, in a game and in a rematch" with scenarios {
   is_rematch = each(false, true)
   var kinds = Set<Text>()
   for seed in 0..40 { kinds.add_all(check_lists(seed, is_rematch)) }

@@ -182,7 +182,7 @@ test "three subjects in a row that earn nothing draw a warning" {
     == [:refused(:already_on(:bandstand)), :warned(:wasting_time, 1)]
 }
 
-test "earning time starts that count again" {
+test "earning time starts the count of idle subjects again" {
   expect meeting_after([:bandstand, :bandstand, :rain, :rain, :rain]).record.warnings() == 0
 }
 
@@ -194,7 +194,7 @@ test "a two-link move counts once towards a warning" {
   expect meeting.events_of(:name(:geese)).last() == :warned(:wasting_time, 1)
 }
 
-test "other moves that earn nothing neither add to that count nor start it again" {
+test "an idle move that names no subject leaves the count of idle subjects as it was" {
   var meeting = meeting_after([:bandstand, :bandstand])
   meeting.play(each(Move.anyway, Move.pass, Move.mutter("um")))
   expect meeting.record.warnings() == 0
@@ -504,7 +504,7 @@ test "the third warning comes before a division that's waiting" {
   expect meeting.divisions() == []
 }
 
-test "so does sitting down" {
+test "sitting down comes before a division that's waiting" {
   var meeting = rematch_at_958(has_friend: false, patience: 1)
   meeting.play(:name(:canal))
   expect meeting.events_of(:sit_down) == [:adjourned(:sat_down, [:rain, :drains, :canal])]
@@ -707,7 +707,10 @@ test "any game keeps to the rules, and can be narrated and minuted" (seed: Int, 
   check_game(seed, steps, is_rematch: false)
 }
 
-test "so does any rematch" (seed: Int, steps: List<Step>) {
+test "any rematch keeps to the rules, and can be narrated and minuted" (
+  seed: Int,
+  steps: List<Step>,
+) {
   check_game(seed, steps, is_rematch: true)
 }
 
@@ -734,4 +737,6 @@ test "a speaker who remembers and steers wins each rematch that the game picks f
   for seed in 0..10_000 { expect (seed, is_won_by_steering(seed)) == (seed, true) }
 }
 
-test "and any other" (seed: Int) { expect is_won_by_steering(seed) }
+test "a speaker who remembers and steers wins a rematch of any number" (seed: Int) {
+  expect is_won_by_steering(seed)
+}

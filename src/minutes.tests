@@ -273,17 +273,19 @@ test "any game's minutes have each item's time, place and wording, and nothing e
   _ = check_minutes(random_game(seed).record, seed)
 }
 
-test "that check meets all 25 kinds of item" {
+test "all 25 kinds of item in the minutes are met, and match the deputy's" {
   var kinds = Set<Text>()
   for seed in 0..60 { kinds.extend(check_minutes(random_game(seed).record, seed)) }
   expect kinds.size == 25
 }
 
-test "so have any rematch's" (seed: Int) {
+test "any rematch's minutes have each item's time, place and wording, and nothing else" (
+  seed: Int,
+) {
   _ = check_minutes(random_game(seed, is_rematch: true).record, seed)
 }
 
-test "that check meets each kind of item that only a rematch has" {
+test "each kind of item that only a rematch's minutes have is met, and matches the deputy's" {
   var kinds = Set<Text>()
   for seed in 0..60 {
     kinds.extend(check_minutes(random_game(seed, is_rematch: true).record, seed))

@@ -116,10 +116,12 @@ test "in any game, the rulings, heckles and speeches say what happened" (seed: I
   check_narration(seed, is_rematch: false)
 }
 
-test "so they do in any rematch" (seed: Int) { check_narration(seed, is_rematch: true) }
+test "in any rematch, the rulings, heckles and speeches say what happened" (seed: Int) {
+  check_narration(seed, is_rematch: true)
+}
 
 // minutes.tests checks that these games have every kind of event.
-test "so they do for every kind of event" {
+test "for every kind of event, the rulings, heckles and speeches say what happened" {
   is_rematch = each(false, true)
   for seed in 0..60 { check_narration(seed, is_rematch) }
 }
@@ -146,7 +148,7 @@ test "a rematch's prompt marks the sore subjects, even once they have done their
     .contains("fog (again; Cllr Prewitt's sore subject)")
 }
 
-test "it marks a pet just while that could win somebody" {
+test "a rematch's prompt marks a pet just while that could win somebody" {
   abandoned: List<Move> = [:name(:drains), :name(:canal), :pass, :name(:drains), :name(:rain)]
   finished: List<Move> = [
     :name(:drains),
@@ -204,7 +206,7 @@ test "in any rematch, the prompt has the friends, the next division and a useful
   _ = check_prompts(seed)
 }
 
-test "that check meets each division, the time after the last, and both kinds of note" {
+test "a rematch's prompt is right before each division, after the last, and with both kinds of note" {
   var kinds = Set<Text>()
   for seed in 0..20 { kinds.add_all(check_prompts(seed)) }
   expect kinds.size == 6
@@ -258,7 +260,7 @@ test "in any rematch, the note names an undecided waverer, and another after a c
 }
 
 // With all four undecided, no side can have changed.
-test "that check meets a challenge that leaves 0 to 4 undecided, with a change of side or none" {
+test "the note is right after a challenge that leaves 0 to 4 undecided, with a change of side or none" {
   var kinds = Set<Text>()
   for seed in 0..100 { kinds.add_all(check_notes(seed)) }
   expect kinds.size == 9

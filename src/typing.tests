@@ -18,7 +18,7 @@ test "an ordinary word isn't taken for an answer, wrong or right" with scenarios
   expect output.count("CHAIR: Correct.") == 1 and not output.contains("That is warning")
 }
 
-test "a name can still be split by a space or a hyphen" with scenarios {
+test "a name can be split by a space or a hyphen" with scenarios {
   (split, whole) = each(("d rain", "drains"), ("d-rain", "drains"), ("by-pass", "bypass"))
   output = transcript("{split}\n")
   expect last_status(output) == status("9:05 pm", deep: 2)

@@ -227,35 +227,22 @@ fn slips_of(word: Str) -> List<Text> {
   slips
 }
 
-// Each of these is one slip away from two subjects, as "ghose" is from a ghost and a goose.
-const ties: List<Text> = ["beses", "bpass", "buees", "byass", "ghose", "moion", "moton", "pants"]
-
-// Each of these slips makes an ordinary word.
-const other_words = "bases clack cloak hones pains panting paring parsing perking wadding weeding"
+// These slips could be something else. Those in the first two rows are one slip from two subjects,
+// as "ghose" is from a ghost and a goose. The rest make ordinary words, with or without a final s.
+const unclear_slips = """
+  beses bpass bpasss buass buees byass byasss ghose ghoses moion moions moton motons pants tebas
+  tueas
+  banes bases basess bends cares clack clacks cloak cloaks czars desks fates hates heats hones
+  honess james loins masts maths moans motes pains panting pantings paring parings parsing parsings
+  perking perkings pints reins roses seeds tease tubes wadding waddings weeding weedings
+  """
 
 test "any one slip that leaves five letters is forgiven, unless it could be something else" {
   subject = each(Subject.all)
+  ending = each("", "s")
   for keyword in subject.keywords.words() {
-    for slip in slips_of(keyword).filter(slip => slip.char_count() >= 5) {
-      is_unclear = ties.has(slip) or other_words.words().has(slip)
-      expect (slip, parse(slip)) == (slip, if is_unclear { :unknown } else { :name(subject) })
-    }
-  }
-}
-
-// The ties and the ordinary words that are one slip from a keyword with its final s.
-const unclear_plurals = """
-  beses bpasss buass byasss ghoses moions motons pants tebas tueas
-  banes basess bends cares clacks cloaks czars desks fates hates heats hones honess james loins
-  masts maths moans motes pains pantings parings parsings perkings pints reins roses seeds tease
-  tubes waddings weedings
-  """
-
-test "so is any one slip in a name that has its final s" {
-  subject = each(Subject.all)
-  for keyword in subject.keywords.words() {
-    for slip in slips_of("{keyword}s").filter(slip => slip.char_count() >= 5) {
-      is_unclear = unclear_plurals.words().has(slip)
+    for slip in slips_of("{keyword}{ending}").filter(slip => slip.char_count() >= 5) {
+      is_unclear = unclear_slips.words().has(slip)
       expect (slip, parse(slip)) == (slip, if is_unclear { :unknown } else { :name(subject) })
     }
   }

@@ -39,7 +39,8 @@ def choose_subject(prompt, rng):
     if not offered:
         return None
     ways = offered[1].split(", ")
-    return rng.choice([way for way in ways if not way.endswith("(again)")] or ways)
+    way = rng.choice([way for way in ways if not way.endswith("(again)")] or ways)
+    return way.split(" (")[0]
 
 
 def start(*options):
@@ -53,6 +54,26 @@ def start(*options):
         return read_until_prompt(game)
 
     return game, say
+
+
+def transcript(lines, *options):
+    """Gives the program all of its input at once, and returns what it printed."""
+    command = [PROGRAM, *options]
+    return subprocess.run(command, input=lines, capture_output=True, text=True, check=True).stdout
+
+
+def digress(say, prompt, rng, open_now, opened):
+    """Takes a way on, or goes back from a dead end. Updates both lists, and returns the reply."""
+    subject = choose_subject(prompt, rng)
+    if not subject:
+        open_now.pop()
+        return say("anyway")
+
+    heard = say(subject)
+    assert ("No time passes" in heard) == (subject in opened), heard
+    open_now.append(subject)
+    opened.append(subject)
+    return heard
 
 
 def play(seed, memory):
@@ -71,15 +92,8 @@ def play(seed, memory):
             heard = say(due if is_right else "bandstand")
             assert ("CHAIR: Correct." in heard) == is_right, heard
             assert is_right or f"You were on {due}, and I rule" in heard, heard
-        elif way := choose_subject(heard, rng):
-            subject = way.removesuffix(" (again)")
-            heard = say(subject)
-            assert ("No time passes" in heard) == (subject in opened), heard
-            open_now.append(subject)
-            opened.append(subject)
         else:
-            open_now.pop()
-            heard = say("anyway")
+            heard = digress(say, heard, rng, open_now, opened)
         everything += heard
 
     minutes = one_line(game.communicate("\n")[0])
@@ -105,7 +119,8 @@ def play_rematch(seed):
     rng = random.Random(seed)
     game, say = start("--rematch", "--seed", str(seed))
     heard = read_until_prompt(game)
-    deal = re.findall(r"^Cllr .{12}(.{17})(.{17})undecided$", introduction(seed), re.MULTILINE)
+    introduction = transcript("", "--rematch", "--seed", str(seed))
+    deal = re.findall(r"^Cllr .{12}(.{17})(.{17})undecided$", introduction, re.MULTILINE)
     deal = [(pet.strip(), sore.strip()) for pet, sore in deal]
     assert len(deal) == 4, heard
 
@@ -119,7 +134,7 @@ def play_rematch(seed):
         elif pets and "too far" not in heard and not any(pet in open_now for pet, _ in deal):
             line = pets[0]
         else:
-            line = (choose_subject(heard, rng) or "anyway").split(" (")[0]
+            line = choose_subject(heard, rng) or "anyway"
 
         is_closing = heard.endswith("close?") or line == "anyway"
         heard = say(line)
@@ -147,7 +162,8 @@ def play_in_lists(seed):
     """Answers each challenge on one line, after a list that's too long, and wins."""
     rng = random.Random(seed)
     game, say = start("--seed", str(seed))
-    heard, open_now, answered = read_until_prompt(game), [], []
+    open_now, opened, answered = [], [], []
+    heard = read_until_prompt(game)
     while LAST_PROMPT not in heard:
         if heard.endswith("close?"):
             due = open_now[::-1]
@@ -157,52 +173,38 @@ def play_in_lists(seed):
             assert right == len(due) or "THE BANDSTAND IS SAVED." in heard, heard
             answered += due[:right]
             del open_now[-right:]
-        elif way := choose_subject(heard, rng):
-            open_now.append(way.removesuffix(" (again)"))
-            heard = say(open_now[-1])
         else:
-            open_now.pop()
-            heard = say("anyway")
+            heard = digress(say, heard, rng, open_now, opened)
 
     minutes = one_line(game.communicate("\n")[0])
     assert game.returncode == 0 and "THE BANDSTAND IS SAVED." in heard, heard
     assert re.findall(r"correctly disposed of (.*?)[,.]", minutes) == answered, minutes
 
 
-def introduction(seed):
-    command = [PROGRAM, "--rematch", "--seed", str(seed)]
-    return subprocess.run(command, input="", capture_output=True, text=True, check=True).stdout
-
-
 def survives_huge_input(*options):
     huge = "xyzzy " * 200_000 + "\n" + "um\n" * 20_000 + "friends\n" * 1_000
-    command = [PROGRAM, *options]
-    result = subprocess.run(command, input=huge, capture_output=True, text=True, check=True)
-    assert result.stdout.count('said "um"') == 20_000
+    assert transcript(huge, *options).count('said "um"') == 20_000
 
 
 def refuses_to_close_any_number_of_times():
     huge = "close " + "xyzzy\t" * 200_000 + "fog\n" + "close fog\n" * 20_000
-    result = subprocess.run([PROGRAM], input=huge, capture_output=True, text=True, check=True)
-    assert result.stdout.count("9:00 pm  Cllr Ambler tried to close fog.") == 20_001
+    assert transcript(huge).count("9:00 pm  Cllr Ambler tried to close fog.") == 20_001
 
 
 def hears_a_huge_list():
     too_long = "canal, fog, rain, pigeons\n" * 20_000
     huge = "rain\nfog\ncanal\n" + too_long + "canal, xyzzy, fog, " * 70_000 + "rain\n"
-    command = [PROGRAM, "--seed", "2"]
-    result = subprocess.run(command, input=huge, capture_output=True, text=True, check=True)
-    assert result.stdout.count("You have only 3 digressions open") == 20_000
-    assert "[9:18 pm | 162 minutes to go | 0 deep | warnings 0/3]" in result.stdout
+    output = transcript(huge, "--seed", "2")
+    assert output.count("You have only 3 digressions open") == 20_000
+    assert "[9:18 pm | 162 minutes to go | 0 deep | warnings 0/3]" in output
 
 
 def hears_a_huge_list_of_titles_and_arrow_keys():
     items = "a) the draining of the ca\x1b[Dnal b) the procession in the great fog\x1bOA "
     huge = "rain\nfog\ncanal\n" + "\x1b[A" * 500_000 + "\n" + items * 30_000 + "d) rainsd\n"
-    command = [PROGRAM, "--seed", "2"]
-    result = subprocess.run(command, input=huge, capture_output=True, text=True, check=True)
-    assert "[9:18 pm | 162 minutes to go | 0 deep | warnings 0/3]" in result.stdout
-    assert "Cllr Ambler said" not in result.stdout
+    output = transcript(huge, "--seed", "2")
+    assert "[9:18 pm | 162 minutes to go | 0 deep | warnings 0/3]" in output
+    assert "Cllr Ambler said" not in output
 
 
 signal.alarm(120)

@@ -6,6 +6,7 @@ import ./main { last_status, question, status, three_open, transcript }
 import ./meeting { Meeting, Move }
 import ./minutes
 import ./narration
+import ./okafor { Okafor }
 import ./subjects { Subject }
 
 const unheard = "(The Chair stopped you there. The rest was not heard.)"
@@ -177,10 +178,10 @@ fn check_lists(seed: Int, is_rematch: Bool) -> Set<Text> {
   var rng = random.new(seed), input = "", kinds = Set<Text>()
   number = rng.below(10_000)
   care = [2, 4, 20][rng.below(3)]
-  var model = ListModel { meeting: games.new_meeting(number, is_rematch) }
+  var model = ListModel { meeting: games.new_meeting(number, is_rematch) }, okafor = Okafor()
   model.printed.push(narration.introduction(model.meeting.record))
   while not model.meeting.is_over() {
-    model.printed.push(narration.prompt(model.meeting))
+    model.printed.push(narration.prompt(model.meeting, okafor.pass_note(model.meeting)))
     names = draw_list(model.meeting, care, edit rng)
     if names.size > 1 and (model.meeting.is_challenged or rng.below(8) == 0) {
       input.add("{spell_list(names, edit rng)}\n")

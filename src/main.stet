@@ -5,6 +5,7 @@ import ./commands
 import ./meeting { Meeting, Move, opens_nothing }
 import ./minutes
 import ./narration
+import ./okafor { Okafor }
 import ./subjects { Subject }
 import ./waverers { Deal }
 
@@ -81,12 +82,12 @@ fn respond(edit meeting: Meeting, line: Str) {
 }
 
 fn hold_meeting(seed: Int, deal: Deal?) {
-  var meeting = Meeting(seed, deal), input = io.stdin()
+  var meeting = Meeting(seed, deal), okafor = Okafor(), input = io.stdin()
   show(narration.introduction(meeting.record))
   while not meeting.is_over() {
     invariant meeting.is_over() or meeting.is_awaiting_move()
 
-    Console.print(narration.prompt(meeting))
+    Console.print(narration.prompt(meeting, okafor.pass_note(meeting)))
     line = input.read_line()
     Console.print("")
     match line {

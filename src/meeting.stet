@@ -4,7 +4,7 @@ import ./links
 import ./listeners { Listener }
 import ./record { Entry, Event, Offence, Outcome, Record, max_warnings, minutes_to_midnight }
 import ./subjects { Subject }
-import ./waverers { Deal, Waverer }
+import ./waverers { Deal }
 
 part meeting_terms
 
@@ -36,11 +36,9 @@ const nagging_odds = 3
 pub type Meeting {
   pub readonly record: Record,
   pub readonly is_challenged: Bool = false,
+  pub readonly challenges: Size = 0,
   patience: Int,  // how many more digressions may be opened or closed before the next challenge
-  challenges: Size = 0,
   idle_moves: Int = 0,
-  last_prospect: Waverer? = none,  // whom the note named when the speaker last left the bandstand
-  prospects_skipped: Size = 0,     // how often the note has gone one further, so as not to repeat
   rng: random.Rng,
 }
   claim @is_challenged == record.is_under_challenge(@record.entries)
@@ -76,27 +74,6 @@ pub fn Meeting.is_challenge_near(self) -> Bool {
   }
 
   @patience <= 1
-}
-
-// Returns a listener whose weakness hasn't been used yet. It's another one after each challenge,
-// though it may be the same if somebody else's has been used since.
-pub fn Meeting.next_target(self) -> Listener? {
-  targets = Listener.all.filter(listener => not @record.has_heard_from(listener))
-  if targets.is_empty() { none } else { targets[@challenges % targets.size] }
-}
-
-// Returns the waverer for Cllr Okafor's note. It's another one after each challenge, if it can be.
-pub fn Meeting.next_prospect(self) -> Waverer? {
-  // The note never names a waverer who has taken a side, and names one who hasn't if there is one.
-  claim match result {
-    some(waverer) => @record.side_of(waverer) == :undecided
-    none => every waverer: Waverer { @record.side_of(waverer) != :undecided }
-  }
-
-  prospects = Waverer.all.filter(waverer => @record.side_of(waverer) == :undecided)
-  if prospects.is_empty() { return none }
-
-  prospects[(@challenges + @prospects_skipped) % prospects.size]
 }
 
 pub fn Meeting.is_over(self) -> Bool { @record.outcome() is not none }
@@ -419,8 +396,6 @@ fn Meeting.digress(edit self, subject: Subject) {
   claim has_idled(old @record, @record, at_least: 1) and @idle_moves == old @idle_moves
   claim holds_no_division(old @record, @record)
 
-  if @record.open.is_empty() { @last_prospect = @next_prospect() }
-
   heard_at = @record.first_heard_at(subject)
   @record.enter(:digressed(@record.subject(), subject))
   @patience -= 1
@@ -504,9 +479,6 @@ fn Meeting.answer(edit self, answer: Subject?) {
     @warn(:lost_thread)
     @nag_about(due)
   }
-
-  // If waverers have taken sides, counting on among the rest can land on the same one again.
-  if not @is_challenged and @next_prospect() == @last_prospect { @prospects_skipped += 1 }
 }
 
 fn Meeting.count_idle_move(edit self) {

@@ -93,7 +93,8 @@ test "in any meeting, the prompt says to go back from a dead end" (seed: Int) {
   meeting.patience = 100
   meeting.name_all(path)
   expect meeting.record.open == path
-  expect narration.prompt(meeting).ends_with("You are on deckchairs, a dead end. Say anyway.")
+  expect narration.prompt(meeting, note: none)
+    .ends_with("You are on deckchairs, a dead end. Say anyway.")
 }
 
 test "sitting down loses the bandstand" {
@@ -303,8 +304,6 @@ test "a listener's weakness earns time, but only once" {
 
   meeting.play(:anyway)
   expect meeting.events_of(:name(:submarines)) == [:digressed(:fog, :submarines)]
-  meeting.challenges = each(0..4)
-  expect meeting.next_target() is some(target) and target != :major
 }
 
 test "no two listeners share a weakness" {

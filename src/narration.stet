@@ -4,6 +4,7 @@ import ./layout
 import ./links
 import ./listeners { Listener }
 import ./meeting { Meeting }
+import ./okafor { Note }
 import ./record {
   Division, Entry, Heckle, Offence, Outcome, Record, Refusal, max_warnings, minutes_to_midnight,
 }
@@ -99,7 +100,7 @@ pub fn rest_unheard() -> Text {
   aside("The Chair stopped you there. The rest was not heard.")
 }
 
-pub fn prompt(meeting: Meeting) -> Text {
+pub fn prompt(meeting: Meeting, note: Note?) -> Text {
   record = meeting.record
   left = (minutes_to_midnight - record.elapsed).with_noun("minute")
   warnings = "warnings {record.warnings()}/{max_warnings}"
@@ -113,7 +114,8 @@ pub fn prompt(meeting: Meeting) -> Text {
     ""
   }
 
-  "{status}\n{omen}{note(meeting)}{layout.paragraph(suggestions(meeting))}"
+  advice = if note is some(passed) { "{read_note(passed)}\n" } else { "" }
+  "{status}\n{omen}{advice}{layout.paragraph(suggestions(meeting))}"
 }
 
 fn support(record: Record) -> Text {
@@ -124,21 +126,13 @@ fn support(record: Record) -> Text {
   "\n[{friends} | the {layout.clock(next.at)} division needs {next.needed}]"
 }
 
-// Each time that the speech is back at the bandstand, an ally suggests somewhere to head for.
-fn note(meeting: Meeting) -> Text {
-  if not meeting.record.open.is_empty() { return "" }
-
-  words = advice(meeting) else return ""
-  "{layout.paragraph("Cllr Okafor passes you a note: \"{words}\"")}\n"
-}
-
-fn advice(meeting: Meeting) -> Text? {
-  if meeting.record.deal is some(deal) and meeting.next_prospect() is some(waverer) {
-    return "Get onto {deal.pet_of(waverer).title}, and finish the story. {waverer.title} is wavering."
+fn read_note(note: Note) -> Text {
+  words = match note {
+    :win_over(who, pet) => "Get onto {pet.title}, and finish the story. {who.title} is wavering."
+    :set_off(who) => "Get onto {who.weakness.title}. {who.title} won't be able to resist."
   }
 
-  target = try meeting.next_target()
-  "Get onto {target.weakness.title}. {target.title} won't be able to resist."
+  layout.paragraph("Cllr Okafor passes you a note: \"{words}\"")
 }
 
 fn suggestions(meeting: Meeting) -> Text {

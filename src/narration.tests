@@ -1,6 +1,7 @@
 import random
 import ./games { known_deal, latest_first, new_meeting, one_line, random_game, time_of_day }
 import ./meeting { Move }
+import ./okafor { Okafor }
 import ./record { Event }
 
 // Checks the facts in what's said against a list of open digressions that's kept here.
@@ -129,15 +130,15 @@ test "for every kind of event, the rulings, heckles and speeches say what happen
 test "the prompt shows when a challenge is close" {
   var meeting = Meeting(2)
   meeting.play(:name(:rain))
-  expect not prompt(meeting).contains("eyeing his gavel")
+  expect not prompt(meeting, note: none).contains("eyeing his gavel")
   meeting.play(:name(:fog))
-  expect prompt(meeting).contains("eyeing his gavel")
+  expect prompt(meeting, note: none).contains("eyeing his gavel")
 }
 
 fn rematch_prompt(moves: [Move]) -> Text {
   var meeting = Meeting(2, known_deal)
   for move in moves { meeting.play(move) }
-  one_line(prompt(meeting))
+  one_line(prompt(meeting, note: none))
 }
 
 test "a rematch's prompt marks the sore subjects, even once they have done their harm" {
@@ -169,6 +170,7 @@ test "a rematch's prompt marks a pet just while that could win somebody" {
 // Returns the kinds of prompt that it met.
 fn check_prompts(seed: Int) -> Set<Text> {
   var meeting = new_meeting(seed, is_rematch: true), rng = random.new(seed), kinds = Set<Text>()
+  var okafor = Okafor()
   deal = waverers.deal(seed)
   while not meeting.is_over() {
     events = meeting.record.entries.map(entry => entry.event)
@@ -183,12 +185,12 @@ fn check_prompts(seed: Int) -> Set<Text> {
       else => ""
     }
 
-    shown = one_line(prompt(meeting))
+    shown = one_line(prompt(meeting, okafor.pass_note(meeting)))
     expect shown.contains("] [{friends} friend{if friends == 1 { "" } else { "s" }}{next}]")
     kinds.add(next)
     if meeting.record.open.is_empty() {
       expect shown.contains("won't be able to resist")
-        == (undecided.is_empty() and meeting.next_target() is not none)
+        == (undecided.is_empty() and Listener.all.any(who => not events.has(:intervened(who))))
       expect undecided.is_empty() or undecided.any(who => {
         shown.contains("Get onto {deal.pet_of(who).title}, and finish the story. {who.title} is")
       })
@@ -210,58 +212,4 @@ test "a rematch's prompt is right before each division, after the last, and with
   var kinds = Set<Text>()
   for seed in 0..20 { kinds.add_all(check_prompts(seed)) }
   expect kinds.size == 6
-}
-
-// Returns the waverer who is named in the prompt's note.
-fn noted_in(meeting: Meeting) -> Waverer? {
-  shown = one_line(prompt(meeting))
-  Waverer.all.first_where(who => shown.contains("{who.title} is wavering."))
-}
-
-// Plays a rematch in which some stories are finished unprompted and some are abandoned, and holds
-// each note to the one before it. Returns the kinds of note that it met.
-fn check_notes(seed: Int) -> Set<Text> {
-  var meeting = new_meeting(seed, is_rematch: true), rng = random.new(seed), kinds = Set<Text>()
-  var before = noted_in(meeting), undecided_before = Waverer.all.size, was_challenged = false
-  while not meeting.is_over() {
-    if meeting.record.open.is_empty() {
-      noted = noted_in(meeting)
-      undecided = Waverer.all.filter(who => meeting.record.side_of(who) == :undecided)
-      expect if noted is some(who) { undecided.has(who) } else { undecided.is_empty() }
-
-      have_sides_changed = undecided.size < undecided_before
-      if was_challenged and undecided.any(who => who != before) { expect noted != before }
-      if not was_challenged and not have_sides_changed { expect noted == before }
-      if was_challenged {
-        kinds.add("{undecided.size} undecided, changed {have_sides_changed}")
-      }
-
-      before = noted
-      undecided_before = undecided.size
-      was_challenged = false
-    }
-
-    meeting.play(match rng.below(20) {
-      0 => :pass
-      1..=5 => :anyway
-      else => games.fair_move(meeting, edit rng)
-    })
-
-    if meeting.is_challenged { was_challenged = true }
-  }
-
-  kinds
-}
-
-test "in any rematch, the note names an undecided waverer, and another after a challenge" (
-  seed: Int,
-) {
-  _ = check_notes(seed)
-}
-
-// With all four undecided, no side can have changed.
-test "the note is right after a challenge that leaves 0 to 4 undecided, with a change of side or none" {
-  var kinds = Set<Text>()
-  for seed in 0..100 { kinds.add_all(check_notes(seed)) }
-  expect kinds.size == 9
 }

@@ -133,7 +133,7 @@ fn check_closing_lines(seed: Int) -> Set<Text> {
     if rng.below(if meeting.is_challenged { 8 } else { 2 }) == 0 {
       (words, says_close) = closing_words[rng.below(closing_words.size)]
       named = draw_subject(meeting, edit rng)
-      typed = "{words} {named?.title else "Chairman"}!"
+      typed = "{words} {named?.full_name else "Chairman"}!"
       meaning = meaning_of(named, says_close, meeting)
       line = if meaning is :plain(plain) { plain } else { :pass }
       match meaning {
@@ -142,12 +142,12 @@ fn check_closing_lines(seed: Int) -> Set<Text> {
         :out_of_turn(subject) => {
           kinds.add("out of turn {subject == :bandstand}")
           rulings.push("Digressions are closed one at a time, Councillor, latest first.")
-          items.push("tried to close a digression out of turn, naming {subject.title}.")
+          items.push("tried to close a digression out of turn, naming {subject.full_name}.")
         }
         :not_open(subject) => {
           kinds.add("not open {meeting.record.open.is_empty()}")
           rulings.push("There is no such digression to close, Councillor.")
-          items.push("tried to close {subject.title}. It was not open.")
+          items.push("tried to close {subject.full_name}. It was not open.")
         }
       }
     }

@@ -5,8 +5,8 @@ import ./narration
 
 test "a subject can be named just as the game prints it, or shouted" {
   subject = each(Subject.all)
-  expect parse(subject.title) == :name(subject)
-  expect parse(subject.title.upper_ascii()) == :name(subject)
+  expect parse(subject.full_name) == :name(subject)
+  expect parse(subject.full_name.upper_ascii()) == :name(subject)
 }
 
 test "each keyword names its own subject" {
@@ -88,7 +88,7 @@ test "no letter that marks an item of a list changes which subject it names" {
   (before, after) = each(("", ") "), ("", ". "), ("", " - "), ("(", ")"), ("'", "' "))
   for subject in Subject.all {
     for letter in "abcdefghijklmnopqrstuvwxyz".chars {
-      for name in subject.keywords.words().list() + [subject.title] {
+      for name in subject.keywords.words().list() + [subject.full_name] {
         mark = "{before}{letter}{after}"
         line = "{mark}{name} {mark}"
         expect (line, parse(line)) == (line, :name(subject))
@@ -122,8 +122,8 @@ expect parse("brass band, band stand") == :several_subjects([:brass_band, :bands
 test "any two subjects can be named side by side" {
   first = each(Subject.all)
   for second in Subject.all.filter(subject => subject != first) {
-    for left in first.keywords.words().list() + [first.title] {
-      for right in second.keywords.words().list() + [second.title] {
+    for left in first.keywords.words().list() + [first.full_name] {
+      for right in second.keywords.words().list() + [second.full_name] {
         line = "{left} {right}"
         expect (line, parse(line)) == (line, :several_subjects([first, second]))
       }
@@ -288,7 +288,7 @@ test "a whole title does what its subject's name would, in any line, case or pun
   for spelling in spellings {
     for (before, after) in settings {
       line = "{before}{spelling}{after}"
-      expect (line, parse(line)) == (line, parse("{before}{subject.title}{after}"))
+      expect (line, parse(line)) == (line, parse("{before}{subject.full_name}{after}"))
     }
   }
 }
@@ -305,7 +305,7 @@ test "a title is never joined to the word beside it, and nothing is joined acros
   subject = each(digressions)
   for (before, after) in [("tub", "s"), ("d", "rain"), ("by", "pass")] {
     line = "{before} {title_of(subject)} {after}"
-    expect (line, parse(line)) == (line, parse("{before}, {subject.title}, {after}"))
+    expect (line, parse(line)) == (line, parse("{before}, {subject.full_name}, {after}"))
   }
 }
 

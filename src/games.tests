@@ -103,7 +103,7 @@ fn two_links_towards(goal: Subject, from: Subject, avoided: [Subject]) -> Subjec
 
 // What's typed for a move that's either a subject or anyway.
 pub fn line_for(move: Move) -> Text {
-  if move is :name(subject) { "{subject.title}\n" } else { "anyway\n" }
+  if move is :name(subject) { "{subject.full_name}\n" } else { "anyway\n" }
 }
 
 // All that this player would type, from here to the end of the meeting.
@@ -128,7 +128,7 @@ pub fn time_of_day(minutes: Int) -> Text {
 }
 
 pub fn latest_first(open: [Subject]) -> Text {
-  var titles = List<Text>()
-  for subject in open { titles.insert(0, subject.title) }
-  titles.join(", ")
+  var names = List<Text>()
+  for subject in open { names.insert(0, subject.full_name) }
+  names.join(", ")
 }

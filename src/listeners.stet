@@ -3,7 +3,7 @@ import ./subjects { Subject }
 
 // Each has a weakness: a subject that they can't hear raised without making a speech of their own.
 // None is within two links of the bandstand, so the player has to steer for it.
-pub table Listener | label: Str  | title: Str               | weakness: Subject {
+pub table Listener | label: Str  | full_name: Str           | weakness: Subject {
   stubbs           | "STUBBS"    | "Cllr Stubbs"            | :ferrets
   major            | "THE MAJOR" | "Major Fanshawe"         | :submarines
   mrs_pell         | "MRS PELL"  | "Mrs Pell"               | :moths

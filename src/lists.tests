@@ -165,8 +165,8 @@ const separators: List<Text> = [", ", ",", " ", " and then ", "; xyzzy, ", ", pa
 fn spell_list(names: [Subject], edit rng: random.Rng) -> Text {
   var line: Text = ["", "close ", "Anyway, ", "back to "][rng.below(4)]
   for at, name in names {
-    line.add("{name.title}{separators[rng.below(separators.size)]}")
-    if rng.below(5) == 0 { line.add("{names[rng.below(at + 1)].title}, ") }
+    line.add("{name.full_name}{separators[rng.below(separators.size)]}")
+    if rng.below(5) == 0 { line.add("{names[rng.below(at + 1)].full_name}, ") }
   }
 
   line

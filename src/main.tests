@@ -165,7 +165,7 @@ pub fn spell(line: Line, meeting: Meeting) -> (Text, Move?) {
       next = if meeting.is_challenged { here } else { meeting.record.ways_on().first() else here }
       spell(:name(next), meeting)
     }
-    :name(subject) => ("Which reminds me of {subject.title}", :name(subject))
+    :name(subject) => ("Which reminds me of {subject.full_name}", :name(subject))
     :anyway => ("anyway", :anyway)
     :pass => ("pass", :pass)
     :unknown => ("  the rates ", :mutter("the rates"))

@@ -3,7 +3,7 @@ import printf
 import ./anecdotes
 import ./layout
 import ./record { Entry, Event, Heckle, Outcome, Record, Refusal, minutes_to_midnight }
-import ./subjects { Subject, titles_of }
+import ./subjects { Subject, names_of }
 import ./waverers { roll_call }
 
 const time_width = 10
@@ -31,7 +31,7 @@ fn describe(entry: Entry) -> Text {
   is_new = entry.minutes > 0
   match entry.event {
     :digressed(from, to) => {
-      turn = "Cllr Ambler passed from {from.title} to {to.title}"
+      turn = "Cllr Ambler passed from {from.full_name} to {to.full_name}"
       if is_new {
         "{turn}, and began on {anecdotes.about(to).topic}."
       } else {
@@ -41,8 +41,8 @@ fn describe(entry: Entry) -> Text {
     :closed(subject, _) => "Unprompted, Cllr Ambler {disposal(subject, is_new)}."
     :recalled(subject, _) => "Cllr Ambler correctly {disposal(subject, is_new)}."
     :abandoned(subject, answer, _) => {
-      attempt = if answer is some(wrong) { "offered {wrong.title}" } else { "had no idea" }
-      "Cllr Ambler {attempt}. The Chair ruled that it was {subject.title}, now abandoned."
+      attempt = if answer is some(wrong) { "offered {wrong.full_name}" } else { "had no idea" }
+      "Cllr Ambler {attempt}. The Chair ruled that it was {subject.full_name}, now abandoned."
     }
     :challenged(open_count) => {
       "The Chair demanded relevance, with {open_count.with_noun("digression")} open."
@@ -52,12 +52,15 @@ fn describe(entry: Entry) -> Text {
       quotation = printf.replace_control_chars(words.replace("\t", " "))
       "Cllr Ambler said \"{quotation}\". The Clerk has checked."
     }
-    :heckled(listener, heckle) => "{listener.title} {describe_heckle(heckle)}"
-    :intervened(listener) => "{listener.title} spoke on {listener.weakness.title}, with feeling."
+    :heckled(listener, heckle) => "{listener.full_name} {describe_heckle(heckle)}"
+    :intervened(listener) =>
+      "{listener.full_name} spoke on {listener.weakness.full_name}, with feeling."
     :warned(:lost_thread, number) => "Warning {number} was given, for losing the thread."
     :warned(:wasting_time, number) => "Warning {number} was given, for failing even to waste time."
-    :befriended(waverer, pet) => "{waverer.title} was won over by {pet.title}. It takes all sorts."
-    :offended(waverer, sore) => "{waverer.title} turned against Cllr Ambler, over {sore.title}."
+    :befriended(waverer, pet) =>
+      "{waverer.full_name} was won over by {pet.full_name}. It takes all sorts."
+    :offended(waverer, sore) =>
+      "{waverer.full_name} turned against Cllr Ambler, over {sore.full_name}."
     :divided(division, friends) => {
       result = if division.is_survived_with(friends) { "survived" } else { "lost" }
       "The {layout.clock(division.at)} division was held. Friends of Cllr Ambler: "
@@ -68,18 +71,18 @@ fn describe(entry: Entry) -> Text {
 }
 
 fn disposal(subject: Subject, is_new: Bool) -> Text {
-  "disposed of {subject.title}{if is_new { "" } else { ", again" }}"
+  "disposed of {subject.full_name}{if is_new { "" } else { ", again" }}"
 }
 
 fn describe_refusal(refusal: Refusal) -> Text {
   match refusal {
     :unlinked(from, to, _) =>
-      "Cllr Ambler tried to get from {from.title} to {to.title}, and could not."
-    :already_on(subject) => "Cllr Ambler tried to raise {subject.title}, not having left off."
+      "Cllr Ambler tried to get from {from.full_name} to {to.full_name}, and could not."
+    :already_on(subject) => "Cllr Ambler tried to raise {subject.full_name}, not having left off."
     :nothing_open => "Cllr Ambler tried to close a digression. There was not one."
     :out_of_turn(subject) =>
-      "Cllr Ambler tried to close a digression out of turn, naming {subject.title}."
-    :not_open(subject) => "Cllr Ambler tried to close {subject.title}. It was not open."
+      "Cllr Ambler tried to close a digression out of turn, naming {subject.full_name}."
+    :not_open(subject) => "Cllr Ambler tried to close {subject.full_name}. It was not open."
     :nothing_asked => "Cllr Ambler declined to answer a question. There had not been one."
     :name_required => "Cllr Ambler hoped to get by without naming it, and did not."
   }
@@ -88,7 +91,7 @@ fn describe_refusal(refusal: Refusal) -> Text {
 fn describe_heckle(heckle: Heckle) -> Text {
   match heckle {
     :repetition(subject, at) =>
-      "recalled hearing of {subject.title} at {layout.clock(at)}. This is so."
+      "recalled hearing of {subject.full_name} at {layout.clock(at)}. This is so."
     :loose_end(subject) => "asked, \"{anecdotes.about(subject).question}\""
   }
 }
@@ -103,7 +106,7 @@ table resolution(outcome: Outcome) -> Str {
 fn matters_arising(still_open: [Subject]) -> Text {
   if still_open.is_empty() { return "" }
 
-  " Still open, latest first: {titles_of(still_open.reversed())}."
+  " Still open, latest first: {names_of(still_open.reversed())}."
 }
 
 fn summary(record: Record) -> Text {

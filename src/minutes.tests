@@ -129,10 +129,10 @@ fn Deputy.note(edit self, kind: Str, words: Str, minutes: Int = 0) {
   @clock += minutes
 }
 
-fn Deputy.here(self) -> Str { (@open.last() else Subject.bandstand).title }
+fn Deputy.here(self) -> Str { (@open.last() else Subject.bandstand).full_name }
 
 fn Deputy.note_opening(edit self, to: Subject) {
-  turn = "Cllr Ambler passed from {@here()} to {to.title}"
+  turn = "Cllr Ambler passed from {@here()} to {to.full_name}"
   if @opened_at.has(to) {
     @note("repeated", "{turn}. See above.")
   } else {
@@ -147,21 +147,23 @@ fn Deputy.note_opening(edit self, to: Subject) {
 fn Deputy.note_ending(edit self, kind: Str, manner: Str, minutes: Int) {
   subject = @open.pop() else panic("nothing is open")
   if @finished.has(subject) {
-    @note("{kind} again", "{manner} disposed of {subject.title}, again.")
+    @note("{kind} again", "{manner} disposed of {subject.full_name}, again.")
   } else {
     @finished.add(subject)
-    @note(kind, "{manner} disposed of {subject.title}.", minutes)
+    @note(kind, "{manner} disposed of {subject.full_name}.", minutes)
   }
 }
 
 fn Deputy.note_refusal(edit self, refusal: Refusal) {
   (kind, words) = match refusal {
-    :unlinked(_, to, _) => ("too far", "tried to get from {@here()} to {to.title}, and could not.")
-    :already_on(subject) => ("already on", "tried to raise {subject.title}, not having left off.")
+    :unlinked(_, to, _) =>
+      ("too far", "tried to get from {@here()} to {to.full_name}, and could not.")
+    :already_on(subject) =>
+      ("already on", "tried to raise {subject.full_name}, not having left off.")
     :nothing_open => ("nothing open", "tried to close a digression. There was not one.")
     :out_of_turn(subject) =>
-      ("out of turn", "tried to close a digression out of turn, naming {subject.title}.")
-    :not_open(subject) => ("not open", "tried to close {subject.title}. It was not open.")
+      ("out of turn", "tried to close a digression out of turn, naming {subject.full_name}.")
+    :not_open(subject) => ("not open", "tried to close {subject.full_name}. It was not open.")
     :nothing_asked => ("nothing asked", "declined to answer a question. There had not been one.")
     :name_required => ("name required", "hoped to get by without naming it, and did not.")
   }
@@ -172,7 +174,7 @@ fn Deputy.note_refusal(edit self, refusal: Refusal) {
 fn Deputy.note_division(edit self) {
   (time, needed) = [("10:00", 1), ("11:00", 2), ("11:30", 3)][@divisions]
   @divisions += 1
-  names = Waverer.all.filter(who => @friends.has(who)).map(who => who.title)
+  names = Waverer.all.filter(who => @friends.has(who)).map(who => who.full_name)
   listed = if names.is_empty() { "nobody" } else { names.join(", ") }
   result = if names.size >= needed { "survived" } else { "lost" }
   @note(
@@ -201,9 +203,9 @@ fn Deputy.hear(edit self, event: Event) {
     :recalled(_, _) => @note_ending("recalled", "Cllr Ambler correctly", 3)
     :abandoned(_, answer, _) => {
       due = @open.pop() else panic("nothing is open")
-      ruling = "The Chair ruled that it was {due.title}, now abandoned."
+      ruling = "The Chair ruled that it was {due.full_name}, now abandoned."
       match answer {
-        some(wrong) => @note("wrong", "Cllr Ambler offered {wrong.title}. {ruling}")
+        some(wrong) => @note("wrong", "Cllr Ambler offered {wrong.full_name}. {ruling}")
         none => @note("passed", "Cllr Ambler had no idea. {ruling}")
       }
     }
@@ -215,12 +217,15 @@ fn Deputy.hear(edit self, event: Event) {
     :muttered(words) => @note("muttered", "Cllr Ambler said \"{words}\". The Clerk has checked.")
     :heckled(who, :repetition(subject, _)) => {
       time = time_of_day(@opened_at.get(subject) else panic("it wasn't heard"))
-      @note("repetition", "{who.title} recalled hearing of {subject.title} at {time}. This is so.")
+      @note(
+        "repetition",
+        "{who.full_name} recalled hearing of {subject.full_name} at {time}. This is so.",
+      )
     }
     :heckled(who, :loose_end(subject)) => {
-      @note("loose end", "{who.title} asked, \"{anecdotes.about(subject).question}\"")
+      @note("loose end", "{who.full_name} asked, \"{anecdotes.about(subject).question}\"")
     }
-    :intervened(who) => @note("intervened", "{who.title} spoke on {@here()}, with feeling.", 7)
+    :intervened(who) => @note("intervened", "{who.full_name} spoke on {@here()}, with feeling.", 7)
     :warned(offence, _) => {
       number = @count("lost_thread") + @count("wasting_time") + 1
       reason = match offence {
@@ -232,11 +237,11 @@ fn Deputy.hear(edit self, event: Event) {
     }
     :befriended(who, pet) => {
       @friends.add(who)
-      @note("befriended", "{who.title} was won over by {pet.title}. It takes all sorts.")
+      @note("befriended", "{who.full_name} was won over by {pet.full_name}. It takes all sorts.")
     }
     :offended(who, sore) => {
       _ = @friends.swap_remove(who)
-      @note("offended", "{who.title} turned against Cllr Ambler, over {sore.title}.")
+      @note("offended", "{who.full_name} turned against Cllr Ambler, over {sore.full_name}.")
     }
     :divided(_, _) => @note_division()
     :adjourned(outcome, _) => @note_adjournment(outcome)

@@ -8,7 +8,7 @@ import ./okafor { Note }
 import ./record {
   Division, Entry, Heckle, Offence, Outcome, Record, Refusal, max_warnings, minutes_to_midnight,
 }
-import ./subjects { Subject, titles_of }
+import ./subjects { Subject, names_of }
 import ./waverers { Deal, Side, Waverer, roll_call }
 
 const margin = 13
@@ -70,7 +70,12 @@ table stance(side: Side) -> Str {
 
 pub fn sides(record: Record, deal: Deal) -> Text {
   rows = Waverer.all.map(who => {
-    row(who.title, deal.pet_of(who).title, deal.sore_of(who).title, stance(record.side_of(who)))
+    row(
+      who.full_name,
+      deal.pet_of(who).full_name,
+      deal.sore_of(who).full_name,
+      stance(record.side_of(who)),
+    )
   })
 
   "{row("Waverer", "Pet", "Sore subject", "Side")}\n{rows.join("\n")}"
@@ -128,8 +133,9 @@ fn support(record: Record) -> Text {
 
 fn read_note(note: Note) -> Text {
   words = match note {
-    :win_over(who, pet) => "Get onto {pet.title}, and finish the story. {who.title} is wavering."
-    :set_off(who) => "Get onto {who.weakness.title}. {who.title} won't be able to resist."
+    :win_over(who, pet) =>
+      "Get onto {pet.full_name}, and finish the story. {who.full_name} is wavering."
+    :set_off(who) => "Get onto {who.weakness.full_name}. {who.full_name} won't be able to resist."
   }
 
   layout.paragraph("Cllr Okafor passes you a note: \"{words}\"")
@@ -137,26 +143,26 @@ fn read_note(note: Note) -> Text {
 
 fn suggestions(meeting: Meeting) -> Text {
   record = meeting.record
-  titles = record.ways_on().map(subject => marked_title(subject, record))
-  here = "You are on {record.subject().title}"
-  if titles.is_empty() { return "{here}, a dead end. Say anyway." }
+  names = record.ways_on().map(subject => marked_name(subject, record))
+  here = "You are on {record.subject().full_name}"
+  if names.is_empty() { return "{here}, a dead end. Say anyway." }
 
-  "{here}, which reminds you of: {titles.join(", ")}."
+  "{here}, which reminds you of: {names.join(", ")}."
 }
 
-fn marked_title(subject: Subject, record: Record) -> Text {
+fn marked_name(subject: Subject, record: Record) -> Text {
   var marks = List<Text>()
   if record.has_opened(subject) { marks.push("again") }
   if record.deal is some(deal) {
     for waverer in Waverer.all {
-      if deal.sore_of(waverer) == subject { marks.push("{waverer.title}'s sore subject") }
+      if deal.sore_of(waverer) == subject { marks.push("{waverer.full_name}'s sore subject") }
       if deal.pet_of(waverer) == subject and record.side_of(waverer) == :undecided {
-        marks.push("{waverer.title}'s pet")
+        marks.push("{waverer.full_name}'s pet")
       }
     }
   }
 
-  if marks.is_empty() { subject.title } else { "{subject.title} ({marks.join("; ")})" }
+  if marks.is_empty() { subject.full_name } else { "{subject.full_name} ({marks.join("; ")})" }
 }
 
 // `turn` is the entry's place in the record, which varies the wording.
@@ -166,7 +172,7 @@ pub fn narrate(entry: Entry, turn: Size) -> Text {
     :closed(subject, _) => closing(subject, entry.minutes)
     :refused(:unlinked(from, to, some(hint))) => {
       ruling = says("CHAIR", reason_for(:unlinked(from, to, hint)))
-      "{ruling}\n{aside("Cllr Okafor, beside you, whispers: \"Try {hint.title} first.\"")}"
+      "{ruling}\n{aside("Cllr Okafor, beside you, whispers: \"Try {hint.full_name} first.\"")}"
     }
     :refused(refusal) => says("CHAIR", reason_for(refusal))
     :muttered(_) => aside("You know nothing about that, but the Clerk writes it down. Try again.")
@@ -183,12 +189,12 @@ pub fn narrate(entry: Entry, turn: Size) -> Text {
     }
     :warned(offence, number) => says("CHAIR", warning(offence, number))
     :befriended(waverer, pet) => {
-      speech = says(waverer.label, waverer.pledge(pet.title))
-      "{speech}\n{aside("{waverer.title} is now your friend.")}"
+      speech = says(waverer.label, waverer.pledge(pet.full_name))
+      "{speech}\n{aside("{waverer.full_name} is now your friend.")}"
     }
     :offended(waverer, sore) => {
-      speech = says(waverer.label, waverer.protest(sore.title))
-      "{speech}\n{aside("{waverer.title} is now against you, for good.")}"
+      speech = says(waverer.label, waverer.protest(sore.full_name))
+      "{speech}\n{aside("{waverer.full_name} is now against you, for good.")}"
     }
     :divided(division, friends) => vote(division, friends)
     :adjourned(outcome, still_open) => finale(outcome, still_open)
@@ -221,7 +227,7 @@ const flourishes: List<Text> = [
 
 fn digression(from: Subject, to: Subject, minutes: Int, turn: Size) -> Text {
   fact = links.fact_linking(from, to) else panic("the record only holds digressions along links")
-  start = "{transitions[turn % transitions.size]} {to.title}. {fact}"
+  start = "{transitions[turn % transitions.size]} {to.full_name}. {fact}"
   if minutes == 0 {
     return "{says("YOU", start)}\n{aside("They have heard this. No time passes.")}"
   }
@@ -232,7 +238,7 @@ fn digression(from: Subject, to: Subject, minutes: Int, turn: Size) -> Text {
 
 fn closing(subject: Subject, minutes: Int) -> Text {
   if minutes == 0 {
-    return says("YOU", "So much, once again, for {subject.title}.")
+    return says("YOU", "So much, once again, for {subject.full_name}.")
   }
 
   anecdote = anecdotes.about(subject)
@@ -254,8 +260,13 @@ fn challenge(open_count: Size, turn: Size) -> Text {
 }
 
 fn correction(subject: Subject, answer: Subject?) -> Text {
-  denial = if answer is some(wrong) { "Not {wrong.title}, no." } else { "Then I shall tell you." }
-  "{denial} You were on {subject.title}, and I rule that digression abandoned."
+  denial = if answer is some(wrong) {
+    "Not {wrong.full_name}, no."
+  } else {
+    "Then I shall tell you."
+  }
+
+  "{denial} You were on {subject.full_name}, and I rule that digression abandoned."
 }
 
 const concessions: List<Text> = [
@@ -272,8 +283,8 @@ fn tally(left: Size, turn: Size) -> Text {
 
 fn reason_for(refusal: Refusal) -> Text {
   match refusal {
-    :unlinked(from, to, _) => "Order! It is too far from {from.title} to {to.title}."
-    :already_on(subject) => "You have not yet finished with {subject.title}, Councillor."
+    :unlinked(from, to, _) => "Order! It is too far from {from.full_name} to {to.full_name}."
+    :already_on(subject) => "You have not yet finished with {subject.full_name}, Councillor."
     :nothing_open => "There is nothing to close. You are, for once, speaking to the motion."
     :out_of_turn(_) => "Digressions are closed one at a time, Councillor, latest first."
     :not_open(_) => "There is no such digression to close, Councillor."
@@ -284,26 +295,26 @@ fn reason_for(refusal: Refusal) -> Text {
 
 fn heckling(listener: Listener, heckle: Heckle) -> Text {
   match heckle {
-    :repetition(subject, at) => complaint(listener, subject.title, layout.clock(at))
-    :loose_end(subject) => demand(listener, subject.title, anecdotes.about(subject).question)
+    :repetition(subject, at) => complaint(listener, subject.full_name, layout.clock(at))
+    :loose_end(subject) => demand(listener, subject.full_name, anecdotes.about(subject).question)
   }
 }
 
-fn complaint(listener: Listener, title: Str, time: Str) -> Text {
+fn complaint(listener: Listener, name: Str, time: Str) -> Text {
   match listener {
-    :stubbs => "Repetition! We had {title} at {time}, and I didn't like it then!"
-    :major => "We took {title} at {time}! Those are our own footprints!"
-    :mrs_pell => "You did {title} at {time}, dear. I was turning the heel."
-    :reporter => "I've already got {title} at {time}. Shall I just put ditto?"
+    :stubbs => "Repetition! We had {name} at {time}, and I didn't like it then!"
+    :major => "We took {name} at {time}! Those are our own footprints!"
+    :mrs_pell => "You did {name} at {time}, dear. I was turning the heel."
+    :reporter => "I've already got {name} at {time}. Shall I just put ditto?"
   }
 }
 
-fn demand(listener: Listener, title: Str, question: Str) -> Text {
+fn demand(listener: Listener, name: Str, question: Str) -> Text {
   match listener {
-    :stubbs => "Not that I care, but you never finished with {title}. {question}"
-    :major => "One does not leave an anecdote in the field! Go back for {title}! {question}"
-    :mrs_pell => "I shan't sleep until I know about {title}, dear. {question}"
-    :reporter => "I have half a paragraph here on {title}. {question}"
+    :stubbs => "Not that I care, but you never finished with {name}. {question}"
+    :major => "One does not leave an anecdote in the field! Go back for {name}! {question}"
+    :mrs_pell => "I shan't sleep until I know about {name}, dear. {question}"
+    :reporter => "I have half a paragraph here on {name}. {question}"
   }
 }
 
@@ -338,7 +349,7 @@ fn finale(outcome: Outcome, still_open: [Subject]) -> Text {
   unfinished = if still_open.is_empty() {
     "You leave no digression open."
   } else {
-    "You leave open, latest first: {titles_of(still_open.reversed())}."
+    "You leave open, latest first: {names_of(still_open.reversed())}."
   }
 
   defeat = "{aside("You sit down. The vote takes nine seconds.")}\n\nTHE BANDSTAND IS LOST."

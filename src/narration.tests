@@ -6,7 +6,7 @@ import ./record { Event }
 
 // Checks the facts in what's said against a list of open digressions that's kept here.
 fn check_ruling(event: Event, said: Str, open: [Subject]) {
-  here = (open.last() else Subject.bandstand).title
+  here = (open.last() else Subject.bandstand).full_name
   rest = if open.size > 1 {
     "That leaves {open.size - 1}."
   } else {
@@ -19,7 +19,7 @@ fn check_ruling(event: Event, said: Str, open: [Subject]) {
     :recalled(_, _) => expect said.contains("CHAIR: Correct. {rest}")
     :abandoned(_, answer, _) => {
       denial = if answer is some(wrong) {
-        "Not {wrong.title}, no."
+        "Not {wrong.full_name}, no."
       } else {
         "Then I shall tell you."
       }
@@ -28,10 +28,12 @@ fn check_ruling(event: Event, said: Str, open: [Subject]) {
       expect said.starts_with("CHAIR: {denial} {ruling} {rest}")
     }
     :refused(:unlinked(_, to, hint)) => {
-      whisper = hint.map(way => " (Cllr Okafor, beside you, whispers: \"Try {way.title} first.\")")
-      expect said == "CHAIR: Order! It is too far from {here} to {to.title}.{whisper else ""}"
+      whisper =
+        hint.map(way => " (Cllr Okafor, beside you, whispers: \"Try {way.full_name} first.\")")
+      expect said == "CHAIR: Order! It is too far from {here} to {to.full_name}.{whisper else ""}"
     }
-    :refused(:already_on(subject)) => expect said.contains("not yet finished with {subject.title},")
+    :refused(:already_on(subject)) =>
+      expect said.contains("not yet finished with {subject.full_name},")
     :refused(:nothing_open) => expect said.contains("There is nothing to close.")
     :refused(:out_of_turn(_)) =>
       expect said == "CHAIR: Digressions are closed one at a time, Councillor, latest first."
@@ -45,7 +47,12 @@ fn check_ruling(event: Event, said: Str, open: [Subject]) {
     }
     :divided(division, friends) => {
       needed = Int(division) + 1
-      names = if friends.is_empty() { "nobody" } else { friends.map(who => who.title).join(", ") }
+      names = if friends.is_empty() {
+        "nobody"
+      } else {
+        friends.map(who => who.full_name).join(", ")
+      }
+
       expect said.starts_with("STUBBS:") and said.contains("be no longer heard. CHAIR: Division!")
       expect said.contains("For hearing more: {names}. Councillor, you need {needed} friend")
       ruling = if friends.size >= needed { "You may go on" } else { "The ayes have it." }
@@ -74,29 +81,31 @@ fn check_speech(entry: Entry, said: Str) {
   match entry.event {
     :digressed(from, to) => {
       fact = links.fact_linking(from, to) else panic("there's no such link")
-      expect said.contains("{to.title}. {fact}")
+      expect said.contains("{to.full_name}. {fact}")
       expect said.contains(anecdotes.about(to).opening) == is_new
     }
     :closed(subject, _) | :recalled(subject, _) => {
       expect said.contains(anecdotes.about(subject).ending) == is_new
-      expect is_new or said.contains("once again, for {subject.title}.")
+      expect is_new or said.contains("once again, for {subject.full_name}.")
     }
     :heckled(who, :repetition(subject, at)) => {
-      expect said.starts_with(who.label) and said.contains("{subject.title} at {time_of_day(at)}")
+      expect said.starts_with(who.label)
+        and said.contains("{subject.full_name} at {time_of_day(at)}")
     }
     :heckled(who, :loose_end(subject)) => {
-      expect said.starts_with(who.label) and said.contains(subject.title)
+      expect said.starts_with(who.label) and said.contains(subject.full_name)
       expect said.ends_with(anecdotes.about(subject).question)
     }
     :intervened(who) => expect said.starts_with("{who.label}: {who.speech()}")
     :befriended(who, pet) => {
-      expect said.starts_with("{who.label}: {who.pledge(pet.title)}") and said.contains(pet.title)
-      expect said.ends_with("({who.title} is now your friend.)")
+      expect said.starts_with("{who.label}: {who.pledge(pet.full_name)}")
+        and said.contains(pet.full_name)
+      expect said.ends_with("({who.full_name} is now your friend.)")
     }
     :offended(who, sore) => {
-      expect said.starts_with("{who.label}: {who.protest(sore.title)}")
-        and said.contains(sore.title)
-      expect said.ends_with("({who.title} is now against you, for good.)")
+      expect said.starts_with("{who.label}: {who.protest(sore.full_name)}")
+        and said.contains(sore.full_name)
+      expect said.ends_with("({who.full_name} is now against you, for good.)")
     }
     else => {}
   }
@@ -192,7 +201,9 @@ fn check_prompts(seed: Int) -> Set<Text> {
       expect shown.contains("won't be able to resist")
         == (undecided.is_empty() and Listener.all.any(who => not events.has(:intervened(who))))
       expect undecided.is_empty() or undecided.any(who => {
-        shown.contains("Get onto {deal.pet_of(who).title}, and finish the story. {who.title} is")
+        shown.contains(
+          "Get onto {deal.pet_of(who).full_name}, and finish the story. {who.full_name} is"
+        )
       })
 
       kinds.add("note {undecided.is_empty()}")

@@ -48,7 +48,7 @@ test "Cllr Okafor's note moves on, though waverers took sides in the challenge" 
 // Returns the waverer who is named in the prompt's note.
 fn noted_in(meeting: Meeting, edit okafor: Okafor) -> Waverer? {
   shown = one_line(narration.prompt(meeting, okafor.pass_note(meeting)))
-  Waverer.all.first_where(who => shown.contains("{who.title} is wavering."))
+  Waverer.all.first_where(who => shown.contains("{who.full_name} is wavering."))
 }
 
 // Plays a rematch in which some stories are finished unprompted and some are abandoned, and holds

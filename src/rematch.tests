@@ -22,7 +22,7 @@ test "a rematch with a seed has that seed's deal, and is the same each time" wit
   (introduction, _) = output.cut('[')
   for who in Waverer.all {
     expect introduction.contains(
-      "{who.title} {deal.pet_of(who).title} {deal.sore_of(who).title} undecided"
+      "{who.full_name} {deal.pet_of(who).full_name} {deal.sore_of(who).full_name} undecided"
     )
   }
 }

@@ -1,8 +1,8 @@
 // Everything that a councillor can talk about.
 
-// A title is written to fit the middle of a sentence, whoever is speaking. The player can name a
-// subject by any of its keywords, with or without a final s.
-pub table Subject | title: Str       | keywords: Str {
+// A full name is written to fit the middle of a sentence, whoever is speaking. The player can name
+// a subject by any of its keywords, with or without a final s.
+pub table Subject | full_name: Str   | keywords: Str {
   bandstand       | "the bandstand"  | "bandstand motion"
   allotments      | "the allotments" | "allotment"
   aunt_maud       | "Aunt Maud"      | "aunt auntie maud"
@@ -53,4 +53,6 @@ pub table Subject | title: Str       | keywords: Str {
   weddings        | "weddings"       | "wedding marriage"
 }
 
-pub fn titles_of(subjects: [Subject]) -> Text { subjects.map(subject => subject.title).join(", ") }
+pub fn names_of(subjects: [Subject]) -> Text {
+  subjects.map(subject => subject.full_name).join(", ")
+}

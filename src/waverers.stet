@@ -4,7 +4,7 @@ import ./links
 import ./listeners { Listener }
 import ./subjects { Subject }
 
-pub table Waverer | label: Str  | title: Str {
+pub table Waverer | label: Str  | full_name: Str {
   wimbush         | "WIMBUSH"   | "Cllr Wimbush"
   prewitt         | "PREWITT"   | "Cllr Prewitt"
   lady_orme       | "LADY ORME" | "Cllr Lady Orme"
@@ -44,7 +44,7 @@ pub fn Waverer.protest(self, sore: Str) -> Text {
 }
 
 pub fn roll_call(waverers: [Waverer]) -> Text {
-  if waverers.is_empty() { "nobody" } else { waverers.map(waverer => waverer.title).join(", ") }
+  if waverers.is_empty() { "nobody" } else { waverers.map(waverer => waverer.full_name).join(", ") }
 }
 
 // Both lists are in the order of the waverers.

@@ -3,7 +3,7 @@
 import ./subjects { Subject }
 
 pub data Anecdote {
-  topic: Text,     // its title, which the speaker and the clerk use, and the player may type
+  title: Text,     // what the speaker and the clerk call it, and the player may type
   opening: Text,   // told when the digression is opened, and stops just short of the point
   question: Text,  // what a listener shouts if it's never finished
   ending: Text,    // told when the digression is closed
@@ -19,7 +19,7 @@ fn parse(text: Str) -> Map<Subject, Anecdote> {
   for block in unwrapped.split_text("\n\n") {
     subject = Subject.from_name(field(block, "subject")) else panic("no such subject: {block}")
     anecdotes[subject] = Anecdote {
-      topic: field(block, "topic"),
+      title: field(block, "title"),
       opening: field(block, "opening"),
       question: field(block, "question"),
       ending: field(block, "ending"),

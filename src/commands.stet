@@ -19,7 +19,7 @@ pub type Command =
   | unknown
 
 // Shorter words are too often one letter away from a keyword by chance.
-const shortest_typo = 5
+const shortest_slip = 5
 
 // A terminal that reads whole lines leaves an arrow key's three bytes in the line. They're taken
 // off the end as they come, so that what's on either side is read as if it had never been apart.
@@ -121,7 +121,7 @@ type Title { subject: Subject, words: List<Word> }
 
 const titles: List<Title> = Subject.all
   .filter(subject => subject != :bandstand)
-  .map(subject => Title { subject, words: words_in(anecdotes.about(subject).topic) })
+  .map(subject => Title { subject, words: words_in(anecdotes.about(subject).title) })
 
 // Returns the first title that's whole, and the index of its first word.
 fn first_title(words: [Word]) -> (Int, Title)? {
@@ -166,10 +166,10 @@ fn subject_spelled(word: Str) -> Subject? {
 
 fn subject_called(word: Str) -> Subject? {
   if subject_spelled(word) is some(subject) { return subject }
-  if word.char_count() < shortest_typo or lookalikes.has(word) { return none }
+  if word.char_count() < shortest_slip or lookalikes.has(word) { return none }
 
   typed = word.char_list()
-  near = subjects_where(keyword => is_typo(typed, keyword) or is_typo(typed, "{keyword}s"))
+  near = subjects_where(keyword => is_slip(typed, keyword) or is_slip(typed, "{keyword}s"))
   if near is [subject] { subject } else { none }
 }
 
@@ -179,7 +179,7 @@ fn subjects_where(matches: fn(Str) -> Bool) -> List<Subject> {
 
 // Is one letter added, dropped, changed or swapped with the next? The first letter has to be right,
 // or "coffee" would mean toffee and "trains" would mean drains.
-fn is_typo(typed: [Char], keyword: Str) -> Bool {
+fn is_slip(typed: [Char], keyword: Str) -> Bool {
   if typed[0] != Char(keyword[0]) { return false }
 
   meant = keyword.char_list()

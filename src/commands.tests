@@ -151,7 +151,7 @@ fn words_of_the_game() -> Set<Text> {
   var prose = ""
   for subject in Subject.all.filter(subject => subject != :bandstand) {
     it = anecdotes.about(subject)
-    prose.add(" {it.topic} {it.opening} {it.question} {it.ending}")
+    prose.add(" {it.title} {it.opening} {it.question} {it.ending}")
   }
 
   for seed in 0..40 {
@@ -259,7 +259,7 @@ expect parse("jamø") == :unknown
 
 const digressions: List<Subject> = Subject.all.filter(subject => subject != :bandstand)
 
-fn title_of(subject: Subject) -> Text { anecdotes.about(subject).topic }
+fn title_of(subject: Subject) -> Text { anecdotes.about(subject).title }
 
 // What may come before a name in a line, and after it.
 const settings: List<(Text, Text)> = [

@@ -33,7 +33,7 @@ fn describe(entry: Entry) -> Text {
     :digressed(from, to) => {
       turn = "Cllr Ambler passed from {from.full_name} to {to.full_name}"
       if is_new {
-        "{turn}, and began on {anecdotes.about(to).topic}."
+        "{turn}, and began on {anecdotes.about(to).title}."
       } else {
         "{turn}. See above."
       }

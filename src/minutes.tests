@@ -137,7 +137,7 @@ fn Deputy.note_opening(edit self, to: Subject) {
     @note("repeated", "{turn}. See above.")
   } else {
     @opened_at[to] = @clock
-    @note("opened", "{turn}, and began on {anecdotes.about(to).topic}.", 2 + @open.size)
+    @note("opened", "{turn}, and began on {anecdotes.about(to).title}.", 2 + @open.size)
   }
 
   @open.push(to)

@@ -242,7 +242,7 @@ fn closing(subject: Subject, minutes: Int) -> Text {
   }
 
   anecdote = anecdotes.about(subject)
-  speech = says("YOU", "I was telling you about {anecdote.topic}. {anecdote.ending}")
+  speech = says("YOU", "I was telling you about {anecdote.title}. {anecdote.ending}")
   "{speech}\n{time_passes(minutes, "let this sink in")}"
 }
 

@@ -1,8 +1,8 @@
 // Works out what the player meant by a line.
-import unicode
 import ./anecdotes
 import ./lookalikes
 import ./subjects { Subject }
+import ./words { Word, words_in }
 
 pub type Command =
   | name(Subject)
@@ -20,18 +20,6 @@ pub type Command =
 
 // Shorter words are too often one letter away from a keyword by chance.
 const shortest_slip = 5
-
-// A terminal that reads whole lines leaves an arrow key's three bytes in the line. They're taken
-// off the end as they come, so that what's on either side is read as if it had never been apart.
-pub fn without_arrow_keys(typed: [u8]) -> List<u8> {
-  var kept = List<u8>()
-  for byte in typed {
-    kept.push(byte)
-    if kept.last_items(3) is [0x1b, '[' | 'O', 'A'..='D'] { kept.truncate(kept.size - 3) }
-  }
-
-  kept
-}
 
 pub fn parse(line: Str) -> Command {
   if line.is_blank() { return :silence }
@@ -61,42 +49,6 @@ table set_phrase(words: Str) -> Command? {
   "friends"                               => :friends
   else                                    => none
 }
-
-// A run of letters, or of digits. Numbers are kept because a title may have one.
-type Word {
-  is_number: Bool,
-  text: Text,      // in lower case, with no accents or apostrophes
-  can_join: Bool,  // could it be the rest of a name that the word before it began?
-}
-
-fn words_in(line: Str) -> List<Word> {
-  var words = List<Word>(), gap = ""
-
-  // Without its apostrophe, "she'd" would be a shed.
-  lower = unicode.lower(line).replace("’", "'").replace("she'd", "she would")
-  decomposed = unicode.nfd(lower)
-  for letter in decomposed.chars {
-    is_number = letter.is_digit()
-    if is_number or unicode.is_letter(letter) {
-      // An apostrophe doesn't split the word that it's in.
-      if words.last()?.is_number != is_number or not gap.bytes.all(byte => byte == '\'') {
-        words.push(Word { is_number, text: "", can_join: gap.is_blank() or is_hyphen(gap) })
-      }
-
-      words[words.size - 1].text.push_char(letter)
-      gap.clear()
-    } else if not is_accent(letter) {
-      gap.push_char(letter)
-    }
-  }
-
-  words
-}
-
-fn is_accent(letter: Char) -> Bool { letter is '\u{300}'..='\u{36f}' }
-
-// Pasted text may have Unicode's own hyphen, its non-breaking one or its soft one.
-fn is_hyphen(gap: Str) -> Bool { gap is "-" | "\u{2010}" | "\u{2011}" | "\u{ad}" }
 
 // Returns each subject once, in the order that they first come. A whole title is read as one name,
 // and what's before it and after it is read word by word.

@@ -1,3 +1,4 @@
+import unicode
 import ./anecdotes
 import ./games { random_game }
 import ./minutes

@@ -1,5 +1,5 @@
-// Ordinary words that are one letter away from a subject's keyword. A player who types one most
-// likely means it, so it isn't taken for a slip.
+// Ordinary words that are one letter or an apostrophe away from a subject's keyword. A player who
+// types one most likely means it, so it isn't taken for that subject.
 
 // They're in the order of the subjects that they resemble. As with a keyword, a final s may be
 // added, so "duck" also covers "ducks".
@@ -21,3 +21,6 @@ const listed = """
 const words: Set<Text> = Set.of(listed.words().list().map(word => "{word}"))
 
 pub fn has(word: Str) -> Bool { words.has(word) or words.has(word.trim_suffix("s")) }
+
+// A word is read without its apostrophe, so "she'd" would be a shed. The line is in lower case.
+pub fn expand_contractions(line: Str) -> Text { line.replace("she'd", "she would") }

@@ -8,6 +8,7 @@ import ./narration
 import ./okafor { Okafor }
 import ./subjects { Subject }
 import ./waverers { Deal }
+import ./words { without_arrow_keys }
 
 // Talk a council meeting past midnight, and save the bandstand.
 data Options {
@@ -91,7 +92,7 @@ fn hold_meeting(seed: Int, deal: Deal?) {
     line = input.read_line()
     Console.print("")
     match line {
-      some(typed) => respond(edit meeting, commands.without_arrow_keys(typed).utf8_lossy())
+      some(typed) => respond(edit meeting, without_arrow_keys(typed).utf8_lossy())
       none => play(edit meeting, :sit_down)
     }
   }

@@ -1,7 +1,7 @@
 // Works out what the player meant by a line.
-import ./anecdotes
 import ./lookalikes
 import ./subjects { Subject }
+import ./titles { first_title }
 import ./words { Word, words_in }
 
 pub type Command =
@@ -66,32 +66,6 @@ fn subjects_named(words: [Word]) -> List<Subject> {
 
 fn read_word_by_word(words: [Word]) -> List<Subject> {
   rejoin_keywords(words).filter_map(word => subject_called(word))
-}
-
-// What the speaker calls an anecdote, after "I was telling you about".
-type Title { subject: Subject, words: List<Word> }
-
-const titles: List<Title> = Subject.all
-  .filter(subject => subject != :bandstand)
-  .map(subject => Title { subject, words: words_in(anecdotes.about(subject).title) })
-
-// Returns the first title that's whole, and the index of its first word.
-fn first_title(words: [Word]) -> (Int, Title)? {
-  for at in 0..words.size {
-    for title in titles {
-      if title.begins(words[at..]) { return (at, title) }
-    }
-  }
-
-  none
-}
-
-fn Title.begins(self, words: [Word]) -> Bool {
-  for at, word in @words {
-    if at == words.size or words[at].text != word.text { return false }
-  }
-
-  true
 }
 
 // Returns the words, with a keyword that was typed as two, such as "band stand", put back together.

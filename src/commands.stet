@@ -1,16 +1,12 @@
 // Works out what the player meant by a line.
 import ./keywords { read_word_by_word }
+import ./meeting { Move }
 import ./subjects { Subject }
 import ./titles { first_title }
 import ./words { Word, words_in }
 
 pub type Command =
-  | name(Subject)
-  | anyway
-  | close(Subject)
-  | back_to(Subject)  // a subject in a line that begins with "anyway" or "back to"
-  | pass
-  | sit_down
+  | move(Move)
   | help
   | minutes
   | friends
@@ -23,24 +19,27 @@ pub fn parse(line: Str) -> Command {
   if line.trim() == "?" { return :help }
 
   words = words_in(line)
-  plain = words.filter(word => not word.is_number).map(word => word.text)
-  if set_phrase(plain.join(" ")) is some(command) { return command }
+
+  // A player may number their lines, as in "2. pass", so numbers are left out when looking for a
+  // command. They're kept when looking for subjects, since a title may have one.
+  unnumbered = words.filter(word => not word.is_number).map(word => word.text)
+  if set_phrase(unnumbered.join(" ")) is some(command) { return command }
 
   named = subjects_named(words)
   if named.size > 1 { return :several_subjects(named) }
 
   subject = named.first()
-  match plain {
-    ["close", ..] => subject.map(it => Command.close(it)) else :anyway
-    ["anyway", ..] | ["back", "to", ..] => subject.map(it => Command.back_to(it)) else :anyway
-    else => subject.map(it => Command.name(it)) else :unknown
+  match unnumbered {
+    ["close", ..] => :move(subject.map(it => Move.close(it)) else :anyway)
+    ["anyway", ..] | ["back", "to", ..] => :move(subject.map(it => Move.back_to(it)) else :anyway)
+    else => subject.map(it => Command.move(:name(it))) else :unknown
   }
 }
 
 table set_phrase(words: Str) -> Command? {
-  "but i digress" or "back"               => :anyway
-  "pass" or "i forget" or "i dont know" or "no idea" => :pass
-  "sit" or "sit down" or "quit" or "exit" => :sit_down
+  "but i digress" or "back"               => :move(:anyway)
+  "pass" or "i forget" or "i dont know" or "no idea" => :move(:pass)
+  "sit" or "sit down" or "quit" or "exit" => :move(:sit_down)
   "help"                                  => :help
   "minutes"                               => :minutes
   "friends"                               => :friends

@@ -7,13 +7,13 @@ import ./narration
 
 test "a subject can be named just as the game prints it, or shouted" {
   subject = each(Subject.all)
-  expect parse(subject.full_name) == :name(subject)
-  expect parse(subject.full_name.upper_ascii()) == :name(subject)
+  expect parse(subject.full_name) == :move(:name(subject))
+  expect parse(subject.full_name.upper_ascii()) == :move(:name(subject))
 }
 
 test "each keyword names its own subject" {
   subject = each(Subject.all)
-  for keyword in subject.keywords.words() { expect parse(keyword) == :name(subject) }
+  for keyword in subject.keywords.words() { expect parse(keyword) == :move(:name(subject)) }
 }
 
 test "a keyword that's split in two still names its own subject, anywhere in a line" {
@@ -23,7 +23,7 @@ test "a keyword that's split in two still names its own subject, anywhere in a l
     for at in 1..keyword.size {
       split = "{keyword[..at]}{gap}{keyword[at..]}"
       for line in [split, "{split}s", "the {split}", "which reminds me of {split}, Chairman"] {
-        expect (line, parse(line)) == (line, :name(subject))
+        expect (line, parse(line)) == (line, :move(:name(subject)))
       }
     }
   }
@@ -84,7 +84,7 @@ test "no letter that marks an item of a list changes which subject it names" {
       for name in subject.keywords.words().list() + [subject.full_name] {
         mark = "{before}{letter}{after}"
         line = "{mark}{name} {mark}"
-        expect (line, parse(line)) == (line, :name(subject))
+        expect (line, parse(line)) == (line, :move(:name(subject)))
       }
     }
   }
@@ -104,7 +104,8 @@ test "any two subjects can be named side by side" {
 }
 
 test "one slip in a long word is forgiven" {
-  expect parse(each("pidgeons", "pigons", "pigeans", "piegons", "pigeonn")) == :name(:pigeons)
+  expect parse(each("pidgeons", "pigons", "pigeans", "piegons", "pigeonn"))
+    == :move(:name(:pigeons))
 }
 
 // Every way to add, drop, change or swap one letter, apart from the first.
@@ -141,7 +142,8 @@ test "any one slip that leaves five letters is forgiven, unless it could be some
   for keyword in subject.keywords.words() {
     for slip in slips_of("{keyword}{ending}").filter(slip => slip.char_count() >= 5) {
       is_unclear = unclear_slips.words().has(slip)
-      expect (slip, parse(slip)) == (slip, if is_unclear { :unknown } else { :name(subject) })
+      expect (slip, parse(slip))
+        == (slip, if is_unclear { :unknown } else { :move(:name(subject)) })
     }
   }
 }
@@ -151,8 +153,8 @@ test "a plural is forgiven no second slip, wrong first letter or ordinary word" 
     == :unknown
 }
 
-expect parse("pigeøns") == :name(:pigeons)
-expect parse("costard") == :name(:custard)
+expect parse("pigeøns") == :move(:name(:pigeons))
+expect parse("costard") == :move(:name(:custard))
 expect parse("jamø") == :unknown
 
 test "a word that's neither a keyword nor a slip isn't mistaken for a subject" {
@@ -163,7 +165,7 @@ test "a word that's neither a keyword nor a slip isn't mistaken for a subject" {
 test "an ordinary word that's spelled nearly like a subject isn't mistaken for it" {
   expect parse(each("On a point of order", "last month", "ducks", "banks", "she'd", "She’d"))
     == :unknown
-  expect parse("which brings me to my point about pigeons") == :name(:pigeons)
+  expect parse("which brings me to my point about pigeons") == :move(:name(:pigeons))
 }
 
 // The anecdotes, and all that's said and minuted in some games: a sample of correct English.
@@ -197,7 +199,7 @@ test "a correctly spelled word names a subject just if it's one of that subject'
       subject.keywords.words().any(keyword => word == keyword or word == "{keyword}s")
     })
 
-    named: Subject? = if parse(word) is :name(subject) { subject } else { none }
+    named: Subject? = if parse(word) is :move(:name(subject)) { subject } else { none }
     expect (word, named) == (word, meant)
   }
 }

@@ -64,19 +64,11 @@ fn respond(edit meeting: Meeting, line: Str) {
   }
 
   match commands.parse(line) {
-    :name(subject) => play(edit meeting, :name(subject))
-    :anyway => play(edit meeting, :anyway)
-    :close(subject) => play(edit meeting, :close(subject))
-    :back_to(subject) => play(edit meeting, :back_to(subject))
-    :pass => play(edit meeting, :pass)
-    :sit_down => play(edit meeting, :sit_down)
-    :unknown => play(edit meeting, :mutter(line.trim()))
-    :help => show(narration.help(meeting.record))
-    :friends => match meeting.record.deal {
-      some(deal) => show(narration.sides(meeting.record, deal))
-      none => play(edit meeting, :mutter(line.trim()))
-    }
+    :move(move) => play(edit meeting, move)
     :several_subjects(named) => play_list(edit meeting, named)
+    :friends if meeting.record.deal is some(deal) => show(narration.sides(meeting.record, deal))
+    :friends | :unknown => play(edit meeting, :mutter(line.trim()))
+    :help => show(narration.help(meeting.record))
     :minutes => show(narration.minutes_not_ready())
     :silence => {}
   }

@@ -67,6 +67,6 @@ test "a title with a word dropped, or a slip in one, is read word by word" {
 }
 
 test "the number in a title is part of it" {
-  expect parse("a long wait for the number 9.") == :name(:buses)
+  expect parse("a long wait for the number 9.") == :move(:name(:buses))
   expect parse("a long wait for the number {each("", "8", "99", "nine")}") == :unknown
 }

@@ -6,6 +6,7 @@ import ./meeting { Meeting, Move, opens_nothing }
 import ./minutes
 import ./narration
 import ./okafor { Okafor }
+import ./record { Record }
 import ./subjects { Subject }
 import ./waverers { Deal }
 import ./words { without_arrow_keys }
@@ -20,15 +21,23 @@ Options is cli.Cli
 
 fn show(text: Str) { Console.print("{text}\n") }
 
+// Narrates the entries from index `first` on. If the Chair interrupted a list, the player is told
+// straight after the warning. That can't wait until last, since a third warning brings the finale.
+fn narrate_from(record: Record, first: Size, is_interrupted: Bool = false) {
+  for turn in first..record.entries.size {
+    entry = record.entries[turn]
+    show(narration.narrate(entry, turn))
+    if is_interrupted and entry.event is :warned(_, _) { show(narration.rest_unheard()) }
+  }
+}
+
 fn play(edit meeting: Meeting, move: Move) {
   proved require meeting.is_awaiting_move()
   claim meeting.is_over() or meeting.is_awaiting_move()
 
   seen = meeting.record.entries.size
   meeting.play(move)
-  for turn in seen..meeting.record.entries.size {
-    show(narration.narrate(meeting.record.entries[turn], turn))
-  }
+  narrate_from(meeting.record, seen)
 }
 
 fn play_list(edit meeting: Meeting, answers: [Subject]) {
@@ -36,18 +45,11 @@ fn play_list(edit meeting: Meeting, answers: [Subject]) {
   claim meeting.is_over() or meeting.is_awaiting_move()
 
   seen = meeting.record.entries.size
-  reception = meeting.play_list(answers)
-  if reception == :not_asked { return show(narration.one_at_a_time()) }
-  if reception == :too_long {
-    return show(narration.too_many_answers(meeting.record.open.size))
-  }
-
-  for turn in seen..meeting.record.entries.size {
-    entry = meeting.record.entries[turn]
-    show(narration.narrate(entry, turn))
-
-    // This can't wait for the last entry, since a third warning brings the finale.
-    if reception == :interrupted and entry.event is :warned(_, _) { show(narration.rest_unheard()) }
+  match meeting.play_list(answers) {
+    :heard => narrate_from(meeting.record, seen)
+    :interrupted => narrate_from(meeting.record, seen, is_interrupted: true)
+    :too_long => show(narration.too_many_answers(meeting.record.open.size))
+    :not_asked => show(narration.one_at_a_time())
   }
 }
 

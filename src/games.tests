@@ -76,14 +76,14 @@ pub fn well_steered_move(meeting: Meeting) -> Move {
   if meeting.is_challenged { return :name(record.subject()) }
 
   deal = record.deal else panic("this isn't a rematch")
-  avoided = record.open + deal.sores
+  barred = record.open + deal.sores
   pets = deal.pets.filter(pet => not record.has_opened(pet))
   if not deal.pets.any(pet => record.open.has(pet)) and pets.first() is some(pet) {
-    if two_links_towards(pet, record.subject(), avoided) is some(next) { return :name(next) }
+    if two_links_towards(pet, record.subject(), barred) is some(next) { return :name(next) }
   }
 
-  fresh = Subject.all.filter(subject => not record.has_opened(subject) and not avoided.has(subject))
-  ways = links.ways_on(record.subject(), avoided)
+  fresh = Subject.all.filter(subject => not record.has_opened(subject) and not barred.has(subject))
+  ways = links.ways_on(record.subject(), barred)
   if ways.first_where(way => fresh.has(way)) is some(way) { return :name(way) }
 
   for goal in fresh {
@@ -92,13 +92,13 @@ pub fn well_steered_move(meeting: Meeting) -> Move {
 
   if not record.open.is_empty() { return :anyway }
 
-  far = fresh.filter_map(goal => two_links_towards(goal, :bandstand, avoided))
+  far = fresh.filter_map(goal => two_links_towards(goal, :bandstand, barred))
   :name(far.first() else panic("there's nothing left to say"))
 }
 
-fn two_links_towards(goal: Subject, from: Subject, avoided: [Subject]) -> Subject? {
-  first = try links.first_step(from, goal, avoided)
-  if first == goal { goal } else { links.first_step(first, goal, avoided) }
+fn two_links_towards(goal: Subject, from: Subject, barred: [Subject]) -> Subject? {
+  first = try links.first_step(from, goal, barred)
+  if first == goal { goal } else { links.first_step(first, goal, barred) }
 }
 
 // What's typed for a move that's either a subject or anyway.

@@ -141,61 +141,63 @@ pub fn fact_linking(from: Subject, to: Subject) -> Text? {
   web.first_where(link => link.joins(from, to))?.fact
 }
 
-pub spec fn is_way_on(from: Subject, to: Subject, open: [Subject]) -> Bool {
-  are_linked(from, to) and to != :bandstand and not open.has(to)
+// `barred` is the subjects that a way has to go round. The open ones always are, and so are the
+// sore ones for a two-link move or a hint.
+pub spec fn is_way_on(from: Subject, to: Subject, barred: [Subject]) -> Bool {
+  are_linked(from, to) and to != :bandstand and not barred.has(to)
 }
 
 // Returns the subjects that a speaker could digress to next.
-pub fn ways_on(from: Subject, open: [Subject]) -> List<Subject> {
-  claim every way: Subject { result.has(way) == is_way_on(from, way, open) }
+pub fn ways_on(from: Subject, barred: [Subject]) -> List<Subject> {
+  claim every way: Subject { result.has(way) == is_way_on(from, way, barred) }
 
-  Subject.all.filter(way => way != :bandstand and not open.has(way) and are_linked(from, way))
+  Subject.all.filter(way => way != :bandstand and not barred.has(way) and are_linked(from, way))
 }
 
 // Can a speaker get to `to` in at most this many digressions?
-spec fn is_within(steps: Int, from: Subject, to: Subject, open: [Subject]) -> Bool {
+spec fn is_within(steps: Int, from: Subject, to: Subject, barred: [Subject]) -> Bool {
   from == to
     or (steps > 0 and any way: Subject {
-      is_way_on(from, way, open) and is_within(steps - 1, way, to, open)
+      is_way_on(from, way, barred) and is_within(steps - 1, way, to, barred)
     })
 }
 
 // A hint is a way on that leads to `to`, and no other way on leads there sooner. It's none only if
 // none leads there at all.
-pub spec fn is_best_hint(hint: Subject?, from: Subject, to: Subject, open: [Subject]) -> Bool {
+pub spec fn is_best_hint(hint: Subject?, from: Subject, to: Subject, barred: [Subject]) -> Bool {
   (if hint is some(first) {
-    is_way_on(from, first, open) and any steps: Int { is_within(steps, first, to, open) }
+    is_way_on(from, first, barred) and any steps: Int { is_within(steps, first, to, barred) }
   })
     and every way: Subject, steps: Int {
-      if is_way_on(from, way, open) and is_within(steps, way, to, open) {
-        hint is some(first) and is_within(steps, first, to, open)
+      if is_way_on(from, way, barred) and is_within(steps, way, to, barred) {
+        hint is some(first) and is_within(steps, first, to, barred)
       }
     }
 }
 
 // Returns the next subject on a shortest way to `to` that keeps clear of the bandstand and of the
-// `open` subjects, or none if there's no such way.
-pub fn first_step(from: Subject, to: Subject, open: [Subject]) -> Subject? {
-  claim is_best_hint(result, from, to, open)
+// `barred` subjects, or none if there's no such way.
+pub fn first_step(from: Subject, to: Subject, barred: [Subject]) -> Subject? {
+  claim is_best_hint(result, from, to, barred)
 
   // The search spreads back from `to`, a link at a time, until it meets one of the ways on.
-  ways = ways_on(from, open)
+  ways = ways_on(from, barred)
   var near: List<Subject> = [to]
   var steps = 0
   loop {
     // `near` is just the subjects that are within `steps` of the goal, and no way on is nearer.
-    invariant steps >= 0 and are_all_within(steps, near, to, open)
-    invariant steps == 0 or every way in ways { not is_within(steps - 1, way, to, open) }
+    invariant steps >= 0 and are_all_within(steps, near, to, barred)
+    invariant steps == 0 or every way in ways { not is_within(steps - 1, way, to, barred) }
 
     if ways.first_where(way => near.has(way)) is some(way) {
-      proof first_met_is_best(steps, way, from, to, open)
+      proof first_met_is_best(steps, way, from, to, barred)
       return way
     }
 
-    wider = one_link_wider(near, open)
-    proof search_widens(steps, near, wider, to, open)
+    wider = one_link_wider(near, barred)
+    proof search_widens(steps, near, wider, to, barred)
     if wider.all(subject => near.has(subject)) {
-      proof stalled_search_has_no_hint(steps, from, to, open)
+      proof stalled_search_has_no_hint(steps, from, to, barred)
       return none
     }
 
@@ -204,29 +206,29 @@ pub fn first_step(from: Subject, to: Subject, open: [Subject]) -> Subject? {
   }
 }
 
-fn one_link_wider(near: [Subject], open: [Subject]) -> List<Subject> {
+fn one_link_wider(near: [Subject], barred: [Subject]) -> List<Subject> {
   claim every from: Subject {
-    result.has(from) == (near.has(from) or leads_to_any(from, near, open))
+    result.has(from) == (near.has(from) or leads_to_any(from, near, barred))
   }
 
   prove every from: Subject { Subject.all.has(from) }
-  Subject.all.filter(from => near.has(from) or leads_to_any(from, near, open))
+  Subject.all.filter(from => near.has(from) or leads_to_any(from, near, barred))
 }
 
-fn leads_to_any(from: Subject, goals: [Subject], open: [Subject]) -> Bool {
-  claim result == any goal in goals { is_way_on(from, goal, open) }
+fn leads_to_any(from: Subject, goals: [Subject], barred: [Subject]) -> Bool {
+  claim result == any goal in goals { is_way_on(from, goal, barred) }
 
-  goals.any(goal => goal != :bandstand and not open.has(goal) and are_linked(from, goal))
+  goals.any(goal => goal != :bandstand and not barred.has(goal) and are_linked(from, goal))
 }
 
 // Returns the subjects that can be opened in at most this many digressions from the bandstand,
-// without opening any that's `avoided`.
-pub fn within_reach(steps: Int, avoided: [Subject]) -> List<Subject> {
+// without opening any that's `barred`.
+pub fn within_reach(steps: Int, barred: [Subject]) -> List<Subject> {
   var reached = List<Subject>(), frontier: List<Subject> = [:bandstand]
   for _ in 0..steps {
     frontier = Subject.all.filter(to => {
       to != :bandstand
-        and not avoided.has(to)
+        and not barred.has(to)
         and not reached.has(to)
         and frontier.any(from => are_linked(from, to))
     })

@@ -38,14 +38,14 @@ test "every subject can be reached from the bandstand" {
 }
 
 // std's breadth-first search, which goes forwards from the speaker.
-fn first_step_by_graph(from: Subject, to: Subject, open: [Subject]) -> Subject? {
+fn first_step_by_graph(from: Subject, to: Subject, barred: [Subject]) -> Subject? {
   ways =
-    graph.Graph.of_lists(Subject.all.map(subject => ways_on(subject, open).map(way => Int(way))))
+    graph.Graph.of_lists(Subject.all.map(subject => ways_on(subject, barred).map(way => Int(way))))
   path = try ways.shortest_path(Int(from), node => node == Int(to))
   Subject.all[try path.get(1)]
 }
 
 test "a hint agrees with another search" (from: Subject, to: Subject, outer: List<Subject>) {
-  open = outer + [from]
-  expect first_step(from, to, open) == first_step_by_graph(from, to, open)
+  barred = outer + [from]
+  expect first_step(from, to, barred) == first_step_by_graph(from, to, barred)
 }

@@ -160,8 +160,8 @@ spec fn is_best_stone(before: Record, stone: Subject, goal: Subject) -> Bool {
 
 // Could a two-link move to `goal` go through this subject?
 spec fn leads_on_to(before: Record, stone: Subject, goal: Subject) -> Bool {
-  avoided = record.barred(goal, before.open, before.deal)
-  record.is_stepping_stone(before.subject(), stone, goal, avoided)
+  barred = record.barred(goal, before.open, before.deal)
+  record.is_stepping_stone(before.subject(), stone, goal, barred)
 }
 
 spec fn closes_latest(before: Record, after: Record) -> Bool {

@@ -239,20 +239,20 @@ pub spec fn barred(goal: Subject, open: [Subject], deal: Deal?) -> [Subject] {
 }
 
 // Is `to` a subject that could be opened, but not by one link or by two?
-pub spec fn is_too_far(from: Subject, to: Subject, avoided: [Subject]) -> Bool {
+pub spec fn is_too_far(from: Subject, to: Subject, barred: [Subject]) -> Bool {
   to != :bandstand
-    and not avoided.has(to)
+    and not barred.has(to)
     and not links.are_linked(from, to)
-    and every stone: Subject { not is_stepping_stone(from, stone, to, avoided) }
+    and every stone: Subject { not is_stepping_stone(from, stone, to, barred) }
 }
 
 pub spec fn is_stepping_stone(
   from: Subject,
   stone: Subject,
   to: Subject,
-  avoided: [Subject],
+  barred: [Subject],
 ) -> Bool {
-  links.is_way_on(from, stone, avoided) and links.are_linked(stone, to)
+  links.is_way_on(from, stone, barred) and links.are_linked(stone, to)
 }
 
 spec fn opens(event: Event, subject: Subject) -> Bool {

@@ -54,9 +54,9 @@ pub fn Deal.pet_of(self, waverer: Waverer) -> Subject { @pets[Int(waverer)] }
 
 pub fn Deal.sore_of(self, waverer: Waverer) -> Subject { @sores[Int(waverer)] }
 
-const possible_sores: List<Subject> = links.within_reach(2, avoided: [])
+const possible_sores: List<Subject> = links.within_reach(2, barred: [])
 
-const possible_pets: List<Subject> = links.within_reach(3, avoided: []).filter(subject => {
+const possible_pets: List<Subject> = links.within_reach(3, barred: []).filter(subject => {
   not possible_sores.has(subject) and not Listener.all.any(listener => listener.weakness == subject)
 })
 
@@ -69,7 +69,7 @@ pub fn deal(seed: Int) -> Deal {
   loop {
     pets = rng.sample(possible_pets, Waverer.all.size)
     sores = rng.sample(possible_sores, Waverer.all.size)
-    reachable = links.within_reach(longest_way_to_pet, avoided: sores)
+    reachable = links.within_reach(longest_way_to_pet, barred: sores)
     if pets.all(pet => reachable.has(pet)) { return Deal { pets, sores } }
   }
 }

@@ -3,9 +3,9 @@ import graph
 const neighbours: List<List<Subject>> = Subject.all.map(subject => links.ways_on(subject, []))
 
 // Counts the links from the bandstand by std's search, and not by the one that made the deal.
-fn distance(to: Subject, avoided: [Subject]) -> Int? {
+fn distance(to: Subject, barred: [Subject]) -> Int? {
   ways = graph.Graph.of_lists(neighbours.map(next => {
-    next.filter(way => not avoided.has(way)).map(way => Int(way))
+    next.filter(way => not barred.has(way)).map(way => Int(way))
   }))
 
   path = try ways.shortest_path(Int(Subject.bandstand), node => node == Int(to))
@@ -16,9 +16,9 @@ fn check_limits(dealt: Deal) {
   expect Set.of(dealt.pets + dealt.sores).size == 8
   for waverer in Waverer.all {
     pet = dealt.pet_of(waverer)
-    expect distance(pet, avoided: []) == 3 and pet is not :ferrets | :submarines | :moths | :eels
-    expect distance(pet, avoided: dealt.sores) is some(3 | 4)
-    expect distance(dealt.sore_of(waverer), avoided: []) is some(1 | 2)
+    expect distance(pet, barred: []) == 3 and pet is not :ferrets | :submarines | :moths | :eels
+    expect distance(pet, barred: dealt.sores) is some(3 | 4)
+    expect distance(dealt.sore_of(waverer), barred: []) is some(1 | 2)
   }
 }
 

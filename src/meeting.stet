@@ -24,7 +24,8 @@ pub type Reception =
   | too_long     // turned away, since fewer digressions are open
   | not_asked    // turned away, since there's no challenge
 
-// The Chair first sits through at least this many moves. He tires, so it's one more each time.
+// Before his first challenge, the Chair lets at least this many digressions be opened or closed, so
+// a two-link move counts twice. He tires, so it's one more each time.
 const first_patience = 3
 
 // Naming this many subjects in a row without earning any time draws a warning.
@@ -157,7 +158,7 @@ pub fn Meeting.play(edit self, move: Move) {
   }
 
   // The move is entered first, and nothing that the speaker didn't do is entered after it.
-  claim @record.continues(old @record) and invents_nothing(@record, after: old @record.entries.size)
+  claim @record.continues(old @record) and invents_nothing_past_move(old @record, @record)
 
   // The record allows no challenge that's early, and this allows none to be late.
   claim @is_over()
@@ -234,7 +235,7 @@ fn Meeting.speak(edit self, move: Move) {
   }
 
   claim warns_of_idling(old self, move, self)
-  claim invents_nothing(@record, after: old @record.entries.size)
+  claim invents_nothing_past_move(old @record, @record)
   claim if @record.elapsed == old @record.elapsed {
     counts_idle_moves(old self, move, self) and @idle_moves <= record.idle_subjects(@record.entries)
   }
@@ -264,7 +265,7 @@ fn Meeting.reply(edit self, move: Move) {
   claim if move == :sit_down { identical(self, old self) }
   claim @record.continues(old @record) and is_judged(old self, move, self)
   claim holds_no_division(old @record, @record) and opens_nothing(old @record, @record)
-  claim invents_nothing(@record, after: old @record.entries.size)
+  claim invents_nothing_past_move(old @record, @record)
   claim if harmless_event(old self, move) is some(event) { only_notes(old self, event, self) }
 
   match move {
@@ -289,7 +290,7 @@ fn Meeting.end_turn(edit self, is_sitting_down: Bool) {
   claim @is_challenged or not old @is_challenged
   claim @record.are_sides_declared() and (is_adjourned(@record) or not @is_over())
   claim if @is_challenged { holds_no_division(old @record, @record) }
-  claim invents_nothing(@record, after: old @record.entries.size - 1)
+  claim invents_nothing(old @record, @record)
   claim if is_sitting_down {
     only_notes(old self, :adjourned(:sat_down, old @record.open), self)
   } else if (old self).is_awaiting_move() {
@@ -354,7 +355,7 @@ fn Meeting.raise(edit self, subject: Subject) {
   claim has_idled(old @record, @record, at_least: 1) and @idle_moves == old @idle_moves
   claim @record.continues(old @record) and @record.warnings() == old @record.warnings()
   claim is_raised(old @record, subject, @record)
-  claim invents_nothing(@record, after: old @record.entries.size)
+  claim invents_nothing_past_move(old @record, @record)
   claim holds_no_division(old @record, @record)
 
   from = @record.subject()
@@ -391,7 +392,7 @@ fn Meeting.digress(edit self, subject: Subject) {
   claim @record.open == old @record.open + [subject] and @record.outcome() is none
   claim not @is_challenged and @record.warnings() == old @record.warnings()
   claim @record.continues(old @record)
-  claim invents_nothing(@record, after: old @record.entries.size - 1)
+  claim invents_nothing(old @record, @record)
   claim first_event(old @record, @record) == :digressed(old @record.subject(), subject)
   claim has_idled(old @record, @record, at_least: 1) and @idle_moves == old @idle_moves
   claim holds_no_division(old @record, @record)
@@ -415,7 +416,7 @@ fn Meeting.nag_about(edit self, subject: Subject) {
   claim @record.continues(old @record) and @record.open == old @record.open
   claim @record.warnings() == old @record.warnings()
   claim @record.outcome() is none and @record.elapsed == old @record.elapsed
-  claim invents_nothing(@record, after: old @record.entries.size - 1)
+  claim invents_nothing(old @record, @record)
   claim has_idled(old @record, @record, at_least: 0)
   claim holds_no_division(old @record, @record) and opens_nothing(old @record, @record)
 
@@ -467,7 +468,7 @@ fn Meeting.answer(edit self, answer: Subject?) {
   proved require @record.is_in_session()
   claim is_fair(old @record, answer, @record) and @record.outcome() is none
   claim @is_challenged == not @record.open.is_empty() and @record.continues(old @record)
-  claim invents_nothing(@record, after: old @record.entries.size)
+  claim invents_nothing_past_move(old @record, @record)
   claim has_idled(old @record, @record, at_least: 0)
   claim holds_no_division(old @record, @record) and opens_nothing(old @record, @record)
 

@@ -105,7 +105,7 @@ spec fn is_adjourned(record: Record) -> Bool {
 // Chair's patience or three subjects in a row.
 spec fn leaves_the_speech_alone(before: Meeting, after: Meeting) -> Bool {
   after.record.continues(before.record)
-    and invents_nothing(after.record, after: before.record.entries.size - 1)
+    and invents_nothing(before.record, after.record)
     and opens_nothing(before.record, after.record)
     and after.record.open == before.record.open
     and after.record.elapsed == before.record.elapsed
@@ -119,17 +119,23 @@ spec fn first_event(before: Record, after: Record) -> Event? {
   after.entries.get(before.entries.size)?.event
 }
 
-// Are the entries past index `after` free of the speaker's own doings? A second digression is left
-// out, since `is_raised` accounts for those.
-spec fn invents_nothing(record: Record, after: Int) -> Bool {
-  every i in 0..record.entries.size {
-    if i > after {
-      record.entries[i].event is not :muttered(_)
-        | :refused(_)
-        | :closed(_, _)
-        | :recalled(_, _)
-        | :abandoned(_, _, _)
-    }
+// Does this event say that the speaker did something? A digression is left out, since a two-link
+// move enters a second one, and `is_raised` accounts for those.
+spec fn is_in_speakers_name(event: Event) -> Bool {
+  event is :muttered(_) | :refused(_) | :closed(_, _) | :recalled(_, _) | :abandoned(_, _, _)
+}
+
+// Is none of the new entries in the speaker's name?
+spec fn invents_nothing(before: Record, after: Record) -> Bool {
+  every i in before.entries.size..after.entries.size {
+    not is_in_speakers_name(after.entries[i].event)
+  }
+}
+
+// The same, apart from the first new entry, which is the speaker's own move.
+spec fn invents_nothing_past_move(before: Record, after: Record) -> Bool {
+  every i in before.entries.size + 1..after.entries.size {
+    not is_in_speakers_name(after.entries[i].event)
   }
 }
 

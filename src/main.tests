@@ -46,6 +46,37 @@ pub fn last_status(output: Str) -> Text {
   prompt.cut(']').0
 }
 
+test "the example in README.md prints what's shown there" with scenarios {
+  shown = """
+    [9:00 pm | 180 minutes to go | 0 deep | warnings 0/3]
+    ...
+    You are on the bandstand, which reminds you of: the brass band, car parks,
+    deckchairs, the fete, paint, pigeons, Queen Victoria, rain, weddings.
+
+    YOU:         Which reminds me, Chairman, of rain. In the bandstand one gets the
+                 same rain, but later. We get nine kinds of rain here, and I
+    ...
+    CHAIR:       ORDER! I have been very patient, and at one point asleep. You have
+                 3 digressions open. Close them by name, latest first.
+
+    [9:09 pm | 171 minutes to go | 3 deep | warnings 0/3]
+    Which digression do you close?
+
+    YOU:         I was telling you about the draining of the canal. It was the
+                 plug. The canal was next seen in the cellar of the Bowls Club.
+                 (For 3 minutes, you let this sink in.)
+    CHAIR:       Correct. That leaves 2.
+    ...
+    THE BANDSTAND IS LOST.
+    """
+
+  var rest = run("--seed 2", three_open + "canal, fog, rain\nsit down\n").stdout
+  for excerpt in shown.split_text("\n...\n") {
+    (_, some(after)) = rest.cut_text(excerpt) else panic("this is out of place: {excerpt}")
+    rest = "{after}"
+  }
+}
+
 test "a digression is spun out of its link and its anecdote" with scenarios {
   output = transcript("pigeons\nanyway\n")
   expect output.contains(

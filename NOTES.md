@@ -26,7 +26,7 @@
 ### Digressing
 - A subject that's still open can't be opened again, and nor can the bandstand.
 - A subject is a repeat whichever link leads to it. It can still be used as a way to somewhere new.
-  The heckle gives the time of its first hearing.
+  The heckle gives the time of its first hearing, and a listener makes no second speech on it.
 - An abandoned anecdote's ending earns time once, since nobody has heard it. Its opening is a repeat.
 - A two-link move goes through a new subject if it can.
 - Among "three subjects in a row", a refused subject counts, and a two-link move counts once. An

@@ -51,7 +51,8 @@ from where you are. Type one, such as `pigeons` or `which reminds me of a goose`
 **digression**. You begin its anecdote, and it stays open until you close it by telling the ending.
 
 If you name a subject that's two links away, you open the one in between as well, which may bring
-the Chair in unannounced. If it's further, your ally Cllr Okafor whispers which way to start.
+the Chair in unannounced. He refuses one that's further, and your ally Cllr Okafor whispers a hint
+about which way to start.
 
 A digression earns 2 minutes, and 1 more for each that it's inside. Each of four listeners has a
 subject that they can't resist, and their speech on it earns 7. Whenever you're at the bandstand,
@@ -136,26 +137,28 @@ from a move that has been understood, and stop at that record. These are proved,
 - **Digressions follow the web.** Each follows a link from the subject that you were on. Outside a
   challenge, you can reach any subject within two links, by a way that keeps clear of the bandstand
   and what's open, and has no sore subject in between, unless midnight cuts the move short. A sore
-  subject is opened only when you name it. A hint starts a shortest such way, if there is one.
+  subject is opened only when you name it. For a subject that's further, the hint starts a shortest
+  way that keeps clear of the same things, if there is one.
 - **Only new material earns time.** An opening, an ending or a listener's speech earns the minutes
   given above, once, and nothing else earns any.
 - **The Chair is right.** His counts, corrections and lists match the open digressions and their
   order. He accepts an answer just if it names the latest, and hears a list in order, up to its end,
-  its first wrong answer or midnight. His challenges are neither early nor late, and last until
-  nothing is open. A line that names several subjects never opens a digression.
+  its first wrong answer or midnight. He challenges after the waits that NOTES.md gives, and goes on
+  until nothing is open. A line that names several subjects never opens a digression.
 - **Closing is safe.** Outside a challenge, a closing line does what's described above. An attempt
   to close there takes the latest digression or nothing, and draws no warning.
 - **Warnings and heckles are deserved.** A warning is given for just the reasons above, and no line
   draws two. Every repeat is heckled, and every heckle is about a real repeat, or an anecdote that
   was abandoned and hasn't been finished.
-- **A rematch is fair.** The waverers take sides as described above, and announce each change once.
-  Divisions are held when they're due, in order and once each, and count just your friends. The
-  waverer who is chosen for Cllr Okafor's note is undecided.
+- **Votes are counted truly.** The waverers take sides as described above, and announce each change
+  once. Divisions are held when they're due, in order and once each, and count just your friends.
+  The waverer who is chosen for Cllr Okafor's note is undecided.
 - **The meeting ends when it should.** The bandstand is saved on the move that reaches midnight, and
   never before. It's lost by the third warning, by sitting down or at a division with too few
   friends, and in no other way.
-- **The record is true.** Every single move is entered, with nothing else in your name. No entry is
-  ever changed, and each one's time is the sum of the minutes before it.
+- **The record is true.** Every single move is entered, with nothing else in your name, though for a
+  list that's only tested. No entry is ever changed, and each one's time is the sum of the minutes
+  before it.
 
 `stet prove --list-claims` lists the claims themselves, which have the finer points.
 
